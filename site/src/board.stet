@@ -1,0 +1,41 @@
+// The board's geometry. It's a grid of tiles, in columns and lines. A row is the band of lines that
+// belongs to one train: its lettering, and the space above that where its drift lies.
+
+pub const columns = 216
+pub const lines = 122
+pub const tile_count = columns * lines
+
+pub const row_count = 6
+pub const row_height = 17
+pub const letter_height = 9
+const header_height = 9
+
+pub type Column = Int where 0 <= it < columns
+pub type Line = Int where 0 <= it < lines
+pub type Row = Int where 0 <= it < row_count
+pub type TileIndex = Int where 0 <= it < tile_count
+
+// Tiles are counted from the top left corner.
+pub data Tile { x: Column, y: Line }
+
+// This is none for a place that's off the board.
+pub fn Tile.at(x: Int, y: Int) -> Tile? { Tile { x: try Column.of(x), y: try Line.of(y) } }
+
+pub fn Tile.shifted(self, right: Int, down: Int) -> Tile? { Tile.at(@x + right, @y + down) }
+
+// Where the tile comes in a list of them all, line by line.
+pub fn Tile.index(self) -> TileIndex { @y * columns + @x }
+
+pub fn Tile.is_on_edge(self) -> Bool { @x == 0 or @x == columns - 1 or @y == 0 or @y == lines - 1 }
+
+pub fn row_top(row: Row) -> Line { header_height + row * row_height }
+
+// The first line below the row.
+pub fn row_end(row: Row) -> Line { row_top(row) + row_height }
+
+pub fn letter_top(row: Row) -> Line { row_end(row) - letter_height }
+
+// This is none for a line of the header or the footer.
+pub fn row_at(y: Int) -> Row? { Row.of((y - header_height).floor_div(row_height)) }
+
+expect [8, 9, 25, 26, 110, 111].map(y => row_at(y) else -1) == [-1, 0, 0, 1, 5, -1]

@@ -1,0 +1,20 @@
+import shading { Vec2 }
+import ./board { Tile }
+import ./snow { Cell, Flight, Snow }
+
+pub fn tile(x: Int, y: Int) -> Tile { Tile.at(x, y) else panic("that's off the board") }
+
+// Even a test has to bring its snow in at the top.
+pub fn put(edit snow: Snow, at: Tile, state: Cell) {
+  if state is :air or snow.has_flake(at) { return }
+  snow.enter(at.x, Flight { velocity: Vec2.zero() })
+  snow.swap(tile(at.x, 0), at)
+  snow.change(at, state)
+}
+
+// Lays a block of snow whose lowest line is just above `floor`.
+pub fn heap(edit snow: Snow, left: Int, width: Int, floor: Int, depth: Int) {
+  for y in floor - depth..floor {
+    for x in left..left + width { put(edit snow, tile(x, y), :lying(0)) }
+  }
+}

@@ -1,0 +1,81 @@
+// All the snow in the board, with at most one flake to a tile. Other modules can only change it by
+// these methods, so whatever they do, snow enters only at the top and leaves only over an edge.
+import shading { Vec2 }
+import ./board { Column, Row, Tile, columns, tile_count }
+
+// A flake in the air. `velocity` is in tiles a tick, and `progress` is how far it has got toward
+// the next tile. It passes by whatever is above the line `lands_from`.
+pub data Flight { velocity: Vec2, lands_from: Int = 0, progress: Vec2 = Vec2.zero() }
+
+// `grip` is how many tiles further a cornice could reach out from this flake.
+pub type Cell = air | flying(Flight) | lying(grip: Int)
+
+pub fn Cell.has_flake(self) -> Bool { self is not :air }
+
+pub fn Cell.is_lying(self) -> Bool { self is :lying(_) }
+
+pub type Snow {
+  pub readonly cells: List<Cell>,
+  pub readonly entered: Int = 0,
+  pub readonly spilled: Int = 0,
+} where cells.size == tile_count
+  // Every flake that has come in is still on the board, or has gone over an edge.
+  claim @cells.count(cell => cell.has_flake()) == @entered - @spilled
+
+pub fn Snow.new() -> Snow {
+  claim result.entered == 0 and result.spilled == 0
+
+  Snow { cells: List.filled(tile_count, Cell.air) }
+}
+
+pub fn Snow.at(self, tile: Tile) -> Cell { @cells[tile.index()] }
+
+pub fn Snow.has_flake(self, tile: Tile) -> Bool { @cells[tile.index()].has_flake() }
+
+pub fn Snow.is_lying(self, tile: Tile) -> Bool { @cells[tile.index()].is_lying() }
+
+// Lets a flake in at the top of a column, if there's room.
+pub fn Snow.enter(edit self, x: Column, flight: Flight) {
+  claim @has_flake(Tile { x, y: 0 })
+  claim every i in 0..tile_count { i == x or identical(@cells[i], (old @cells)[i]) }
+  claim @spilled == old @spilled
+
+  if @cells[x].has_flake() { return }
+  @cells[x] = :flying(flight)
+  @entered += 1
+}
+
+// Drops a flake over the edge that it's on.
+pub fn Snow.spill(edit self, tile: Tile) {
+  proved require tile.is_on_edge()
+  claim not @has_flake(tile)
+  claim every i in 0..tile_count { i == tile.index() or identical(@cells[i], (old @cells)[i]) }
+  claim @entered == old @entered
+
+  if not @has_flake(tile) { return }
+  @cells[tile.index()] = :air
+  @spilled += 1
+}
+
+// Exchanges what two tiles hold, which is how a flake moves into the air beside it.
+pub fn Snow.swap(edit self, from: Tile, to: Tile) {
+  claim identical(@at(to), old @at(from)) and identical(@at(from), old @at(to))
+  claim @entered == old @entered and @spilled == old @spilled
+
+  @cells.swap(from.index(), to.index())
+}
+
+// Changes what a flake is doing. It can't make a flake or remove one.
+pub fn Snow.change(edit self, tile: Tile, state: Cell) {
+  proved require state.has_flake()
+  claim every i in 0..tile_count { @cells[i].has_flake() == (old @cells)[i].has_flake() }
+  claim if @has_flake(tile) { identical(@at(tile), state) }
+  claim @entered == old @entered and @spilled == old @spilled
+
+  if @has_flake(tile) { @cells[tile.index()] = state }
+}
+
+// How many flakes lie on a row. Those that are flying through it don't count.
+pub fn Snow.load_on(self, row: Row) -> Size {
+  @cells[board.row_top(row) * columns..board.row_end(row) * columns].count(cell => cell.is_lying())
+}
