@@ -1,0 +1,98 @@
+// One train's rules: how late the snow on its row makes it, when the row clatters, and when it
+// leaves.
+
+const flakes_per_minute = 10
+
+// The board doesn't bother to post a change of fewer minutes than this, until the row is nearly
+// clear.
+const notable_minutes = 12
+
+pub const arriving_ticks = 110
+pub const leaving_ticks = 130
+pub const clatter_ticks = 24
+
+pub type MinuteOfDay = Int where 0 <= it < 24 * 60
+
+pub data Service { destination: Text, due: MinuteOfDay }
+
+// `ticks` counts up from the start of the stage.
+pub type Stage = arriving(ticks: Int) | waiting | leaving(ticks: Int) | gone
+
+pub type Change = later | earlier | departed
+
+// `delay` is the number of minutes that the board shows, and `clatter` is how many more ticks the
+// row will clatter for.
+pub type Train {
+  pub readonly service: Service,
+  pub readonly stage: Stage,
+  pub readonly delay: Size = 0,
+  pub readonly clatter: Size = 0,
+}
+
+pub fn Train.arriving(service: Service) -> Train { Train { service, stage: :arriving(0) } }
+
+pub fn Train.waiting(service: Service) -> Train { Train { service, stage: :waiting } }
+
+// How many minutes late a load of flakes makes a train.
+pub fn delay_for(load: Size) -> Size { load.ceil_div(flakes_per_minute) }
+
+pub proof fn more_snow_is_later(less: Size, more: Size) {
+  claim if less <= more { delay_for(less) <= delay_for(more) }
+  claim if less + 10 <= more { delay_for(less) < delay_for(more) }
+  claim (delay_for(less) == 0) == (less == 0)
+}
+
+// Moves on by one tick, given how many flakes lie on the train's row.
+pub fn Train.step(edit self, load: Size) -> Change? {
+  spec was_waiting = old @stage is :waiting
+
+  // A train departs exactly when its row is clear, and has no other way off the board.
+  claim (result == :departed) == (was_waiting and load == 0)
+  claim if was_waiting {
+    @stage == (if load == 0 { Stage.leaving(0) } else { Stage.waiting })
+  }
+
+  claim if old @stage is :arriving(_) { @stage is :arriving(_) | :waiting }
+
+  // Each change of time is reported, is true to the snow, and starts a clatter. Nothing else does.
+  claim (result == :later) == (@delay > old @delay)
+  claim (result == :earlier) == (@delay < old @delay)
+  claim if @delay != old @delay { @delay == delay_for(load) and @clatter == clatter_ticks }
+  claim if @delay == old @delay { @clatter == max(old @clatter - 1, 0) }
+
+  // A quiet row is never far out, and never says that a buried train is on time.
+  claim if was_waiting and load > 0 and @clatter == 0 {
+    @delay > 0 and -12 < @delay - delay_for(load) < 12
+  }
+
+  @clatter = max(@clatter - 1, 0)
+  match @stage {
+    :arriving(ticks) => @stage = if ticks < arriving_ticks {
+      :arriving(ticks + 1)
+    } else {
+      :waiting
+    }
+    :waiting => return @wait_under(load)
+    :leaving(ticks) => @stage = if ticks < leaving_ticks { :leaving(ticks + 1) } else { :gone }
+    :gone => {}
+  }
+
+  none
+}
+
+fn Train.wait_under(edit self, load: Size) -> Change? {
+  if load == 0 {
+    @stage = :leaving(0)
+    return :departed
+  }
+
+  delay = delay_for(load)
+  if @clatter > 0 or not is_worth_posting(@delay, delay) { return none }
+  change: Change = if delay > @delay { :later } else { :earlier }
+  (@delay, @clatter) = (delay, clatter_ticks)
+  change
+}
+
+fn is_worth_posting(posted: Size, actual: Size) -> Bool {
+  posted == 0 or (actual - posted).abs() >= notable_minutes or actual <= posted / 2
+}
