@@ -1,0 +1,57 @@
+// What each row says, and where. The snow lies on the same labels that the board shows.
+import ./board { Row, columns }
+import ./font { Font, Label }
+import ./train { Train, arriving_ticks, leaving_ticks }
+
+pub const margin = 6
+pub const name_left = 47
+
+// The tall font has a steam engine in place of this character.
+const engine = ">"
+
+pub fn expected_time(train: Train) -> Text {
+  minutes = train.service.due + train.delay
+  "{(minutes / 60 % 24).zero_pad(2)}:{(minutes % 60).zero_pad(2)}"
+}
+
+pub fn time(train: Train, row: Row) -> Label {
+  Label { text: expected_time(train), font: :tall, left: margin, top: board.letter_top(row) }
+}
+
+// A name that's on the move has an engine in front of it.
+pub fn name(train: Train, row: Row) -> Label {
+  Label {
+    text: train.service.destination + (if train.stage is :waiting { "" } else { engine }),
+    font: :tall,
+    left: name_left + travel(train),
+    top: board.letter_top(row),
+  }
+}
+
+// How far a name is from its place. It brakes as it comes in, and gathers speed as it leaves.
+fn travel(train: Train) -> Int {
+  match train.stage {
+    :arriving(ticks) => -columns * (arriving_ticks - ticks).pow(2) / arriving_ticks.pow(2)
+    :waiting => 0
+    :leaving(ticks) => columns * ticks.pow(2) / leaving_ticks.pow(2)
+    :gone => columns
+  }
+}
+
+// This is blank until the train is late.
+pub fn delay(train: Train, row: Row) -> Label {
+  flush_right(if train.delay == 0 { "" } else { "+{train.delay}" }, :tall, board.letter_top(row))
+}
+
+pub fn flush_right(text: Str, font: Font, top: Int) -> Label {
+  Label { text, font, left: columns - margin - font.width_of(text), top }
+}
+
+// The labels that stand still, which are those that snow can lie on.
+pub fn standing(train: Train, row: Row) -> List<Label> {
+  match train.stage {
+    :arriving(_) => [time(train, row)]
+    :waiting => [time(train, row), name(train, row), delay(train, row)]
+    :leaving(_) | :gone => []
+  }
+}
