@@ -1,0 +1,69 @@
+import test_tabs { BrowserTab, css, open_blank_tab, open_tab, wait }
+import ./board
+import ./framing
+
+with test_tabs
+
+const window_width = 888
+const window_height = 512
+
+fn open_board() -> BrowserTab {
+  tab = open_blank_tab()
+  tab.add_gpu()
+  tab.resize(window_width, window_height)
+  tab.visit("/")
+  tab.set_gpu_drawing(false)
+  wait(200ms)
+  tab
+}
+
+// Drawing is slow in a test, so it's only on for the frames that are looked at.
+fn draw(tab: BrowserTab) {
+  tab.set_gpu_drawing(true)
+  wait(34ms)
+  tab.set_gpu_drawing(false)
+}
+
+// Where the middle of a tile's upper leaf is in the window.
+fn in_window(x: Int, y: Int) -> (F64, F64) {
+  view = framing.camera(F32(window_width) / F32(window_height))
+  across = (F32(x) + 0.5 - view.top_left.x) / view.size.x
+  down = (F32(y) + 0.3 - view.top_left.y) / view.size.y
+  (F64(across) * F64(window_width), F64(down) * F64(window_height))
+}
+
+type Hue = dark | white | amber | red | green | other
+
+fn hue_at(tab: BrowserTab, x: Int, y: Int) -> Hue {
+  (across, down) = in_window(x, y)
+  color = tab.color_at(css("canvas"), across, down)
+  (r, g, b) = (Int(color.r), Int(color.g), Int(color.b))
+  if max(r, max(g, b)) < 120 { return :dark }
+  if min(r, min(g, b)) > 175 { return :white }
+  if r > 170 and r * 55 / 100 < g < r and b < 120 { return :amber }
+  if r > 170 and g < r / 2 { return :red }
+  if g > 170 and g > r + 50 { return :green }
+  :other
+}
+
+// Reads a line of tiles, as "#" for each that has this hue and "." for the others.
+fn scan(tab: BrowserTab, hue: Hue, left: Int, y: Int, width: Size) -> Text {
+  List.filled_by(width, k => if hue_at(tab, left + k, y) == hue { "#" } else { "." }).join("")
+}
+
+test "the board shows its headings, times and names in amber tiles" {
+  set_time_limit(3m)
+  tab = open_board()
+  draw(tab)
+
+  // These are the tops of the D and E of DEPARTURES, and the feet of 17:02's 1 and NETHER's N and
+  // E.
+  expect scan(tab, :amber, 47, 2, 8) == "##..###."
+  expect scan(tab, :amber, 5, board.row_end(0) - 1, 8) == ".######."
+  expect scan(tab, :amber, 47, board.row_end(1) - 1, 14) == "##...##.#####."
+}
+
+test "a browser with no GPU gets an apology" {
+  tab = open_tab("/")
+  expect tab.is_visible("We regret that this board needs WebGPU.")
+}

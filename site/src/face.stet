@@ -1,0 +1,18 @@
+// What a flap has printed on it: a color, and sometimes a tiny letter. Each face is packed into one
+// number, since a whole board of them goes to the GPU at every tick.
+import shading { Rgb, Rgba, sqrt }
+
+pub type Face = u32
+
+// A byte of a color's square root keeps the dark shades apart.
+pub fn of(color: Rgb) -> Face { color.map(sqrt).with_alpha(0).to_bytes() }
+
+pub fn color(face: Face) -> Rgb {
+  root = Rgba.from_bytes(face).rgb()
+  root * root
+}
+
+pub fn with_letter(face: Face, character: u8) -> Face { (face & 0xffffff) | (u32(character) << 24) }
+
+// This is 0 for a plain face.
+pub fn letter(face: Face) -> u8 { u8.wrap(face >> 24) }

@@ -1,0 +1,24 @@
+// Where the board hangs in the window.
+import shading { Camera2d, Vec2, clamp, vec2 }
+import ./board
+
+pub const board_size: Vec2 = vec2(F32(board.columns), F32(board.lines))
+
+// This much of the casing and the wall always shows on each side, in tiles.
+const surround: F32 = 3
+
+// The part of the world that a window shows, in tiles, where `aspect` is its width over its height.
+// Tiles stretch a little to fit, and the wall fills what's left.
+pub fn camera(aspect: F32) -> Camera2d {
+  needed = board_size + surround * 2
+  tile_aspect = clamp(aspect * needed.y / needed.x, 0.62, 1.08)
+  height = max(needed.y, needed.x * tile_aspect / aspect)
+  size = vec2(height * aspect / tile_aspect, height)
+  Camera2d { top_left: (board_size - size) / 2, size }
+}
+
+test "the whole board shows in any window" {
+  view = camera(F32(each(0.3, 1.0, 1.78, 4.0)))
+  expect view.top_left.x < -2.9 and view.top_left.y < -2.9
+  expect max(view.top_left.x, view.top_left.y) > -3.1
+}
