@@ -5,6 +5,7 @@ import graphics
 import ./display { Display }
 import ./world { World, ticks_a_second }
 
+const seed = 1
 const tick_seconds = 1.0 / F64(ticks_a_second)
 
 // A hidden tab gets no frames, and the world doesn't try to make up for them.
@@ -29,7 +30,7 @@ task find_gpu {
 task play {
   run while @has_gpu == true and @screen is some(canvas)
 
-  var world = World()
+  var world = World(seed)
   var display = Display(world.picture())
   var last_frame = await Window.next_frame(), unspent = tick_seconds / 4.0
   loop {

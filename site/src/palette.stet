@@ -12,3 +12,4 @@ pub const amber = plain(0xff9418)
 pub const orange = plain(0xff6616)
 pub const red = plain(0xff3526)
 pub const green = plain(0x62e887)
+pub const snow = plain(0xf2f7ff)

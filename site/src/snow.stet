@@ -4,8 +4,14 @@ import shading { Vec2 }
 import ./board { Column, Row, Tile, columns, tile_count }
 
 // A flake in the air. `velocity` is in tiles a tick, and `progress` is how far it has got toward
-// the next tile. It passes by whatever is above the line `lands_from`.
-pub data Flight { velocity: Vec2, lands_from: Int = 0, progress: Vec2 = Vec2.zero() }
+// the next tile. `weight` is the speed at which it would sink through still air. It passes by
+// whatever is above the line `lands_from`.
+pub data Flight {
+  velocity: Vec2,
+  weight: F32 = 0.7,
+  lands_from: Int = 0,
+  progress: Vec2 = Vec2.zero(),
+}
 
 // `grip` is how many tiles further a cornice could reach out from this flake.
 pub type Cell = air | flying(Flight) | lying(grip: Int)
@@ -33,6 +39,16 @@ pub fn Snow.at(self, tile: Tile) -> Cell { @cells[tile.index()] }
 pub fn Snow.has_flake(self, tile: Tile) -> Bool { @cells[tile.index()].has_flake() }
 
 pub fn Snow.is_lying(self, tile: Tile) -> Bool { @cells[tile.index()].is_lying() }
+
+// The tiles come line by line, from the top.
+pub fn Snow.tiles_where(self, is_wanted: fn(Cell) -> Bool) -> List<Tile> {
+  var tiles = List<Tile>()
+  for index, cell in @cells {
+    if is_wanted(cell) { tiles.push(Tile { x: index % columns, y: index / columns }) }
+  }
+
+  tiles
+}
 
 // Lets a flake in at the top of a column, if there's room.
 pub fn Snow.enter(edit self, x: Column, flight: Flight) {

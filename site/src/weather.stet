@@ -1,0 +1,41 @@
+// The storm: its wind, its squalls and lulls, and the snow that it lets in along the top.
+import math { tau }
+import shading { mix, sin, smoothstep, vec2 }
+import ./board { Tile, columns, row_count }
+import ./dice { Dice }
+import ./snow { Flight, Snow }
+
+// `wind` is in tiles a tick, toward the right. `squall` runs from 0 in a lull to 1 in a whiteout.
+// `swirl` is an angle that keeps the eddies moving.
+pub data Weather { wind: F32 = 0, squall: F32 = 0, swirl: F32 = 0 }
+
+pub fn Weather.at(tick: Int) -> Weather {
+  squall = smoothstep(-1, 1.4, wave(tick, 1900) + 0.5 * wave(tick, 710))
+  wind = (wave(tick, 1330) + 0.5 * wave(tick, 290)) * mix(0.07, 0.3, squall)
+  Weather { wind, squall, swirl: F32(tick % 62_832) / 50 }
+}
+
+fn wave(tick: Int, period: Int) -> F32 { sin(F32(tick % period) / F32(period) * tau) }
+
+// How fast the air at a tile moves to the right.
+pub fn Weather.wind_at(self, tile: Tile) -> F32 {
+  @wind + 0.13 * sin(F32(tile.y) * 0.11 + F32(tile.x) * 0.035 + @swirl)
+}
+
+pub fn Weather.let_snow_in(self, edit snow: Snow, edit dice: Dice) {
+  tries = (mix(2.5, 13, @squall * @squall) + dice.roll()).to_int_clamped()
+  for _ in 0..tries {
+    x = dice.below(columns)
+
+    // The snow comes in curtains, which wander across the board.
+    if dice.chance(0.6 + 0.4 * sin(F32(x) * 0.06 - @swirl * 0.5)) {
+      snow.enter(x, @new_flight(edit dice))
+    }
+  }
+}
+
+// The board has some depth, so a flake may get past several rows before one can catch it.
+fn Weather.new_flight(self, edit dice: Dice) -> Flight {
+  weight = dice.between(0.22, 0.45)
+  Flight { velocity: vec2(@wind, weight), weight, lands_from: board.row_top(dice.below(row_count)) }
+}
