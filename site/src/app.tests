@@ -46,21 +46,42 @@ fn hue_at(tab: BrowserTab, x: Int, y: Int) -> Hue {
   :other
 }
 
-// Reads a line of tiles, as "#" for each that has this hue and "." for the others.
+// Reads a line of tiles, as "#" for each that has this hue and "." for the others. It looks three
+// times, since a passing flake can hide a tile for a moment.
 fn scan(tab: BrowserTab, hue: Hue, left: Int, y: Int, width: Size) -> Text {
-  List.filled_by(width, k => if hue_at(tab, left + k, y) == hue { "#" } else { "." }).join("")
+  var seen = List.filled(width, false)
+  for _ in 0..3 {
+    wait(200ms)
+    draw(tab)
+    for k in 0..width { seen[k] = seen[k] or hue_at(tab, left + k, y) == hue }
+  }
+
+  seen.map(has_hue => if has_hue { "#" } else { "." }).join("")
 }
 
 test "the board shows its headings, times and names in amber tiles" {
   set_time_limit(3m)
   tab = open_board()
-  draw(tab)
 
   // These are the tops of the D and E of DEPARTURES, and the feet of 17:02's 1 and NETHER's N and
   // E.
   expect scan(tab, :amber, 47, 2, 8) == "##..###."
   expect scan(tab, :amber, 5, board.row_end(0) - 1, 8) == ".######."
   expect scan(tab, :amber, 47, board.row_end(1) - 1, 14) == "##...##.#####."
+}
+
+// The page's world has a fixed seed, so a twin of it says where the snow should be.
+test "drifts are white, and lie just where the world has them" {
+  set_time_limit(3m)
+  tab = open_board()
+  draw(tab)
+  var twin = World(seed)
+  for _ in 0..8 { twin.step() }
+
+  drift =
+    twin.snow.tiles_where(cell => cell.is_lying()).filter(tile => tile.y == board.letter_top(1) - 2)
+  expect drift.size > 20
+  for tile in drift { expect hue_at(tab, tile.x, tile.y) == :white }
 }
 
 test "a browser with no GPU gets an apology" {

@@ -12,6 +12,8 @@ pub fn color(face: Face) -> Rgb {
   root * root
 }
 
+pub fn mix(from: Face, to: Face, share: F32) -> Face { of(color(from).mix(color(to), share)) }
+
 pub fn with_letter(face: Face, character: u8) -> Face { (face & 0xffffff) | (u32(character) << 24) }
 
 // This is 0 for a plain face.

@@ -2,7 +2,7 @@ import ./helpers { put, tile }
 
 fn blow(edit snow: Snow, weather: Weather, ticks: Int) {
   var dice = Dice(1)
-  for _ in 0..ticks { step(edit snow, weather, edit dice) }
+  for _ in 0..ticks { step(edit snow, Ledges(), weather, edit dice) }
 }
 
 fn flakes(snow: Snow) -> List<Tile> { snow.tiles_where(cell => cell.has_flake()) }

@@ -1,5 +1,8 @@
 import shading { Vec2 }
 import ./board { Tile }
+import ./drifts
+import ./font { Label }
+import ./ledges { Ledges }
 import ./snow { Cell, Flight, Snow }
 
 pub fn tile(x: Int, y: Int) -> Tile { Tile.at(x, y) else panic("that's off the board") }
@@ -15,6 +18,12 @@ pub fn put(edit snow: Snow, at: Tile, state: Cell) {
 // Lays a block of snow whose lowest line is just above `floor`.
 pub fn heap(edit snow: Snow, left: Int, width: Int, floor: Int, depth: Int) {
   for y in floor - depth..floor {
-    for x in left..left + width { put(edit snow, tile(x, y), :lying(0)) }
+    for x in left..left + width { put(edit snow, tile(x, y), :lying(drifts.full_grip)) }
   }
+}
+
+pub fn ledges_under(text: Str, left: Int, top: Int) -> Ledges {
+  var ledges = Ledges()
+  ledges.follow([Label { text, font: :tall, left, top }])
+  ledges
 }

@@ -34,7 +34,7 @@ pub fn Snow.new() -> Snow {
   Snow { cells: List.filled(tile_count, Cell.air) }
 }
 
-pub fn Snow.at(self, tile: Tile) -> Cell { @cells[tile.index()] }
+pub fn Snow.at(self, tile: Tile) -> read Cell { @cells[tile.index()] }
 
 pub fn Snow.has_flake(self, tile: Tile) -> Bool { @cells[tile.index()].has_flake() }
 

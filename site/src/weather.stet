@@ -23,7 +23,7 @@ pub fn Weather.wind_at(self, tile: Tile) -> F32 {
 }
 
 pub fn Weather.let_snow_in(self, edit snow: Snow, edit dice: Dice) {
-  tries = (mix(2.5, 13, @squall * @squall) + dice.roll()).to_int_clamped()
+  tries = (mix(6, 17, @squall * @squall) + dice.roll()).to_int_clamped()
   for _ in 0..tries {
     x = dice.below(columns)
 
@@ -34,8 +34,9 @@ pub fn Weather.let_snow_in(self, edit snow: Snow, edit dice: Dice) {
   }
 }
 
-// The board has some depth, so a flake may get past several rows before one can catch it.
+// The board has some depth, so a flake may get past several rows, or all of them, uncaught.
 fn Weather.new_flight(self, edit dice: Dice) -> Flight {
   weight = dice.between(0.22, 0.45)
-  Flight { velocity: vec2(@wind, weight), weight, lands_from: board.row_top(dice.below(row_count)) }
+  lands_from = board.row_top(0) + dice.below(row_count + 3) * board.row_height
+  Flight { velocity: vec2(@wind, weight), weight, lands_from }
 }

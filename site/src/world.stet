@@ -1,6 +1,11 @@
 // Everything that happens inside the board, tick by tick, and the picture that it makes.
+import ./board { row_count }
 import ./dice { Dice }
+import ./drifts
 import ./falling
+import ./font { Label }
+import ./ledges { Ledges }
+import ./lettering
 import ./paint_rows
 import ./paint_snow
 import ./picture { Picture }
@@ -12,18 +17,37 @@ pub const ticks_a_second = 30
 
 pub type World {
   pub readonly timetable: Timetable = Timetable(),
-  snow: Snow = Snow(),
+  pub readonly snow: Snow = Snow(),
+  ledges: Ledges = Ledges(),
   dice: Dice,
   tick: Int = 0,
 }
 
-pub fn World.new(seed: u32) -> World { World { dice: Dice(seed) } }
+// There has just been a blizzard, so that every train begins under a drift.
+pub fn World.new(seed: u32) -> World {
+  var world = World { dice: Dice(seed) }
+  for _ in 0..110 { world.move_snow(Weather { squall: 2.5 }) }
+  for _ in 0..170 { world.move_snow(Weather { squall: 0.5 }) }
+  world
+}
 
 pub fn World.step(edit self) {
   @tick += 1
-  weather = Weather.at(@tick)
+  @move_snow(Weather.at(@tick))
+  for row in 0..row_count { _ = @timetable.step_row(row, @snow) }
+}
+
+fn World.move_snow(edit self, weather: Weather) {
+  @ledges.follow(@standing_labels())
   weather.let_snow_in(edit @snow, edit @dice)
-  falling.step(edit @snow, weather, edit @dice)
+  falling.step(edit @snow, @ledges, weather, edit @dice)
+  drifts.hold_or_drop(edit @snow, @ledges)
+}
+
+fn World.standing_labels(self) -> List<Label> {
+  var labels = List<Label>()
+  for row, train in @timetable.trains { labels.append(lettering.standing(train, row)) }
+  labels
 }
 
 pub fn World.picture(self) -> Picture {

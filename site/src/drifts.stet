@@ -1,0 +1,103 @@
+// How snow lies: where a flake comes to rest, how far a cornice can reach, and when it gives way.
+import shading { Vec2, vec2 }
+import ./board { Tile }
+import ./dice { Dice }
+import ./ledges { Ledges }
+import ./snow { Flight, Snow }
+
+// A flake on a ledge has this grip, and so does a stack on top of it. Each tile of overhang costs
+// one.
+pub const full_grip = 8
+
+// Once a drift is this deep, its weight starts to press it down over the faces of the letters.
+const sagging_depth = 4
+
+fn can_rest_on(snow: Snow, ledges: Ledges, tile: Tile?) -> Bool {
+  tile is some(under) and (snow.is_lying(under) or ledges.holds(under))
+}
+
+fn grip_of(snow: Snow, tile: Tile?) -> Int {
+  if tile is some(neighbor) and snow.at(neighbor) is :lying(grip) { grip } else { 0 }
+}
+
+// The grip that a flake would have at a tile. With none, it can't stay there.
+fn grip_at(snow: Snow, ledges: Ledges, tile: Tile) -> Int {
+  below = tile.shifted(0, 1) else return 0
+  from_below = if ledges.holds(below) { full_grip } else { grip_of(snow, below) }
+  if from_below == full_grip { return full_grip }
+
+  from_beside = max(grip_of(snow, tile.shifted(-1, 0)), grip_of(snow, tile.shifted(1, 0))) - 1
+  from_above = grip_of(snow, tile.shifted(0, -1)) - 2
+  max(from_below, max(from_beside, from_above))
+}
+
+// Passes grip from flake to flake, and drops those that have none left.
+pub fn hold_or_drop(edit snow: Snow, ledges: Ledges) {
+  for tile in reverse snow.tiles_where(cell => cell.is_lying()) {
+    grip = grip_at(snow, ledges, tile)
+    if grip == 0 {
+      snow.change(tile, :flying(Flight { velocity: Vec2.zero() }))
+    } else if grip != grip_of(snow, tile) {
+      snow.change(tile, :lying(grip))
+    }
+  }
+}
+
+// Returns false if there's nothing here to stop a falling flake.
+pub fn try_to_land(
+  edit snow: Snow,
+  ledges: Ledges,
+  tile: Tile,
+  flight: Flight,
+  edit dice: Dice,
+) -> Bool {
+  if can_rest_on(snow, ledges, tile.shifted(0, 1)) {
+    roll_or_lie(edit snow, ledges, tile, flight, edit dice)
+  } else if can_cling(snow, ledges, tile) and dice.chance(0.3) {
+    lie(edit snow, ledges, tile, edit dice)
+  } else {
+    return false
+  }
+
+  true
+}
+
+// A flake rolls if there's a way down close by, which keeps drifts smooth.
+fn roll_or_lie(edit snow: Snow, ledges: Ledges, tile: Tile, flight: Flight, edit dice: Dice) {
+  ahead = if flight.velocity.x > 0 { 1 } else { -1 }
+  reach = 1 + dice.below(3)
+  brink = find_brink(snow, ledges, tile, ahead, reach)
+    else find_brink(snow, ledges, tile, -ahead, reach)
+    else return lie(edit snow, ledges, tile, edit dice)
+
+  snow.swap(tile, brink)
+  snow.change(brink, :flying(Flight { ..flight, progress: vec2(0, 0.5) }))
+}
+
+// The nearest tile on one side that has nothing under it.
+fn find_brink(snow: Snow, ledges: Ledges, tile: Tile, side: Int, reach: Int) -> Tile? {
+  for distance in 1..=reach {
+    beside = try tile.shifted(side * distance, 0)
+    if snow.has_flake(beside) { return none }
+    if not can_rest_on(snow, ledges, beside.shifted(0, 1)) { return beside }
+  }
+
+  none
+}
+
+// A flake can stick to the steep side of a drift, which is how a cornice starts.
+fn can_cling(snow: Snow, ledges: Ledges, tile: Tile) -> Bool {
+  grip_at(snow, ledges, tile) >= full_grip - 3 and not can_rest_on(snow, ledges, tile.shifted(0, 2))
+}
+
+fn lie(edit snow: Snow, ledges: Ledges, tile: Tile, edit dice: Dice) {
+  snow.change(tile, :lying(grip_at(snow, ledges, tile)))
+
+  // Flakes are all alike, so moving the top one to the bottom lowers the whole stack.
+  var foot = tile
+  while snow.is_lying(foot) { foot = foot.shifted(0, 1) else return }
+  is_heavy = foot.y - tile.y >= sagging_depth
+  if is_heavy and dice.chance(0.36) and foot.shifted(0, 1) is some(under) and ledges.holds(under) {
+    snow.swap(tile, foot)
+  }
+}
