@@ -1,7 +1,7 @@
 // What each row says, and where. The snow lies on the same labels that the board shows.
 import ./board { Row, columns }
 import ./font { Font, Label }
-import ./train { Train, arriving_ticks, leaving_ticks }
+import ./train { Train, arriving_ticks, clatter_ticks, leaving_ticks }
 
 pub const margin = 6
 pub const name_left = 47
@@ -54,4 +54,12 @@ pub fn standing(train: Train, row: Row) -> List<Label> {
     :waiting => [time(train, row), name(train, row), delay(train, row)]
     :leaving(_) | :gone => []
   }
+}
+
+// A clatter runs along its row from left to right, at this many tiles a tick.
+pub const clatter_speed = columns / clatter_ticks
+
+// The column that a clatter has reached, or none if the row is quiet.
+pub fn clatter_front(train: Train) -> Int? {
+  if train.clatter == 0 { none } else { (clatter_ticks - train.clatter) * clatter_speed }
 }

@@ -1,13 +1,17 @@
 // Paints the board's headings and its trains.
+import shading
 import ./board { Row, row_count }
 import ./face { Face }
-import ./font { Label }
+import ./font { Label, Letter }
 import ./lettering
 import ./palette
 import ./picture { Picture }
 import ./train { Train }
 
 const heading_top = 2
+
+// Letters go on riffling until a clatter is this many tiles past them.
+const clatter_length = 55
 
 pub fn empty_board() -> Picture {
   var picture = Picture.filled(palette.blank)
@@ -25,13 +29,36 @@ pub fn empty_board() -> Picture {
 }
 
 pub fn paint_train(edit picture: Picture, train: Train, row: Row) {
-  is_leaving = train.stage is :leaving(_) | :gone
-  ink = if is_leaving { palette.green } else { palette.amber }
-  picture.write(lettering.time(train, row), ink)
-  picture.write(lettering.name(train, row), palette.amber)
-  if not is_leaving {
-    picture.write(lettering.delay(train, row), delay_ink(train.delay))
+  (time, name) = (lettering.time(train, row), lettering.name(train, row))
+  if train.stage is :leaving(_) | :gone {
+    picture.write(time, palette.green)
+    picture.write(name, palette.amber)
+    return
   }
+
+  front = lettering.clatter_front(train)
+  write_clattering(edit picture, time, palette.amber, front)
+  write_clattering(edit picture, lettering.delay(train, row), delay_ink(train.delay), front)
+  write_clattering(edit picture, name, palette.amber, front)
+}
+
+fn write_clattering(edit picture: Picture, label: Label, ink: Face, front: Int?) {
+  for letter in label.letters() {
+    if front is some(x) and x - clatter_length < letter.left <= x + lettering.clatter_speed {
+      write_riffling(edit picture, letter, ink, seed: x / 20 * board.columns + letter.left)
+    } else {
+      letter.each_tile(tile => picture.set(tile, ink))
+    }
+  }
+}
+
+// A riffling letter wears the top half of some other one.
+fn write_riffling(edit picture: Picture, letter: Letter, ink: Face, seed: Int) {
+  drum = if letter.character.is_digit() { "0123456789" } else { "ABCDEGHKOPRSTUXYZ" }
+  pick = (shading.random(seed) * F32(drum.size)).to_int_clamped(0, drum.size - 1)
+  (other, hinge) = (Letter { ..letter, character: drum[pick] }, letter.top + letter.font.height / 2)
+  other.each_tile(tile => if tile.y < hinge { picture.set(tile, palette.gleam) })
+  letter.each_tile(tile => if tile.y > hinge { picture.set(tile, ink) })
 }
 
 table delay_ink(minutes: Size) -> Face {

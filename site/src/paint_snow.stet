@@ -15,11 +15,11 @@ pub fn paint(edit picture: Picture, snow: Snow) {
   }
 }
 
-// A light flake with far to fall is at the back of the board, where it's dim and behind the
+// A fresh flake with far to fall is at the back of the board, where it's dim and behind the
 // letters.
 fn paint_flying(edit picture: Picture, tile: Tile, flight: Flight) {
   rows_to_go = (flight.lands_from - tile.y) / board.row_height
-  if flight.weight >= 0.5 or rows_to_go <= 0 {
+  if flight.is_powder or rows_to_go <= 0 {
     picture.set(tile, palette.snow)
   } else if palette.is_background(picture.at(tile)) {
     picture.set(tile, palette.distant_snow[min(rows_to_go, palette.distant_snow.size) - 1])

@@ -9,6 +9,7 @@ pub const strip = plain(0x15151b)
 pub const rule = plain(0x47301a)
 pub const heading = plain(0xb87a2c)
 pub const amber = plain(0xff9418)
+pub const gleam = plain(0xffd870)
 pub const orange = plain(0xff6616)
 pub const red = plain(0xff3526)
 pub const green = plain(0x62e887)

@@ -5,11 +5,12 @@ import ./board { Column, Row, Tile, columns, tile_count }
 
 // A flake in the air. `velocity` is in tiles a tick, and `progress` is how far it has got toward
 // the next tile. `weight` is the speed at which it would sink through still air. It passes by
-// whatever is above the line `lands_from`.
+// whatever is above the line `lands_from`. Powder is snow that has been knocked off a drift.
 pub data Flight {
   velocity: Vec2,
   weight: F32 = 0.7,
   lands_from: Int = 0,
+  is_powder: Bool = false,
   progress: Vec2 = Vec2.zero(),
 }
 

@@ -1,7 +1,7 @@
 // The storm: its wind, its squalls and lulls, and the snow that it lets in along the top.
 import math { tau }
 import shading { mix, sin, smoothstep, vec2 }
-import ./board { Tile, columns, row_count }
+import ./board { Row, Tile, columns, row_count }
 import ./dice { Dice }
 import ./snow { Flight, Snow }
 
@@ -23,7 +23,7 @@ pub fn Weather.wind_at(self, tile: Tile) -> F32 {
 }
 
 pub fn Weather.let_snow_in(self, edit snow: Snow, edit dice: Dice) {
-  tries = (mix(6, 17, @squall * @squall) + dice.roll()).to_int_clamped()
+  tries = (mix(6, 15, @squall * @squall) + dice.roll()).to_int_clamped()
   for _ in 0..tries {
     x = dice.below(columns)
 
@@ -36,7 +36,8 @@ pub fn Weather.let_snow_in(self, edit snow: Snow, edit dice: Dice) {
 
 // The board has some depth, so a flake may get past several rows, or all of them, uncaught.
 fn Weather.new_flight(self, edit dice: Dice) -> Flight {
-  weight = dice.between(0.22, 0.45)
-  lands_from = board.row_top(0) + dice.below(row_count + 3) * board.row_height
+  weight = dice.between(0.22, 0.42) * (1 + 0.7 * @squall)
+  row = Row.of(dice.below(row_count + 2))
+  lands_from = if row is some(catcher) { Int(board.row_top(catcher)) } else { 2 * board.lines }
   Flight { velocity: vec2(@wind, weight), weight, lands_from }
 }

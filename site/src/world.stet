@@ -1,5 +1,5 @@
 // Everything that happens inside the board, tick by tick, and the picture that it makes.
-import ./board { row_count }
+import ./board { Row, row_count }
 import ./dice { Dice }
 import ./drifts
 import ./falling
@@ -9,6 +9,7 @@ import ./lettering
 import ./paint_rows
 import ./paint_snow
 import ./picture { Picture }
+import ./slides { Slides }
 import ./snow { Snow }
 import ./timetable { Timetable }
 import ./weather { Weather }
@@ -19,6 +20,7 @@ pub type World {
   pub readonly timetable: Timetable = Timetable(),
   pub readonly snow: Snow = Snow(),
   ledges: Ledges = Ledges(),
+  slides: Slides = Slides(),
   dice: Dice,
   tick: Int = 0,
 }
@@ -26,15 +28,23 @@ pub type World {
 // There has just been a blizzard, so that every train begins under a drift.
 pub fn World.new(seed: u32) -> World {
   var world = World { dice: Dice(seed) }
-  for _ in 0..110 { world.move_snow(Weather { squall: 2.5 }) }
-  for _ in 0..170 { world.move_snow(Weather { squall: 0.5 }) }
+  for _ in 0..120 { world.move_snow(Weather { squall: 2.5 }) }
+  for _ in 0..220 { world.move_snow(Weather { squall: 0.4 }) }
   world
 }
 
 pub fn World.step(edit self) {
   @tick += 1
   @move_snow(Weather.at(@tick))
-  for row in 0..row_count { _ = @timetable.step_row(row, @snow) }
+  _ = @slides.step(edit @snow, @ledges, edit @dice)
+  for row in 0..row_count { @run_train(row) }
+}
+
+fn World.run_train(edit self, row: Row) {
+  _ = @timetable.step_row(row, @snow)
+  if lettering.clatter_front(@timetable.trains[row]) is some(front) {
+    for x in front..front + lettering.clatter_speed { @slides.shake(@snow, row, x, edit @dice) }
+  }
 }
 
 fn World.move_snow(edit self, weather: Weather) {
