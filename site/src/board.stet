@@ -1,5 +1,6 @@
 // The board's geometry. It's a grid of tiles, in columns and lines. A row is the band of lines that
 // belongs to one train: its lettering, and the space above that where its drift lies.
+import shading { Vec2, vec2 }
 
 pub const columns = 216
 pub const lines = 122
@@ -21,10 +22,18 @@ pub data Tile { x: Column, y: Line }
 // This is none for a place that's off the board.
 pub fn Tile.at(x: Int, y: Int) -> Tile? { Tile { x: try Column.of(x), y: try Line.of(y) } }
 
+pub fn Tile.nearest(place: Vec2) -> Tile? {
+  Tile.at(place.x.round().to_int_clamped(), place.y.round().to_int_clamped())
+}
+
+pub fn Tile.place(self) -> Vec2 { vec2(F32(@x), F32(@y)) }
+
 pub fn Tile.shifted(self, right: Int, down: Int) -> Tile? { Tile.at(@x + right, @y + down) }
 
 // Where the tile comes in a list of them all, line by line.
 pub fn Tile.index(self) -> TileIndex { @y * columns + @x }
+
+pub fn Tile.from_index(index: TileIndex) -> Tile { Tile { x: index % columns, y: index / columns } }
 
 pub fn Tile.is_on_edge(self) -> Bool { @x == 0 or @x == columns - 1 or @y == 0 or @y == lines - 1 }
 

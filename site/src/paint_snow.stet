@@ -15,14 +15,14 @@ pub fn paint(edit picture: Picture, snow: Snow) {
   }
 }
 
-// A fresh flake with far to fall is at the back of the board, where it's dim and behind the
-// letters.
+// Powder flies in front of the letters. Fresh snow falls behind them, and is dimmer the more rows
+// it has yet to pass.
 fn paint_flying(edit picture: Picture, tile: Tile, flight: Flight) {
-  rows_to_go = (flight.lands_from - tile.y) / board.row_height
-  if flight.is_powder or rows_to_go <= 0 {
-    picture.set(tile, palette.snow)
+  if flight.is_powder {
+    picture.set(tile, palette.powder)
   } else if palette.is_background(picture.at(tile)) {
-    picture.set(tile, palette.distant_snow[min(rows_to_go, palette.distant_snow.size) - 1])
+    rows_to_go = (flight.lands_from - tile.y) / board.row_height
+    picture.set(tile, palette.fresh_snow[rows_to_go.clamp(0, palette.fresh_snow.size - 1)])
   }
 }
 

@@ -27,7 +27,7 @@ pub fn Slides.shake(edit self, snow: Snow, row: Row, x: Int, edit dice: Dice) {
 
   surface = stack.first() else return
   if dice.chance(F32(stack.size - safe_depth) * 0.012) {
-    @crack(surface, dice.between(3, 7) * F32(stack.size))
+    @crack(surface, dice.between(4, 10) * F32(stack.size))
   } else if dice.chance(0.22) {
     @crack(surface, 0)
   }
@@ -63,6 +63,6 @@ fn is_frozen_on(ledges: Ledges, tile: Tile) -> Bool {
 pub fn throw(edit snow: Snow, tile: Tile, velocity: Vec2, edit dice: Dice) {
   var lands_from = if board.row_at(tile.y) is some(row) { Int(board.row_end(row)) } else { 0 }
   while lands_from < board.lines and dice.chance(0.4) { lands_from += board.row_height }
-  weight = dice.between(0.5, 1.1)
+  weight = dice.between(0.45, 1)
   snow.change(tile, :flying(Flight { velocity, weight, lands_from, is_powder: true }))
 }

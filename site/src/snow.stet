@@ -45,7 +45,7 @@ pub fn Snow.is_lying(self, tile: Tile) -> Bool { @cells[tile.index()].is_lying()
 pub fn Snow.tiles_where(self, is_wanted: fn(Cell) -> Bool) -> List<Tile> {
   var tiles = List<Tile>()
   for index, cell in @cells {
-    if is_wanted(cell) { tiles.push(Tile { x: index % columns, y: index / columns }) }
+    if is_wanted(cell) { tiles.push(Tile.from_index(index)) }
   }
 
   tiles

@@ -23,7 +23,7 @@ pub fn Weather.wind_at(self, tile: Tile) -> F32 {
 }
 
 pub fn Weather.let_snow_in(self, edit snow: Snow, edit dice: Dice) {
-  tries = (mix(6, 15, @squall * @squall) + dice.roll()).to_int_clamped()
+  tries = (mix(6, 14, @squall * @squall) + dice.roll()).to_int_clamped()
   for _ in 0..tries {
     x = dice.below(columns)
 

@@ -9,8 +9,10 @@ import ./lettering
 import ./paint_rows
 import ./paint_snow
 import ./picture { Picture }
+import ./powder { Powder }
 import ./slides { Slides }
 import ./snow { Snow }
+import ./strays { Stray }
 import ./timetable { Timetable }
 import ./weather { Weather }
 
@@ -21,6 +23,8 @@ pub type World {
   pub readonly snow: Snow = Snow(),
   ledges: Ledges = Ledges(),
   slides: Slides = Slides(),
+  powder: Powder = Powder(),
+  strays: List<Stray> = [],
   dice: Dice,
   tick: Int = 0,
 }
@@ -36,8 +40,19 @@ pub fn World.new(seed: u32) -> World {
 pub fn World.step(edit self) {
   @tick += 1
   @move_snow(Weather.at(@tick))
-  _ = @slides.step(edit @snow, @ledges, edit @dice)
+  @run_slides()
   for row in 0..row_count { @run_train(row) }
+}
+
+fn World.run_slides(edit self) {
+  for tile in @slides.step(edit @snow, @ledges, edit @dice) {
+    if @dice.chance(0.013) and board.row_at(tile.y) is some(row) {
+      @strays.push(Stray.shaken_from(@timetable.trains[row].service.destination, tile, edit @dice))
+    }
+  }
+
+  strays.tumble(edit @strays)
+  @powder.step(@snow)
 }
 
 fn World.run_train(edit self, row: Row) {
@@ -64,5 +79,7 @@ pub fn World.picture(self) -> Picture {
   var picture = paint_rows.empty_board()
   for row, train in @timetable.trains { paint_rows.paint_train(edit picture, train, row) }
   paint_snow.paint(edit picture, @snow)
+  @powder.paint(edit picture, @tick)
+  for stray in @strays { stray.paint(edit picture) }
   picture
 }
