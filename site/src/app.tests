@@ -84,6 +84,22 @@ test "drifts are white, and lie just where the world has them" {
   for tile in drift { expect hue_at(tab, tile.x, tile.y) == :white }
 }
 
+fn point_at(tab: BrowserTab, x: Int, y: Int) {
+  (across, down) = in_window(x, y)
+  tab.point_at(css("canvas"), across, down)
+}
+
+test "the mitten is drawn in red tiles under the pointer" {
+  set_time_limit(3m)
+  tab = open_board()
+  point_at(tab, 170, 60)
+  tab.pointer_down()
+  wait(300ms)
+  draw(tab)
+  expect hue_at(tab, 170, 61) == :red and hue_at(tab, 164, 58) == :red
+  expect hue_at(tab, 170, 65) == :white and hue_at(tab, 161, 58) != :red
+}
+
 test "a browser with no GPU gets an apology" {
   tab = open_tab("/")
   expect tab.is_visible("We regret that this board needs WebGPU.")

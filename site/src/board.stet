@@ -37,6 +37,18 @@ pub fn Tile.from_index(index: TileIndex) -> Tile { Tile { x: index % columns, y:
 
 pub fn Tile.is_on_edge(self) -> Bool { @x == 0 or @x == columns - 1 or @y == 0 or @y == lines - 1 }
 
+// The tiles of the board that are within so many columns and lines of a place.
+pub fn tiles_around(center: Vec2, across: Int, down: Int) -> List<Tile> {
+  var tiles = List<Tile>()
+  for y in -down..=down {
+    for x in -across..=across {
+      if Tile.nearest(center + vec2(F32(x), F32(y))) is some(tile) { tiles.push(tile) }
+    }
+  }
+
+  tiles
+}
+
 pub fn row_top(row: Row) -> Line { header_height + row * row_height }
 
 // The first line below the row.

@@ -17,6 +17,13 @@ pub fn camera(aspect: F32) -> Camera2d {
   Camera2d { top_left: (board_size - size) / 2, size }
 }
 
+// The place on the board that's under a point of the window.
+pub fn place_of(point: Vec2, window_size: Vec2) -> Vec2 {
+  size = window_size.max(vec2(1, 1))
+  view = camera(size.x / size.y)
+  view.top_left + point / size * view.size - 0.5
+}
+
 test "the whole board shows in any window" {
   view = camera(F32(each(0.3, 1.0, 1.78, 4.0)))
   expect view.top_left.x < -2.9 and view.top_left.y < -2.9

@@ -3,6 +3,7 @@ import shading
 import ./board { Row, row_count }
 import ./face { Face }
 import ./font { Label, Letter }
+import ./ledges { Ledges }
 import ./lettering
 import ./palette
 import ./picture { Picture }
@@ -28,7 +29,7 @@ pub fn empty_board() -> Picture {
   picture
 }
 
-pub fn paint_train(edit picture: Picture, train: Train, row: Row) {
+pub fn paint_train(edit picture: Picture, train: Train, row: Row, ledges: Ledges) {
   (time, name) = (lettering.time(train, row), lettering.name(train, row))
   if train.stage is :leaving(_) | :gone {
     picture.write(time, palette.green)
@@ -37,17 +38,20 @@ pub fn paint_train(edit picture: Picture, train: Train, row: Row) {
   }
 
   front = lettering.clatter_front(train)
-  write_clattering(edit picture, time, palette.amber, front)
-  write_clattering(edit picture, lettering.delay(train, row), delay_ink(train.delay), front)
-  write_clattering(edit picture, name, palette.amber, front)
+  write_clattering(edit picture, time, palette.amber, front, ledges)
+  write_clattering(edit picture, lettering.delay(train, row), delay_ink(train.delay), front, ledges)
+  write_clattering(edit picture, name, palette.amber, front, ledges)
 }
 
-fn write_clattering(edit picture: Picture, label: Label, ink: Face, front: Int?) {
+// Letters riffle just behind the front of a clatter, and gleam where they've been brushed.
+fn write_clattering(edit picture: Picture, label: Label, ink: Face, front: Int?, ledges: Ledges) {
   for letter in label.letters() {
     if front is some(x) and x - clatter_length < letter.left <= x + lettering.clatter_speed {
       write_riffling(edit picture, letter, ink, seed: x / 20 * board.columns + letter.left)
     } else {
-      letter.each_tile(tile => picture.set(tile, ink))
+      letter.each_tile(
+        tile => picture.set(tile, if ledges.is_warm(tile) { palette.gleam } else { ink })
+      )
     }
   }
 }

@@ -6,8 +6,10 @@ import ./falling
 import ./font { Label }
 import ./ledges { Ledges }
 import ./lettering
+import ./mitten { Hand, Mitten }
 import ./paint_rows
 import ./paint_snow
+import ./palette
 import ./picture { Picture }
 import ./powder { Powder }
 import ./slides { Slides }
@@ -25,6 +27,7 @@ pub type World {
   slides: Slides = Slides(),
   powder: Powder = Powder(),
   strays: List<Stray> = [],
+  mitten: Mitten = Mitten(),
   dice: Dice,
   tick: Int = 0,
 }
@@ -37,8 +40,12 @@ pub fn World.new(seed: u32) -> World {
   world
 }
 
+pub fn World.move_hand(edit self, hand: Hand) { @mitten.move(hand) }
+
 pub fn World.step(edit self) {
   @tick += 1
+  @ledges.cool()
+  @mitten.step(edit @snow, edit @ledges, edit @slides, edit @dice)
   @move_snow(Weather.at(@tick))
   @run_slides()
   for row in 0..row_count { @run_train(row) }
@@ -56,7 +63,8 @@ fn World.run_slides(edit self) {
 }
 
 fn World.run_train(edit self, row: Row) {
-  _ = @timetable.step_row(row, @snow)
+  // A train takes its row's warmth with it, so the next one comes in cold.
+  if @timetable.step_row(row, @snow) == :departed { @ledges.chill_row(row) }
   if lettering.clatter_front(@timetable.trains[row]) is some(front) {
     for x in front..front + lettering.clatter_speed { @slides.shake(@snow, row, x, edit @dice) }
   }
@@ -77,9 +85,10 @@ fn World.standing_labels(self) -> List<Label> {
 
 pub fn World.picture(self) -> Picture {
   var picture = paint_rows.empty_board()
-  for row, train in @timetable.trains { paint_rows.paint_train(edit picture, train, row) }
+  for row, train in @timetable.trains { paint_rows.paint_train(edit picture, train, row, @ledges) }
   paint_snow.paint(edit picture, @snow)
   @powder.paint(edit picture, @tick)
   for stray in @strays { stray.paint(edit picture) }
+  @mitten.paint(edit picture, palette.red_wool)
   picture
 }

@@ -1,3 +1,4 @@
+import shading { vec2 }
 import ./helpers { heap }
 
 fn run(edit world: World, ticks: Int) {
@@ -31,4 +32,38 @@ test "a drift delays its train, whose clatter hands the delay down to the next" 
 test "every train begins under a drift" {
   world = World(1)
   for row in 0..row_count { expect world.snow.load_on(row) > 150 }
+}
+
+// Drags the mitten along a row, `lower` tiles below the tops of its letters.
+fn sweep(edit world: World, row: Row, tiles_a_tick: Int, lower: Int = 0) {
+  for step in 0..=board.columns / tiles_a_tick {
+    world.move_hand(:pressing(vec2(F32(step * tiles_a_tick), F32(board.letter_top(row) + lower))))
+    world.step()
+  }
+
+  world.move_hand(:away)
+  run(edit world, 10)
+}
+
+test "one sweep frees a train in the thick of the storm, and no other" {
+  set_time_limit(2m)
+  stormy = World(1)
+  for (row, tiles_a_tick, lower) in [
+    (0, 1, 0), (1, 3, 4), (2, 8, 2), (3, 27, 0), (4, 3, -5), (5, 4, 3),
+  ] {
+    var world = copy stormy
+    sweep(edit world, row, tiles_a_tick, lower: lower)
+    for other, train in world.timetable.trains {
+      expect (train.stage is not :waiting) == (other == row)
+    }
+  }
+}
+
+test "what's swept off one row makes the next one later" {
+  var swept = dusted_world()
+  heap(edit swept.snow, 47, 95, board.letter_top(2), 4)
+  var left_alone = copy swept
+  sweep(edit swept, 2, 2)
+  run(edit left_alone, swept.tick)
+  expect swept.snow.load_on(3) > left_alone.snow.load_on(3) + 40
 }

@@ -1,0 +1,112 @@
+// A mitten, which ploughs snow when it's dragged slowly, flings it when it's dragged fast, and
+// starts a slide when it pats a drift. It only ever moves snow somewhere else.
+import shading { Vec2, vec2 }
+import ./board { Tile }
+import ./dice { Dice }
+import ./face { Face }
+import ./ledges { Ledges }
+import ./picture { Picture }
+import ./slides { Slides }
+import ./snow { Flight, Snow }
+import ./wool
+
+// Places are in tiles, and may be off the board.
+pub type Hand = away | over(Vec2) | pressing(Vec2)
+
+// These are in tiles a tick.
+const flinging_speed: F32 = 2
+const fastest_fling: F32 = 3
+
+// A press that moves no more tiles than this is a pat.
+const longest_pat: F32 = 3
+
+// `moves` are those that the hand has made since the last tick, and `stroke` is how far it has gone
+// since it pressed.
+pub type Mitten { pub readonly hand: Hand = :away, moves: List<Hand> = [], stroke: F32 = 0 }
+
+pub fn Mitten.new() -> Mitten { Mitten {} }
+
+pub fn Mitten.move(edit self, hand: Hand) { @moves.push(hand) }
+
+pub fn Mitten.step(
+  edit self,
+  edit snow: Snow,
+  edit ledges: Ledges,
+  edit cracks: Slides,
+  edit dice: Dice,
+) {
+  if @moves.is_empty() { @moves.push(@hand) }
+  moves = replace(edit @moves, [])
+  for next in moves {
+    match (@hand, next) {
+      (:pressing(from), :pressing(to)) => {
+        @stroke += (to - from).length()
+        velocity = (to - from) * F32(moves.size)
+        for center in places_between(from, to) {
+          press(edit snow, edit ledges, center, velocity, edit dice)
+        }
+      }
+      (:pressing(center), _) if @stroke <= longest_pat => pat(edit cracks, center)
+      else => @stroke = 0
+    }
+
+    @hand = next
+  }
+}
+
+// They're close enough together that even the fastest stroke misses nothing.
+fn places_between(from: Vec2, to: Vec2) -> List<Vec2> {
+  steps = ((to - from).length() / 2).ceil().to_int_clamped(1, 1000)
+  List.filled_by(steps + 1, k => from.mix(to, F32(k) / F32(steps)))
+}
+
+fn pat(edit cracks: Slides, center: Vec2) {
+  for tile in board.tiles_around(center, 9, 9) { cracks.crack(tile, 45) }
+}
+
+fn press(edit snow: Snow, edit ledges: Ledges, center: Vec2, velocity: Vec2, edit dice: Dice) {
+  wool.each_stitch(center, (tile, _) => {
+    ledges.warm(tile)
+    if snow.has_flake(tile) {
+      outside = way_out(snow, center, tile, velocity, edit dice) else tile
+      snow.swap(tile, outside)
+      launch(edit snow, outside, velocity, edit dice)
+    }
+  })
+}
+
+// The first free tile ahead of the mitten, or none if the edge of the board comes first.
+fn way_out(snow: Snow, center: Vec2, start: Tile, velocity: Vec2, edit dice: Dice) -> Tile? {
+  scatter = vec2(dice.between(-0.4, 0.4), dice.between(-0.7, 0.2))
+  heading =
+    try (velocity.normalize_or_zero() + (start.place() - center) * 0.04 + scatter).normalize()
+  var place = start.place()
+  loop {
+    place += heading
+    tile = try Tile.nearest(place)
+    if not snow.has_flake(tile) and wool.stitch_at(center, tile) is none { return tile }
+  }
+}
+
+fn launch(edit snow: Snow, tile: Tile, velocity: Vec2, edit dice: Dice) {
+  speed = velocity.length()
+  if speed < flinging_speed {
+    return snow.change(tile, :flying(Flight { velocity: vec2(0, 0.5) }))
+  }
+
+  along = velocity * (min(speed, fastest_fling) / speed * dice.between(0.3, 1.1))
+  slides.throw(edit snow, tile, along + vec2(0, dice.between(-1, 0.5)), edit dice)
+}
+
+// `yarns` has a face for each kind of stitch. A mitten that only hovers is faint.
+pub fn Mitten.paint(self, edit picture: Picture, yarns: [Face]) {
+  (center, strength) = match @hand {
+    :away => return
+    :over(place) => (place, F32(0.55))
+    :pressing(place) => (place, F32(1))
+  }
+
+  wool.each_stitch(center, (tile, stitch) => {
+    picture.set(tile, face.mix(picture.at(tile), yarns[Int(stitch)], strength))
+  })
+}

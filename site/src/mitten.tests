@@ -1,0 +1,80 @@
+import ./drifts
+import ./falling
+import ./helpers { heap, ledges_under, tile }
+import ./weather { Weather }
+
+// A drift that's six deep lies on the third row, from column 50 to column 146.
+type Bench {
+  snow: Snow,
+  ledges: Ledges,
+  mitten: Mitten = Mitten(),
+  cracks: Slides = Slides(),
+  dice: Dice = Dice(1),
+}
+
+const top = board.letter_top(2)
+
+fn Bench.new() -> Bench {
+  var snow = Snow()
+  heap(edit snow, 50, 97, top, 6)
+  Bench { snow, ledges: ledges_under("HHHHHHHHHHHHHH", 50, top) }
+}
+
+fn Bench.tick(edit self, moves: [Hand]) {
+  for hand in moves { @mitten.move(hand) }
+  @mitten.step(edit @snow, edit @ledges, edit @cracks, edit @dice)
+  _ = @cracks.step(edit @snow, @ledges, edit @dice)
+  falling.step(edit @snow, @ledges, Weather {}, edit @dice)
+  drifts.hold_or_drop(edit @snow, @ledges)
+}
+
+fn Bench.lying_between(self, left: Int, right: Int) -> Int {
+  @snow.tiles_where(cell => cell.is_lying()).count(flake => left <= flake.x < right)
+}
+
+fn at(x: Int, below_top: Int = 0) -> Vec2 { vec2(F32(x), F32(top + below_top)) }
+
+test "a hand that only hovers moves nothing" {
+  var bench = Bench()
+  for x in 30..160 { bench.tick([:over(at(x))]) }
+  expect bench.snow.load_on(2) == 97 * 6
+}
+
+test "a slow drag ploughs the snow into a heap ahead" {
+  var bench = Bench()
+  for x in 35..80 { bench.tick([:pressing(at(x))]) }
+
+  // The mitten now covers columns 72 to 85, and the heap may curl over its tip.
+  expect bench.lying_between(0, 72) == 0 and bench.lying_between(85, 100) > 15 * 6 + 40
+}
+
+test "a stroke that's over within one tick still clears all that it passed" {
+  var bench = Bench()
+  bench.tick([:pressing(at(30)), :pressing(at(170)), :away])
+  expect bench.snow.load_on(2) == 0
+}
+
+test "a pat starts a slide that runs well past the mitten" {
+  var bench = Bench()
+  bench.tick([:pressing(at(100)), :over(at(100))])
+  for _ in 0..40 { bench.tick([]) }
+  expect bench.lying_between(65, 85) == 20
+}
+
+test "pushing up from below carves an arch, whose roof stays up" {
+  var bench = Bench()
+  for below in reverse 5..20 { bench.tick([:pressing(at(100, below))]) }
+  for _ in 0..40 { bench.tick([:away]) }
+  expect bench.snow.is_lying(tile(101, top - 5)) and not bench.snow.has_flake(tile(101, top - 2))
+}
+
+test "no stroke loses a flake, even one that runs off the board" (path: List<(u8, u8, Bool)>) {
+  var bench = Bench()
+  for (x, y, is_pressed) in path {
+    place = vec2(F32(x) - 20, F32(y) - 60)
+    bench.mitten.move(if is_pressed { :pressing(place) } else { :over(place) })
+  }
+
+  bench.mitten.step(edit bench.snow, edit bench.ledges, edit bench.cracks, edit bench.dice)
+  expect bench.snow.tiles_where(cell => cell.has_flake()).size == 97 * 6
+}
