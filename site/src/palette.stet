@@ -14,7 +14,8 @@ pub const amber = plain(0xff9418)
 pub const gleam = plain(0xffbf5e)
 pub const orange = plain(0xff6616)
 pub const red = plain(0xff3526)
-pub const green = plain(0x62e887)
+pub const ice = plain(0x3cc4ff)
+pub const green = plain(0x38d868)
 pub const powder = plain(0xf2f7ff)
 
 pub const fresh_snow = shades([0xdfe8f8, 0x8798b8, 0x56668a, 0x394662])

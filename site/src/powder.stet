@@ -8,8 +8,9 @@ import ./picture { Picture }
 import ./snow { Snow }
 
 // Each tile's `stir` is 0 at rest, and reaches about 1 in the thick of a cloud.
-pub type Powder { stir: List<F32>, spare: List<F32> }
-  where stir.size == tile_count and spare.size == tile_count
+pub type Powder { stir: Stirs, spare: Stirs }
+
+type Stirs = List<F32> where it.size == tile_count
 
 pub fn Powder.new() -> Powder {
   calm = List.filled(tile_count, F32(0))
@@ -21,6 +22,7 @@ pub fn Powder.step(edit self, snow: Snow) {
     if cell is :flying(flight) and flight.is_powder { @stir[index] += 0.26 }
   }
 
+  // The cloud spreads, and fades because the five shares come to a little less than 1.
   for y in 1..board.lines - 1 {
     for index in y * columns + 1..(y + 1) * columns - 1 {
       around = @stir[index - 1] + @stir[index + 1] + @stir[index - columns] + @stir[index + columns]
@@ -28,7 +30,7 @@ pub fn Powder.step(edit self, snow: Snow) {
     }
   }
 
-  @stir = @spare
+  swap(edit @stir, edit @spare)
 }
 
 // A few of the stirred tiles overshoot, and show a letter.

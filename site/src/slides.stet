@@ -55,7 +55,7 @@ fn Slides.spread(edit self, crack: Crack, edit dice: Dice) {
 }
 
 // The layer that touches the top of a letter can't be shaken off. That takes a mitten.
-fn is_frozen_on(ledges: Ledges, tile: Tile) -> Bool {
+pub fn is_frozen_on(ledges: Ledges, tile: Tile) -> Bool {
   not ledges.holds(tile) and tile.shifted(0, 1) is some(below) and ledges.holds(below)
 }
 

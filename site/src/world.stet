@@ -13,7 +13,9 @@ import ./palette
 import ./picture { Picture }
 import ./powder { Powder }
 import ./slides { Slides }
+import ./slipstream
 import ./snow { Snow }
+import ./stragglers
 import ./strays { Stray }
 import ./timetable { Timetable }
 import ./weather { Weather }
@@ -65,7 +67,12 @@ fn World.run_slides(edit self) {
 fn World.run_train(edit self, row: Row) {
   // A train takes its row's warmth with it, so the next one comes in cold.
   if @timetable.step_row(row, @snow) == :departed { @ledges.chill_row(row) }
-  if lettering.clatter_front(@timetable.trains[row]) is some(front) {
+  train = @timetable.trains[row]
+  if train.stage is :leaving(ticks) and ticks > 15 {
+    slipstream.blow(edit @snow, @ledges, lettering.name(train, row), edit @dice)
+  }
+
+  if lettering.clatter_front(train) is some(front) {
     for x in front..front + lettering.clatter_speed { @slides.shake(@snow, row, x, edit @dice) }
   }
 }
@@ -88,6 +95,10 @@ pub fn World.picture(self) -> Picture {
   for row, train in @timetable.trains { paint_rows.paint_train(edit picture, train, row, @ledges) }
   paint_snow.paint(edit picture, @snow)
   @powder.paint(edit picture, @tick)
+  for row, train in @timetable.trains {
+    if train.stage is :waiting { stragglers.point_out(edit picture, @snow, row, @tick) }
+  }
+
   for stray in @strays { stray.paint(edit picture) }
   @mitten.paint(edit picture, palette.red_wool)
   picture

@@ -67,3 +67,14 @@ test "what's swept off one row makes the next one later" {
   run(edit left_alone, swept.tick)
   expect swept.snow.load_on(3) > left_alone.snow.load_on(3) + 40
 }
+
+test "a departing name trails a plume of real snow" {
+  var world = World(1)
+  sweep(edit world, 2, 4)
+  while world.timetable.trains[2].stage is :leaving(ticks) and ticks < 90 { world.step() }
+
+  tail = lettering.name(world.timetable.trains[2], 2).left
+  powder = world.snow.tiles_where(cell => cell is :flying(flight) and flight.is_powder)
+  expect tail == 150
+  expect powder.count(flake => tail - 45 < flake.x < tail and board.row_at(flake.y) == 2) > 60
+}
