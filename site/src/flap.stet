@@ -6,6 +6,7 @@ import ./face { Face }
 import ./font { Font }
 
 const turns_a_second: F32 = 15
+const hurried_turns_a_second: F32 = 44
 
 // A lettered flap is stiff, so that it's seen half turned.
 const lettered_turns_a_second: F32 = 5
@@ -13,12 +14,17 @@ const lettered_turns_a_second: F32 = 5
 // `turn` runs from 0 to 1 as the tile changes from one face to the other.
 pub data Flap { from: Face, to: Face, turn: F32 = 1 }
 
-// A flap finishes each turn before it starts the next.
+// A flap finishes each turn before it starts the next, unless it's hurried.
 pub fn Flap.turn_toward(edit self, wanted: Face, seconds: F32) {
-  if @turn >= 1 and wanted != @to { self = Flap { from: @to, to: wanted, turn: 0 } }
-  is_lettered = face.letter(@from) != 0 or face.letter(@to) != 0
-  speed = if is_lettered { lettered_turns_a_second } else { turns_a_second }
-  @turn = min(@turn + speed * seconds, 1)
+  is_ready = @turn >= 1 or face.is_hurried(wanted)
+  if is_ready and wanted != @to { self = Flap { from: @to, to: wanted, turn: 0 } }
+  @turn = min(@turn + @speed() * seconds, 1)
+}
+
+fn Flap.speed(self) -> F32 {
+  if face.is_hurried(@from) or face.is_hurried(@to) { return hurried_turns_a_second }
+  if face.letter(@from) != 0 or face.letter(@to) != 0 { return lettered_turns_a_second }
+  turns_a_second
 }
 
 pub fn Flap.mean_color(self) -> Rgb { face.color(@from).mix(face.color(@to), @turn) }

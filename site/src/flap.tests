@@ -28,3 +28,9 @@ test "a lettered flap shows its letter the right way round" {
     and flap.color_at(vec2(0.7, 0.9), pixel).r > 0.5
   expect flap.color_at(vec2(0.7, 0.1), pixel).r < 0.1
 }
+
+test "a hurried face cuts a turn short, and is up within a tick" {
+  var flap = Flap { from: palette.blank, to: palette.powder, turn: 0.2 }
+  flap.turn_toward(face.hurried(palette.amber), 1.0 / 30.0)
+  expect flap.turn == 1 and is_amber(flap, 0.9) and flap.color_at(vec2(0.5, 0.9), pixel).b < 0.1
+}

@@ -6,9 +6,6 @@ import ./train { Train, arriving_ticks, clatter_ticks, leaving_ticks }
 pub const margin = 6
 pub const name_left = 47
 
-// The tall font has a steam engine in place of this character.
-const engine = ">"
-
 pub fn expected_time(train: Train) -> Text {
   minutes = train.service.due + train.delay
   "{(minutes / 60 % 24).zero_pad(2)}:{(minutes % 60).zero_pad(2)}"
@@ -18,14 +15,14 @@ pub fn time(train: Train, row: Row) -> Label {
   Label { text: expected_time(train), font: :tall, left: margin, top: board.letter_top(row) }
 }
 
-// A name that's on the move has an engine in front of it.
 pub fn name(train: Train, row: Row) -> Label {
-  Label {
-    text: train.service.destination + (if train.stage is :waiting { "" } else { engine }),
-    font: :tall,
-    left: name_left + travel(train),
-    top: board.letter_top(row),
-  }
+  left = name_left + travel(train)
+  Label { text: train.service.destination, font: :tall, left, top: board.letter_top(row) }
+}
+
+// The tall font has a steam engine in place of ">", to pull a name that's on the move.
+pub fn engine_for(pulled: Label) -> Label {
+  Label { ..pulled, text: ">", left: pulled.right() + 3 }
 }
 
 // How far a name is from its place. It brakes as it comes in, and gathers speed as it leaves.

@@ -16,7 +16,7 @@ test "every name fits between its time and the longest delay" {
 
 test "a name comes in from beyond the left edge, and goes out beyond the right" {
   var passing = Train.arriving(services.numbered(each(0..services.destinations.size)))
-  expect name(passing, 0).right() <= 0
+  expect engine_for(name(passing, 0)).right() <= 0
   while passing.stage != :leaving(leaving_ticks) {
     before = name(passing, 0).left
     _ = passing.step(0)

@@ -5,6 +5,7 @@ import ./board { Tile }
 import ./dice { Dice }
 import ./face { Face }
 import ./ledges { Ledges }
+import ./palette
 import ./picture { Picture }
 import ./slides { Slides }
 import ./snow { Flight, Snow }
@@ -67,7 +68,10 @@ fn pat(edit cracks: Slides, center: Vec2) {
 fn press(edit snow: Snow, edit ledges: Ledges, center: Vec2, velocity: Vec2, edit dice: Dice) {
   wool.each_stitch(center, (tile, _) => {
     ledges.warm(tile)
-    if snow.has_flake(tile) {
+
+    // Most powder slips past, or a fast stroke would carry a whole drift off the side of the board.
+    slips_past = snow.at(tile) is :flying(flight) and flight.is_powder and dice.chance(0.9)
+    if snow.has_flake(tile) and not slips_past {
       outside = way_out(snow, center, tile, velocity, edit dice) else tile
       snow.swap(tile, outside)
       launch(edit snow, outside, velocity, edit dice)
@@ -98,15 +102,15 @@ fn launch(edit snow: Snow, tile: Tile, velocity: Vec2, edit dice: Dice) {
   slides.throw(edit snow, tile, along + vec2(0, dice.between(-1, 0.5)), edit dice)
 }
 
-// `yarns` has a face for each kind of stitch. A mitten that only hovers is faint.
+// `yarns` has a face for each kind of stitch. A mitten that only hovers is dim.
 pub fn Mitten.paint(self, edit picture: Picture, yarns: [Face]) {
   (center, strength) = match @hand {
     :away => return
-    :over(place) => (place, F32(0.55))
+    :over(place) => (place, F32(0.4))
     :pressing(place) => (place, F32(1))
   }
 
   wool.each_stitch(center, (tile, stitch) => {
-    picture.set(tile, face.mix(picture.at(tile), yarns[Int(stitch)], strength))
+    picture.set(tile, face.hurried(face.mix(palette.blank, yarns[Int(stitch)], strength)))
   })
 }

@@ -31,16 +31,17 @@ pub fn empty_board() -> Picture {
 
 pub fn paint_train(edit picture: Picture, train: Train, row: Row, ledges: Ledges) {
   (time, name) = (lettering.time(train, row), lettering.name(train, row))
-  if train.stage is :leaving(_) | :gone {
-    picture.write(time, palette.green)
-    picture.write(name, palette.amber)
+  if train.stage is not :waiting {
+    picture.write(time, if train.stage is :arriving(_) { palette.amber } else { palette.green })
+    picture.write(name, face.hurried(palette.amber))
+    picture.write(lettering.engine_for(name), face.hurried(palette.green))
     return
   }
 
   front = lettering.clatter_front(train)
   write_clattering(edit picture, time, palette.amber, front, ledges)
-  write_clattering(edit picture, lettering.delay(train, row), delay_ink(train.delay), front, ledges)
   write_clattering(edit picture, name, palette.amber, front, ledges)
+  write_clattering(edit picture, lettering.delay(train, row), delay_ink(train.delay), front, ledges)
 }
 
 // Letters riffle just behind the front of a clatter, and gleam where they've been brushed.
