@@ -14,15 +14,21 @@ const heading_top = 2
 // Letters go on riffling until a clatter is this many tiles past them.
 const clatter_length = 55
 
-pub fn empty_board() -> Picture {
+pub fn empty_board(departures: Int) -> Picture {
   var picture = Picture.filled(palette.blank)
   for row in 0..row_count {
     picture.fill_lines(board.letter_top(row), board.row_end(row), palette.strip)
   }
 
+  so_far = if departures == 0 { "NONE" } else { "{departures}" }
   headings = [
     Label { text: "EXPECTED", font: :small, left: lettering.margin, top: heading_top },
-    Label { text: "DEPARTURES", font: :small, left: lettering.name_left, top: heading_top },
+    Label {
+      text: "DEPARTURES: {so_far} SO FAR",
+      font: :small,
+      left: lettering.name_left,
+      top: heading_top,
+    },
     lettering.flush_right("MINS LATE", :small, heading_top),
   ]
   for heading in headings { picture.write(heading, palette.heading) }

@@ -23,11 +23,12 @@ pub fn Powder.step(edit self, snow: Snow) {
   }
 
   // The cloud spreads, and fades because the five shares come to a little less than 1.
-  for y in 1..board.lines - 1 {
-    for index in y * columns + 1..(y + 1) * columns - 1 {
-      around = @stir[index - 1] + @stir[index + 1] + @stir[index - columns] + @stir[index + columns]
-      @spare[index] = (@stir[index] + around) * 0.189
-    }
+  for index, stir in @stir {
+    x = index % columns
+    left = if x > 0 { @stir[index - 1] } else { stir }
+    right = if x < columns - 1 { @stir[index + 1] } else { stir }
+    (above, below) = (@stir.get(index - columns) else stir, @stir.get(index + columns) else stir)
+    @spare[index] = max((stir + left + right + above + below) * 0.189 - 0.001, 0)
   }
 
   swap(edit @stir, edit @spare)

@@ -3,12 +3,12 @@ import ./face { Face }
 import ./helpers { put, tile }
 import ./snow { Flight }
 
-fn cloud_over(is_powder: Bool) -> Powder {
+fn cloud_over(is_powder: Bool, corner: Int = 50) -> Powder {
   var snow = Snow(), powder = Powder()
   for k in 0..400 {
     put(
       edit snow,
-      tile(50 + k % 20, 50 + k / 20),
+      tile(corner + k % 20, corner + k / 20),
       :flying(Flight { velocity: Vec2.zero(), is_powder }),
     )
   }
@@ -33,3 +33,9 @@ test "powder raises a cloud with letters in it, which dies away" {
 }
 
 test "fresh snow raises no cloud" { expect faces_of(cloud_over(is_powder: false)).is_empty() }
+
+test "a cloud dies away at the edges of the board too" {
+  var powder = cloud_over(is_powder: true, corner: 0)
+  for _ in 0..60 { powder.step(Snow()) }
+  expect faces_of(powder).is_empty()
+}

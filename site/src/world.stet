@@ -1,4 +1,5 @@
 // Everything that happens inside the board, tick by tick, and the picture that it makes.
+import ./announcer { Announcer, News }
 import ./board { Row, row_count }
 import ./dice { Dice }
 import ./drifts
@@ -12,12 +13,14 @@ import ./paint_snow
 import ./palette
 import ./picture { Picture }
 import ./powder { Powder }
+import ./script { Topic }
 import ./slides { Slides }
 import ./slipstream
 import ./snow { Snow }
 import ./stragglers
 import ./strays { Stray }
 import ./timetable { Timetable }
+import ./train { Change }
 import ./weather { Weather }
 
 pub const ticks_a_second = 30
@@ -25,6 +28,8 @@ pub const ticks_a_second = 30
 pub type World {
   pub readonly timetable: Timetable = Timetable(),
   pub readonly snow: Snow = Snow(),
+  pub readonly announcer: Announcer = Announcer(),
+  pub readonly departures: Int = 0,
   ledges: Ledges = Ledges(),
   slides: Slides = Slides(),
   powder: Powder = Powder(),
@@ -51,6 +56,7 @@ pub fn World.step(edit self) {
   @move_snow(Weather.at(@tick))
   @run_slides()
   for row in 0..row_count { @run_train(row) }
+  @announcer.step()
 }
 
 fn World.run_slides(edit self) {
@@ -60,13 +66,13 @@ fn World.run_slides(edit self) {
     }
   }
 
+  if @strays.size >= 10 { @announcer.hear(News { topic: :avalanche }) }
   strays.tumble(edit @strays)
   @powder.step(@snow)
 }
 
 fn World.run_train(edit self, row: Row) {
-  // A train takes its row's warmth with it, so the next one comes in cold.
-  if @timetable.step_row(row, @snow) == :departed { @ledges.chill_row(row) }
+  if @timetable.step_row(row, @snow) is some(change) { @respond_to(change, row) }
   train = @timetable.trains[row]
   if train.stage is :leaving(ticks) and ticks > 15 {
     slipstream.blow(edit @snow, @ledges, lettering.name(train, row), edit @dice)
@@ -75,6 +81,25 @@ fn World.run_train(edit self, row: Row) {
   if lettering.clatter_front(train) is some(front) {
     for x in front..front + lettering.clatter_speed { @slides.shake(@snow, row, x, edit @dice) }
   }
+}
+
+fn World.respond_to(edit self, change: Change, row: Row) {
+  delay = @timetable.trains[row].delay
+  match change {
+    :earlier => {}
+    :later => if delay > 1 { @report(:delay, row) }
+    :departed => {
+      // A train takes its row's warmth with it, so the next one comes in cold.
+      @ledges.chill_row(row)
+      @departures += 1
+      @report(if delay == 0 { :miracle } else { :departure }, row)
+    }
+  }
+}
+
+fn World.report(edit self, topic: Topic, row: Row) {
+  train = @timetable.trains[row]
+  @announcer.hear(News { topic, destination: train.service.destination, minutes: train.delay })
 }
 
 fn World.move_snow(edit self, weather: Weather) {
@@ -91,7 +116,7 @@ fn World.standing_labels(self) -> List<Label> {
 }
 
 pub fn World.picture(self) -> Picture {
-  var picture = paint_rows.empty_board()
+  var picture = paint_rows.empty_board(@departures)
   for row, train in @timetable.trains { paint_rows.paint_train(edit picture, train, row, @ledges) }
   paint_snow.paint(edit picture, @snow)
   @powder.paint(edit picture, @tick)
@@ -100,6 +125,7 @@ pub fn World.picture(self) -> Picture {
   }
 
   for stray in @strays { stray.paint(edit picture) }
+  @announcer.paint(edit picture)
   @mitten.paint(edit picture, palette.red_wool)
   picture
 }

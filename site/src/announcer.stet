@@ -1,0 +1,67 @@
+// The voice along the foot of the board. It takes the best of the news, and tires as it goes.
+import ./board { columns }
+import ./font { Font, Label }
+import ./palette
+import ./picture { Picture }
+import ./script { Mood, Topic }
+
+const page_ticks = 135
+const welcome_ticks = 240
+const announcements_per_mood = 11
+
+pub data News { topic: Topic, destination: Text = "", minutes: Int = 0 }
+
+// `age` is how many ticks the page has been up. `counts` has how often each topic has been spoken
+// of.
+pub type Announcer {
+  pub readonly page: Text = script.welcome,
+  later_pages: List<Text> = [],
+  age: Int = 0,
+  next: News = News { topic: :small_talk },
+  last_topic: Topic = :small_talk,
+  counts: Map<Topic, Int> = Map(),
+}
+
+pub fn Announcer.new() -> Announcer { Announcer {} }
+
+// Topics are declared from the dullest to the most pressing, and what can be seen happening right
+// now interrupts. Delays and avalanches never stop, so they have to take turns with small talk.
+pub fn Announcer.hear(edit self, news: News) {
+  if news.topic is :porter | :departure | :miracle {
+    @announce(news)
+  } else if @last_topic is not :delay | :avalanche and Int(news.topic) >= Int(@next.topic) {
+    @next = news
+  }
+}
+
+pub fn Announcer.step(edit self) {
+  @age += 1
+  if @age < (if @counts.size == 0 { welcome_ticks } else { page_ticks }) { return }
+  if @later_pages.is_empty() { return @announce(copy @next) }
+  (@page, @age) = (@later_pages.remove(0), 0)
+}
+
+fn Announcer.mood(self) -> Mood {
+  Mood.all.get(@counts.values().sum() / announcements_per_mood) else :resigned
+}
+
+fn Announcer.announce(edit self, news: News) {
+  (lines, count) = (script.lines(news.topic, @mood()), @counts.get(news.topic) else 0)
+  @counts[news.topic] = count + 1
+  @later_pages = pages_of(lines[count % lines.size], news)
+  (@page, @age) = (@later_pages.remove(0), 0)
+  (@last_topic, @next) = (news.topic, News { topic: :small_talk })
+}
+
+fn pages_of(line: Str, news: News) -> List<Text> {
+  filled_in = line.replace("@", news.destination).replace("#", "{news.minutes}")
+  filled_in.split('|').list().map(page => "{page}")
+}
+
+// A page is spelled out from left to right, in front of the snow so that it can always be read.
+pub fn Announcer.paint(self, edit picture: Picture) {
+  picture.fill_lines(board.lines - 9, board.lines, palette.card)
+  left = (columns - Font.small.width_of(@page)) / 2
+  text = @page.first_bytes(@age * 3)
+  picture.write(Label { text, font: :small, left, top: board.lines - 7 }, palette.gleam)
+}
