@@ -27,7 +27,10 @@ fn grip_at(snow: Snow, ledges: Ledges, tile: Tile) -> Int {
   if from_below == full_grip { return full_grip }
 
   from_beside = max(grip_of(snow, tile.shifted(-1, 0)), grip_of(snow, tile.shifted(1, 0))) - 1
-  from_above = grip_of(snow, tile.shifted(0, -1)) - 2
+
+  // Nothing hangs from one row down into the next, where it would hold up a train that looks clear.
+  can_hang = board.row_at(tile.y) == board.row_at(tile.y - 1)
+  from_above = if can_hang { grip_of(snow, tile.shifted(0, -1)) - 2 } else { 0 }
   max(from_below, max(from_beside, from_above))
 }
 

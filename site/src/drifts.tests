@@ -47,3 +47,13 @@ test "a cornice reaches seven tiles, and falls when its letter goes" {
   for _ in 0..30 { hold_or_drop(edit snow, Ledges()) }
   expect lying_tiles(snow).is_empty()
 }
+
+test "snow doesn't hang from a letter's foot into the row below" {
+  var snow = Snow()
+  heap(edit snow, 50, 6, board.row_end(1) + 1, 4)
+  for _ in 0..30 {
+    hold_or_drop(edit snow, ledges_under("L", 50, board.letter_top(1)))
+  }
+
+  expect snow.load_on(1) == 18 and snow.load_on(2) == 0
+}

@@ -23,6 +23,7 @@ pub const haze = shades([0x1f2940, 0x2f3c58, 0x435373, 0x5a6c90, 0x7486ab, 0x91a
 
 pub const drift = shades([0xffffff, 0xdfe8f8, 0xc8d5ee, 0xb5c5e6, 0xa6b7de, 0x98a9d4, 0x8c9bc8])
 
+pub const green_wool = shades([0x1c9c6c, 0x11644c, 0xffe9cf])
 pub const red_wool = shades([0xd4233c, 0x8e1530, 0xffe9cf])
 
 pub fn is_background(shown: Face) -> Bool { shown == blank or shown == strip }

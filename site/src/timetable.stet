@@ -11,6 +11,15 @@ pub fn Timetable.new() -> Timetable {
   Timetable { trains: List.filled_by(row_count, row => Train.waiting(services.numbered(row))) }
 }
 
+pub fn Timetable.latest_row(self) -> Row {
+  var latest: Row = 0
+  for row in 1..row_count {
+    if @trains[row].delay > @trains[latest].delay { latest = row }
+  }
+
+  latest
+}
+
 // This looks at each tile, so that it shares no mistake with the count that the code goes by.
 spec fn is_clear(snow: Snow, row: Row) -> Bool {
   every i in board.row_top(row) * columns..board.row_end(row) * columns {

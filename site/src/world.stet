@@ -12,6 +12,7 @@ import ./paint_rows
 import ./paint_snow
 import ./palette
 import ./picture { Picture }
+import ./porter { Porter }
 import ./powder { Powder }
 import ./script { Topic }
 import ./slides { Slides }
@@ -35,6 +36,8 @@ pub type World {
   powder: Powder = Powder(),
   strays: List<Stray> = [],
   mitten: Mitten = Mitten(),
+  porter: Porter = Porter(),
+  porters_mitten: Mitten = Mitten(),
   dice: Dice,
   tick: Int = 0,
 }
@@ -49,14 +52,27 @@ pub fn World.new(seed: u32) -> World {
 
 pub fn World.move_hand(edit self, hand: Hand) { @mitten.move(hand) }
 
+pub fn World.send_porter(edit self, row: Row) {
+  if @porter.send_to(row) { @report(:porter, row) }
+}
+
 pub fn World.step(edit self) {
   @tick += 1
-  @ledges.cool()
-  @mitten.step(edit @snow, edit @ledges, edit @slides, edit @dice)
+  @move_mittens()
   @move_snow(Weather.at(@tick))
   @run_slides()
   for row in 0..row_count { @run_train(row) }
   @announcer.step()
+}
+
+fn World.move_mittens(edit self) {
+  if @mitten.hand is :pressing(_) { @porter.reassure() }
+  if @porter.is_impatient() { @send_porter(@timetable.latest_row()) }
+  @porters_mitten.move(@porter.step())
+
+  @ledges.cool()
+  @mitten.step(edit @snow, edit @ledges, edit @slides, edit @dice)
+  @porters_mitten.step(edit @snow, edit @ledges, edit @slides, edit @dice)
 }
 
 fn World.run_slides(edit self) {
@@ -126,6 +142,7 @@ pub fn World.picture(self) -> Picture {
 
   for stray in @strays { stray.paint(edit picture) }
   @announcer.paint(edit picture)
+  @porters_mitten.paint(edit picture, palette.green_wool)
   @mitten.paint(edit picture, palette.red_wool)
   picture
 }

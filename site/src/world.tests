@@ -78,3 +78,34 @@ test "a departing name trails a plume of real snow" {
   expect tail == 150
   expect powder.count(flake => tail - 45 < flake.x < tail and board.row_at(flake.y) == 2) > 60
 }
+
+test "left alone, the porter frees the latest train" {
+  set_time_limit(2m)
+  var world = World(1)
+  while not world.porter.is_impatient() { world.step() }
+  row = world.timetable.latest_row()
+  expect world.timetable.trains.all(train => train.delay <= delay(world, row))
+  expect world.departures == 0
+
+  run(edit world, 130)
+  expect world.timetable.trains[row].stage is :leaving(_) and world.departures == 1
+}
+
+test "the porter stays away while the viewer is at work" {
+  var world = dusted_world()
+  world.move_hand(:pressing(vec2(170, 5)))
+  for _ in 0..600 {
+    world.step()
+    expect world.porter is :resting(_)
+  }
+}
+
+test "the porter and the viewer can sweep at the same time" {
+  var world = World(1)
+  world.send_porter(4)
+  world.send_porter(0)
+  sweep(edit world, 3, 2)
+  run(edit world, 15)
+  expect world.timetable.trains.map(train => train.stage is :leaving(_))
+    == [false, false, false, true, true, false]
+}
