@@ -2,46 +2,34 @@
 import browser
 import gpu
 import graphics
-import shading { vec2 }
+import widgets/shortcuts
+import ./board { Row, row_count }
 import ./display { Display }
-import ./framing
-import ./mitten { Hand }
+import ./lettering
+import ./pointer
+import ./speaker { SoundButton }
 import ./world { World, ticks_a_second }
 
 const seed = 1
 const tick_seconds = 1.0 / F64(ticks_a_second)
 
 // A hidden tab gets no frames, and the world doesn't try to make up for them.
-const longest_frame_seconds = 0.1
+const longest_frame_seconds = 0.11
+
+const porter_keys = List.filled_by(row_count, row => shortcuts.Command {
+  id: Row(row),
+  label: "Sweep row {row + 1}",
+  keys: "{row + 1}",
+})
 
 var screen: HTMLCanvasElement? = none
 var has_gpu: Bool? = none
+var keyboard = shortcuts.Listener()
+var row_to_sweep: Row? = none
 
-// Every move of the pointer is kept until the next frame, so that a quick tap or flick isn't lost.
-var moves: List<Hand> = []
-
-// There's one mitten, so while a pointer is pressing, any others are ignored.
-var pressing_pointer: Int? = none
-
-fn press(event: PointerEvent) {
-  if event.button == 0 and @pressing_pointer is none { @pressing_pointer = event.id }
-  follow(event)
-}
-
-fn release(event: PointerEvent) {
-  if @pressing_pointer == event.id { @pressing_pointer = none }
-  follow(event)
-}
-
-fn follow(event: PointerEvent) {
-  if @has_gpu != true { return }
-  place =
-    framing.place_of(vec2(F32(event.x), F32(event.y)), vec2(F32(event.width), F32(event.height)))
-  match @pressing_pointer {
-    some(id) => if id == event.id { @moves.push(:pressing(place)) }
-    none => @moves.push(if event.touch { :away } else { :over(place) })
-  }
-}
+// These say what the board shows, for a screen reader.
+var announcement = ""
+var rows_in_words: List<Text> = []
 
 // A browser may take its GPU away, as after a long sleep, and then have none for a while.
 task find_gpu {
@@ -53,26 +41,45 @@ task find_gpu {
     }
 
     await sleep(2s)
+
+    // These were made over a blank screen.
+    _ = pointer.take_moves()
   }
 }
 
+// Only the display is on the GPU, so the world outlives it.
 task play {
-  run while @has_gpu == true and @screen is some(canvas)
+  run while @screen is some(canvas)
 
+  await until @has_gpu == true
   var world = World(seed)
+  loop {
+    await animate(edit world, canvas)
+    await until @has_gpu == true
+  }
+}
+
+// This returns when the GPU is lost.
+fn animate(edit world: World, canvas: HTMLCanvasElement) {
   var display = Display(world.picture())
   var last_frame = await Window.next_frame(), unspent = tick_seconds / 4.0
   loop {
     now = await Window.next_frame()
+    if @has_gpu != true { return }
     seconds = min((now - last_frame) / 1000.0, longest_frame_seconds)
     last_frame = now
 
-    for hand in replace(edit @moves, []) { world.move_hand(hand) }
     unspent += seconds
-    while unspent >= tick_seconds {
-      world.step()
-      unspent -= tick_seconds
-      if unspent < tick_seconds { display.show(world.picture()) }
+    if unspent >= tick_seconds {
+      pass_input_to(edit world)
+      while unspent >= tick_seconds {
+        world.step()
+        unspent -= tick_seconds
+      }
+
+      display.show(world.picture())
+      describe(world)
+      speaker.follow(world)
     }
 
     display.turn_flaps(F32(seconds))
@@ -81,18 +88,37 @@ task play {
   }
 }
 
+fn pass_input_to(edit world: World) {
+  for hand in pointer.take_moves() { world.move_hand(hand) }
+  if @row_to_sweep.take() is some(row) { world.send_porter(row) }
+}
+
+fn describe(world: World) {
+  @announcement = world.announcer.page
+  @rows_in_words = world.timetable.trains.map(lettering.in_words)
+}
+
 view Page() {
-  <main class="dark">
+  <main
+    class="dark"
+    on.keydown={if @keyboard.press(event, porter_keys) is some(row) { @row_to_sweep = row }}
+  >
+    <h1 class="sr-only">"Delayed by Its Own Snow"</h1>
     <canvas
       role="img"
-      aria-label="A departure board with snow falling inside it."
+      aria-label="A departure board with snow falling inside it. Drag along a row to brush it clear, or press 1 to 6 to send the porter there."
       on.mount={@screen = element}
-      on.pointerdown={press(event)}
-      on.pointermove={follow(event)}
-      on.pointerup={release(event)}
-      on.pointercancel={release(event)}
-      on.pointerleave={if @pressing_pointer is none { @moves.push(:away) }}
+      on.pointerdown={pointer.press(event)}
+      on.pointermove={pointer.follow(event)}
+      on.pointerup={pointer.release(event)}
+      on.pointercancel={pointer.release(event)}
+      on.pointerleave={pointer.leave()}
     ></canvas>
+    <SoundButton/>
+    <ol class="sr-only">
+      for row, words in @rows_in_words key row { <li>{words}</li> }
+    </ol>
+    <p class="sr-only" role="status">{@announcement}</p>
     if @has_gpu == false {
       <p class="apology">"We regret that this board needs WebGPU."</p>
     }

@@ -89,6 +89,13 @@ fn point_at(tab: BrowserTab, x: Int, y: Int) {
   tab.point_at(css("canvas"), across, down)
 }
 
+fn sweep(tab: BrowserTab, row: Row) {
+  point_at(tab, 0, board.letter_top(row))
+  tab.pointer_down()
+  point_at(tab, board.columns - 1, board.letter_top(row))
+  tab.pointer_up()
+}
+
 test "the mitten is drawn in red tiles under the pointer" {
   set_time_limit(3m)
   tab = open_board()
@@ -98,6 +105,46 @@ test "the mitten is drawn in red tiles under the pointer" {
   draw(tab)
   expect hue_at(tab, 170, 61) == :red and hue_at(tab, 164, 58) == :red
   expect hue_at(tab, 170, 65) == :white and hue_at(tab, 161, 58) != :red
+}
+
+test "a screen reader gets the trains and the announcements, and a key sends the porter" {
+  set_time_limit(3m)
+  tab = open_board()
+  expect tab.texts(css("p.sr-only")) == ["DRAG THE MITTEN ALONG A ROW TO FREE ITS TRAIN"]
+  expect tab.count(css("li")) == 6
+  expect tab.texts(css("li"))[1] == "17:43 to NETHER MITTENS, 33 minutes late"
+
+  tab.press("2")
+  tab.set_frame_rate(10)
+  wait(5s)
+  expect tab.texts(css("li"))[1].ends_with("to NETHER MITTENS, departing")
+  expect tab.texts(css("p.sr-only")) == ["NETHER MITTENS IS NOW DEPARTING. STAND CLEAR."]
+}
+
+test "the world carries on from where it was when a lost GPU comes back" {
+  set_time_limit(3m)
+  tab = open_board()
+  tab.set_frame_rate(10)
+  tab.press("2")
+  wait(200ms)
+  tab.lose_gpu(missing_for: 1s)
+  wait(3s)
+  expect tab.texts(css("p.sr-only")) == ["A PORTER WILL NOW DEMONSTRATE THE MITTEN."]
+  tab.set_frame_rate(60)
+  expect scan(tab, :amber, 47, 2, 3) == "##."
+}
+
+test "sound is off until it's asked for, and plays through a departure" {
+  set_time_limit(3m)
+  tab = open_board()
+  expect tab.attribute("Sound", "aria-pressed") == "false"
+  tab.click("Sound")
+  expect tab.attribute("Sound", "aria-pressed") == "true"
+  sweep(tab, 2)
+  wait(300ms)
+  expect tab.texts(css("li"))[2].ends_with("departing")
+  tab.click("Sound")
+  expect tab.attribute("Sound", "aria-pressed") == "false"
 }
 
 test "a browser with no GPU gets an apology" {

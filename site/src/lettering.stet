@@ -6,9 +6,19 @@ import ./train { Train, arriving_ticks, clatter_ticks, leaving_ticks }
 pub const margin = 6
 pub const name_left = 47
 
-pub fn expected_time(train: Train) -> Text {
+fn expected_time(train: Train) -> Text {
   minutes = train.service.due + train.delay
   "{(minutes / 60 % 24).zero_pad(2)}:{(minutes % 60).zero_pad(2)}"
+}
+
+pub fn in_words(train: Train) -> Text {
+  status = match train.stage {
+    :arriving(_) => "arriving"
+    :waiting => "{train.delay.with_noun("minute", "minutes")} late"
+    :leaving(_) | :gone => "departing"
+  }
+
+  "{expected_time(train)} to {train.service.destination}, {status}"
 }
 
 pub fn time(train: Train, row: Row) -> Label {

@@ -50,6 +50,8 @@ pub fn World.new(seed: u32) -> World {
   world
 }
 
+pub fn World.weather(self) -> Weather { Weather.at(@tick) }
+
 pub fn World.move_hand(edit self, hand: Hand) { @mitten.move(hand) }
 
 pub fn World.send_porter(edit self, row: Row) {
@@ -59,7 +61,7 @@ pub fn World.send_porter(edit self, row: Row) {
 pub fn World.step(edit self) {
   @tick += 1
   @move_mittens()
-  @move_snow(Weather.at(@tick))
+  @move_snow(@weather())
   @run_slides()
   for row in 0..row_count { @run_train(row) }
   @announcer.step()

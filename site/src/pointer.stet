@@ -1,0 +1,35 @@
+// Turns the mouse's or a finger's events into moves of the hand that wears the mitten.
+import shading { vec2 }
+import ./framing
+import ./mitten { Hand }
+
+// Every move is kept until the next frame, so that a quick tap or flick isn't lost.
+var moves: List<Hand> = []
+
+// There's one mitten, so while a pointer is pressing, any others are ignored.
+var pressing_id: Int? = none
+
+pub fn take_moves() -> List<Hand> { replace(edit @moves, []) }
+
+pub fn press(event: PointerEvent) {
+  if event.button == 0 and @pressing_id is none { @pressing_id = event.id }
+  follow(event)
+}
+
+pub fn release(event: PointerEvent) {
+  if @pressing_id == event.id { @pressing_id = none }
+  follow(event)
+}
+
+pub fn follow(event: PointerEvent) {
+  window_size = vec2(F32(event.width), F32(event.height))
+  place = framing.place_of(vec2(F32(event.x), F32(event.y)), window_size)
+  match @pressing_id {
+    some(id) => if id == event.id { @moves.push(:pressing(place)) }
+    none => @moves.push(if event.touch { :away } else { :over(place) })
+  }
+}
+
+pub fn leave() {
+  if @pressing_id is none { @moves.push(:away) }
+}
