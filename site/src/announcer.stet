@@ -7,7 +7,7 @@ import ./script { Mood, Topic }
 
 const page_ticks = 135
 const welcome_ticks = 240
-const announcements_per_mood = 11
+const announcements_per_mood = 13
 
 pub data News { topic: Topic, destination: Text = "", minutes: Int = 0 }
 

@@ -11,7 +11,7 @@ const surround: F32 = 3
 // Tiles stretch a little to fit, and the wall fills what's left.
 pub fn camera(aspect: F32) -> Camera2d {
   needed = board_size + surround * 2
-  tile_aspect = clamp(aspect * needed.y / needed.x, 0.62, 1.08)
+  tile_aspect = clamp(aspect * needed.y / needed.x, 0.55, 1.2)
   height = max(needed.y, needed.x * tile_aspect / aspect)
   size = vec2(height * aspect / tile_aspect, height)
   Camera2d { top_left: (board_size - size) / 2, size }

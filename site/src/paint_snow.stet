@@ -40,5 +40,5 @@ fn drift_shade(snow: Snow, tile: Tile) -> Face {
 
 // A buried letter still glows faintly through its snow.
 fn lit_through(shade: Face, beneath: Face) -> Face {
-  if palette.is_background(beneath) { shade } else { face.mix(shade, beneath, 0.55) }
+  if palette.is_background(beneath) { shade } else { face.mix(shade, beneath, 0.7) }
 }

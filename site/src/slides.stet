@@ -7,7 +7,7 @@ import ./ledges { Ledges }
 import ./snow { Flight, Snow }
 
 // A drift that's no deeper than this is too light to crack.
-const safe_depth = 4
+const safe_depth = 5
 
 // `reach` is about how many more tiles the crack can run.
 data Crack { tile: Tile, reach: F32 }
@@ -22,13 +22,18 @@ pub fn Slides.crack(edit self, tile: Tile, reach: F32) { @cracks.push(Crack { ti
 pub fn Slides.shake(edit self, snow: Snow, row: Row, x: Int, edit dice: Dice) {
   var stack = List<Tile>()
   for y in board.row_top(row)..board.row_end(row) {
-    if Tile.at(x, y) is some(tile) and snow.is_lying(tile) { stack.push(tile) }
+    tile = Tile.at(x, y) else return
+    if not snow.is_lying(tile) { continue }
+    stack.push(tile)
+
+    // Little can stay on the face of a letter while it riffles.
+    if y > board.letter_top(row) and dice.chance(0.9) { @crack(tile, 0) }
   }
 
   surface = stack.first() else return
-  if dice.chance(F32(stack.size - safe_depth) * 0.012) {
+  if dice.chance(F32(stack.size - safe_depth) * 0.02) {
     @crack(surface, dice.between(4, 10) * F32(stack.size))
-  } else if dice.chance(0.22) {
+  } else if dice.chance(0.16) {
     @crack(surface, 0)
   }
 }

@@ -4,10 +4,10 @@ const letters = "HHHHHHHHHHHHHH"
 const width = 97
 
 // Shakes a drift on the second row from end to end, and returns how many flakes still lie there.
-fn left_after_clatter(depth: Int) -> Int {
+fn left_after_clatter(depth: Int, sag: Int = 0) -> Int {
   var snow = Snow(), slides = Slides(), dice = Dice(1)
   ledges = ledges_under(letters, 50, board.letter_top(1))
-  heap(edit snow, 50, width, board.letter_top(1), depth)
+  heap(edit snow, 50, width, board.letter_top(1) + sag, depth + sag)
   for x in 0..board.columns { slides.shake(snow, 1, x, edit dice) }
   for _ in 0..80 { _ = slides.step(edit snow, ledges, edit dice) }
   snow.load_on(1)
@@ -25,4 +25,8 @@ test "loose snow can't land again on the row that it came from" (seed: u32) {
   flake = tile(50, board.letter_top(1) - 1)
   throw(edit snow, flake, Vec2.zero(), edit dice)
   expect snow.at(flake) is :flying(flight) and flight.lands_from >= board.row_top(2)
+}
+
+test "a clatter clears the letters' faces, even under the frozen layer" {
+  expect left_after_clatter(1, sag: 4) < width * 5 / 2
 }
