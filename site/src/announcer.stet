@@ -1,15 +1,18 @@
 // The voice along the foot of the board. It takes the best of the news, and tires as it goes.
-import ./board { columns }
+import ./board { Row, columns }
 import ./font { Font, Label }
 import ./palette
 import ./picture { Picture }
 import ./script { Mood, Topic }
+import ./timetable { Timetable }
+import ./train { Train }
 
 const page_ticks = 135
 const welcome_ticks = 240
 const announcements_per_mood = 13
 
-pub data News { topic: Topic, destination: Text = "", minutes: Int = 0 }
+// News only names its row, since the delay may have changed again by the time that it's read out.
+pub data News { topic: Topic, row: Row = 0 }
 
 // `age` is how many ticks the page has been up. `counts` has how often each topic has been spoken
 // of.
@@ -26,18 +29,18 @@ pub fn Announcer.new() -> Announcer { Announcer {} }
 
 // Topics are declared from the dullest to the most pressing, and what can be seen happening right
 // now interrupts. Delays and avalanches never stop, so they have to take turns with small talk.
-pub fn Announcer.hear(edit self, news: News) {
+pub fn Announcer.hear(edit self, news: News, timetable: Timetable) {
   if news.topic is :porter | :departure | :miracle {
-    @announce(news)
+    @announce(news, timetable)
   } else if @last_topic is not :delay | :avalanche and Int(news.topic) >= Int(@next.topic) {
     @next = news
   }
 }
 
-pub fn Announcer.step(edit self) {
+pub fn Announcer.step(edit self, timetable: Timetable) {
   @age += 1
   if @age < (if @counts.size == 0 { welcome_ticks } else { page_ticks }) { return }
-  if @later_pages.is_empty() { return @announce(copy @next) }
+  if @later_pages.is_empty() { return @announce(copy @next, timetable) }
   (@page, @age) = (@later_pages.remove(0), 0)
 }
 
@@ -45,16 +48,16 @@ fn Announcer.mood(self) -> Mood {
   Mood.all.get(@counts.values().sum() / announcements_per_mood) else :resigned
 }
 
-fn Announcer.announce(edit self, news: News) {
+fn Announcer.announce(edit self, news: News, timetable: Timetable) {
   (lines, count) = (script.lines(news.topic, @mood()), @counts.get(news.topic) else 0)
   @counts[news.topic] = count + 1
-  @later_pages = pages_of(lines[count % lines.size], news)
+  @later_pages = pages_of(lines[count % lines.size], timetable.trains[news.row])
   (@page, @age) = (@later_pages.remove(0), 0)
   (@last_topic, @next) = (news.topic, News { topic: :small_talk })
 }
 
-fn pages_of(line: Str, news: News) -> List<Text> {
-  filled_in = line.replace("@", news.destination).replace("#", "{news.minutes}")
+fn pages_of(line: Str, train: Train) -> List<Text> {
+  filled_in = line.replace("@", train.service.destination).replace("#", "{train.delay}")
   filled_in.split('|').list().map(page => "{page}")
 }
 

@@ -1,42 +1,48 @@
+import ./helpers { heap }
 import ./services
+import ./snow { Snow }
 
-const late = News { topic: :delay, destination: "SNEEZEBY", minutes: 45 }
+// The second train has ten flakes on it for each of these minutes.
+fn late_by(minutes: Int) -> Timetable {
+  var timetable = Timetable(), snow = Snow()
+  heap(edit snow, 50, minutes, board.row_end(1), 10)
+  _ = timetable.step_row(1, snow)
+  timetable
+}
 
-fn next_page(edit announcer: Announcer) -> Text {
-  announcer.step()
-  while announcer.age > 0 { announcer.step() }
+fn next_page(edit announcer: Announcer, timetable: Timetable) -> Text {
+  announcer.step(timetable)
+  while announcer.age > 0 { announcer.step(timetable) }
   announcer.page
 }
 
 test "every page fits the board, in characters that the font has" {
-  destination =
-    services.destinations.max_by(name => Font.small.width_of(name)) else panic("no names")
+  var buried = Train.waiting(services.numbered(each(0..services.destinations.size)))
+  _ = buried.step(columns * board.row_height)
   for line in script.lines(each(Topic.all), each(Mood.all)) {
-    for page in pages_of(line, News { ..late, destination, minutes: 368 }) {
+    for page in pages_of(line, buried) {
       expect (page, Font.small.width_of(page) <= columns - 2) == (page, true)
-      expect page.bytes.all(
-        character => character == ' ' or Font.small.glyph(character).dots.size > 0
-      )
+      expect page.replace(" ", "").bytes.all(character => Font.small.glyph(character).dots.size > 0)
     }
   }
 }
 
-test "a delay waits its turn, and a departure doesn't" {
+test "a delay waits its turn and is read out as it then stands, and a departure interrupts" {
   var announcer = Announcer()
-  announcer.hear(late)
+  announcer.hear(News { topic: :delay, row: 1 }, late_by(70))
   expect announcer.page == script.welcome
-  expect next_page(edit announcer) == "SNEEZEBY IS DELAYED BY 45 MINUTES."
-  announcer.hear(late)
-  expect next_page(edit announcer) == "PLEASE DO NOT TAP THE DRIFTS. THEY MAY SLIDE."
-  announcer.hear(News { ..late, topic: :departure })
-  expect announcer.page == "SNEEZEBY IS NOW DEPARTING. STAND CLEAR."
+  expect next_page(edit announcer, late_by(45)) == "NETHER MITTENS IS DELAYED BY 45 MINUTES."
+  announcer.hear(News { topic: :delay, row: 1 }, late_by(60))
+  expect next_page(edit announcer, late_by(60)) == "PLEASE DO NOT TAP THE DRIFTS. THEY MAY SLIDE."
+  announcer.hear(News { topic: :departure, row: 5 }, Timetable())
+  expect announcer.page == "MUCH WAITING IS NOW DEPARTING. STAND CLEAR."
 }
 
 test "the announcer only ever grows wearier" {
   var announcer = Announcer(), moods = List<Mood>()
   for _ in 0..200 {
     if moods.last() != announcer.mood() { moods.push(announcer.mood()) }
-    _ = next_page(edit announcer)
+    _ = next_page(edit announcer, Timetable())
   }
 
   expect moods == [:brisk, :strained, :weary, :resigned]

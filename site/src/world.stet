@@ -64,7 +64,7 @@ pub fn World.step(edit self) {
   @move_snow(@weather())
   @run_slides()
   for row in 0..row_count { @run_train(row) }
-  @announcer.step()
+  @announcer.step(@timetable)
 }
 
 fn World.move_mittens(edit self) {
@@ -84,7 +84,7 @@ fn World.run_slides(edit self) {
     }
   }
 
-  if @strays.size >= 10 { @announcer.hear(News { topic: :avalanche }) }
+  if @strays.size >= 10 { @announcer.hear(News { topic: :avalanche }, @timetable) }
   strays.tumble(edit @strays)
   @powder.step(@snow)
 }
@@ -116,8 +116,7 @@ fn World.respond_to(edit self, change: Change, row: Row) {
 }
 
 fn World.report(edit self, topic: Topic, row: Row) {
-  train = @timetable.trains[row]
-  @announcer.hear(News { topic, destination: train.service.destination, minutes: train.delay })
+  @announcer.hear(News { topic, row }, @timetable)
 }
 
 fn World.move_snow(edit self, weather: Weather) {
