@@ -6,7 +6,7 @@ import ./snow { Snow }
 fn late_by(minutes: Int) -> Timetable {
   var timetable = Timetable(), snow = Snow()
   heap(edit snow, 50, minutes, board.row_end(1), 10)
-  _ = timetable.step_row(1, snow)
+  _ = timetable.step(snow)
   timetable
 }
 

@@ -27,14 +27,28 @@ spec fn is_clear(snow: Snow, row: Row) -> Bool {
   }
 }
 
-// Moves one row on by a tick. Once its train has gone, the next one pulls in.
-pub fn Timetable.step_row(edit self, row: Row, snow: Snow) -> Change? {
+pub spec fn leaves_if_clear(train: Train, snow: Snow, row: Row) -> Bool {
+  train.stage == (if is_clear(snow, row) { Stage.leaving(0) } else { Stage.waiting })
+}
+
+// Moves every train on by a tick, and returns what happened on each row.
+pub fn Timetable.step(edit self, snow: Snow) -> List<Change?> {
+  claim result.size == row_count
+  claim every row in 0..row_count {
+    if (old @trains)[row].stage is :waiting { leaves_if_clear(@trains[row], snow, row) }
+  }
+
+  var changes = List<Change?>()
+  for row in 0..row_count { changes.push(@step_row(row, snow)) }
+  changes
+}
+
+// Once a row's train has gone, the next one pulls in.
+fn Timetable.step_row(edit self, row: Row, snow: Snow) -> Change? {
   spec was_waiting = old @trains[row].stage is :waiting
 
   claim (result == :departed) == (was_waiting and is_clear(snow, row))
-  claim if was_waiting {
-    @trains[row].stage == (if is_clear(snow, row) { Stage.leaving(0) } else { Stage.waiting })
-  }
+  claim if was_waiting { leaves_if_clear(@trains[row], snow, row) }
 
   claim every other in 0..row_count { other == row or @trains[other] == (old @trains)[other] }
 

@@ -20,7 +20,7 @@ import ./slipstream
 import ./snow { Snow }
 import ./stragglers
 import ./strays { Stray }
-import ./timetable { Timetable }
+import ./timetable { Timetable, leaves_if_clear }
 import ./train { Change }
 import ./weather { Weather }
 
@@ -59,11 +59,22 @@ pub fn World.send_porter(edit self, row: Row) {
 }
 
 pub fn World.step(edit self) {
+  // Whatever the storm and the mittens do, a waiting train leaves exactly if its row ends up clear.
+  claim every row in 0..row_count {
+    if (old @timetable).trains[row].stage is :waiting {
+      leaves_if_clear(@timetable.trains[row], @snow, row)
+    }
+  }
+
   @tick += 1
   @move_mittens()
   @move_snow(@weather())
   @run_slides()
-  for row in 0..row_count { @run_train(row) }
+  for row in 0..row_count { @disturb_snow(row) }
+  for row, change in @timetable.step(@snow) {
+    if change is some(news) { @respond_to(news, row) }
+  }
+
   @announcer.step(@timetable)
 }
 
@@ -89,8 +100,8 @@ fn World.run_slides(edit self) {
   @powder.step(@snow)
 }
 
-fn World.run_train(edit self, row: Row) {
-  if @timetable.step_row(row, @snow) is some(change) { @respond_to(change, row) }
+// A train moves snow by clattering, and by leaving once it has got up some speed.
+fn World.disturb_snow(edit self, row: Row) {
   train = @timetable.trains[row]
   if train.stage is :leaving(ticks) and ticks > 15 {
     slipstream.blow(edit @snow, @ledges, lettering.name(train, row), edit @dice)

@@ -20,13 +20,14 @@ test "a drift delays its train, whose clatter hands the delay down to the next" 
   run(edit world, 1)
   expect delay(world, 2) == 76 and delay(world, 3) == 1
 
-  var latest_below = 0
+  var latest_below = 0, heaviest_below = 0
   for _ in 0..100 {
     world.step()
     latest_below = max(latest_below, delay(world, 3))
+    heaviest_below = max(heaviest_below, world.snow.load_on(3))
   }
 
-  expect delay(world, 2) < 40 and latest_below > 20
+  expect delay(world, 2) < 40 and heaviest_below > 200 and latest_below > 12
 }
 
 test "every train begins under a drift" {
