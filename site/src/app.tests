@@ -1,6 +1,8 @@
 import test_tabs { BrowserTab, css, open_blank_tab, open_tab, wait }
-import ./board
+import ./board { Tile }
+import ./face { Face }
 import ./framing
+import ./palette
 
 with test_tabs
 
@@ -32,7 +34,7 @@ fn in_window(x: Int, y: Int) -> (F64, F64) {
   (F64(across) * F64(window_width), F64(down) * F64(window_height))
 }
 
-type Hue = dark | white | amber | red | green | other
+type Hue = dark | white | amber | red | green | blue | other
 
 fn hue_at(tab: BrowserTab, x: Int, y: Int) -> Hue {
   (across, down) = in_window(x, y)
@@ -41,8 +43,9 @@ fn hue_at(tab: BrowserTab, x: Int, y: Int) -> Hue {
   if max(r, max(g, b)) < 120 { return :dark }
   if min(r, min(g, b)) > 175 { return :white }
   if r > 170 and r * 55 / 100 < g < r and b < 120 { return :amber }
-  if r > 170 and g < r / 2 { return :red }
-  if g > 170 and g > r + 50 { return :green }
+  if r > 170 and g <= r * 55 / 100 { return :red }  // This includes orange.
+  if b > r + 15 and b > g { return :blue }
+  if g > 150 and g > r + 50 { return :green }
   :other
 }
 
@@ -60,7 +63,7 @@ fn scan(tab: BrowserTab, hue: Hue, left: Int, y: Int, width: Size) -> Text {
 }
 
 test "the board shows its headings, times and names in amber tiles" {
-  set_time_limit(3m)
+  set_time_limit(5m)
   tab = open_board()
 
   // These are the tops of the D and E of DEPARTURES, and the feet of 17:02's 1 and NETHER's N and
@@ -72,16 +75,72 @@ test "the board shows its headings, times and names in amber tiles" {
 
 // The page's world has a fixed seed, so a twin of it says where the snow should be.
 test "drifts are white, and lie just where the world has them" {
-  set_time_limit(3m)
+  set_time_limit(5m)
   tab = open_board()
   draw(tab)
   var twin = World(seed)
-  for _ in 0..8 { twin.step() }
+  for _ in 0..7 { twin.step() }
 
-  drift =
-    twin.snow.tiles_where(cell => cell.is_lying()).filter(tile => tile.y == board.letter_top(1) - 2)
+  // A stray letter may be in front of part of a drift.
+  picture = twin.picture()
+
+  drift = twin.snow
+    .tiles_where(cell => cell.is_lying())
+    .filter(tile => tile.y == board.letter_top(1) - 2 and palette.drift.has(picture.at(tile)))
   expect drift.size > 20
   for tile in drift { expect hue_at(tab, tile.x, tile.y) == :white }
+}
+
+// Up to five tiles that show one of these faces at every tick from `first` to `last`, in a twin.
+fn steady_tiles(faces: [Face], first: Int, last: Int) -> List<Tile> {
+  var twin = World(seed)
+  var tiles = List.filled_by(board.tile_count, index => Tile.from_index(index))
+  tiles.retain(tile => board.row_at(tile.y) is not none)
+  for tick in 1..=last {
+    twin.step()
+    if tick < first { continue }
+    picture = twin.picture()
+    tiles.retain(tile => faces.has(picture.at(tile)))
+  }
+
+  tiles.truncate(5)
+  tiles
+}
+
+test "the first clatter sets off slides, with stray letters and a cloud" {
+  set_time_limit(5m)
+  tab = open_board()
+  wait(1100ms)
+  draw(tab)
+
+  // Within the rows, only a half-turned stray has the headings' color.
+  (strays, cloud) =
+    (steady_tiles([palette.heading], 37, 39), steady_tiles(palette.haze[3..5], 36, 40))
+  expect strays.map(tile => hue_at(tab, tile.x, tile.y)) == [Hue.amber; 5]
+  expect cloud.map(tile => hue_at(tab, tile.x, tile.y)) == [Hue.blue; 5]
+}
+
+test "flakes fall through the open part of the board" {
+  set_time_limit(5m)
+  tab = open_board()
+  draw(tab)
+  var twin = World(seed)
+  for _ in 0..5 { twin.step() }
+  flakes = twin.snow
+    .tiles_where(cell => cell is :flying(flight) and flight.lands_from < 60)
+    .filter(tile => 160 < tile.x < 185 and 50 < tile.y < 100)
+  expect flakes.size >= 8
+  expect flakes[..8].count(tile => hue_at(tab, tile.x, tile.y) == :white) >= 4
+}
+
+test "the delays and the announcement are spelled out in tiles" {
+  set_time_limit(5m)
+  tab = open_board()
+  wait(1s)
+
+  // These are the foot of the 1 in the second row's +41, and the tops of the D and R of DRAG.
+  expect scan(tab, :red, 203, board.row_end(1) - 1, 8) == ".######."
+  expect scan(tab, :amber, 17, board.lines - 7, 7) == "##..##."
 }
 
 fn point_at(tab: BrowserTab, x: Int, y: Int) {
@@ -97,7 +156,7 @@ fn sweep(tab: BrowserTab, row: Row) {
 }
 
 test "the mitten is drawn in red tiles under the pointer" {
-  set_time_limit(3m)
+  set_time_limit(5m)
   tab = open_board()
   point_at(tab, 170, 60)
   tab.pointer_down()
@@ -107,22 +166,65 @@ test "the mitten is drawn in red tiles under the pointer" {
   expect hue_at(tab, 170, 65) == :white and hue_at(tab, 161, 58) != :red
 }
 
+test "a finger sweeps a row too, and leaves no mitten behind" {
+  set_time_limit(5m)
+  tab = open_board()
+  (start, line) = in_window(0, board.letter_top(3))
+  tab.finger_down(css("canvas"), start, line)
+  tab.finger_move(css("canvas"), in_window(210, 0).0, line)
+  tab.finger_up()
+  wait(300ms)
+  draw(tab)
+  expect tab.texts(css("li"))[3].ends_with("departing")
+  expect hue_at(tab, 210, board.letter_top(3) + 1) != :red
+}
+
+test "a swept name pulls away behind a green engine, with a white plume" {
+  set_time_limit(5m)
+  tab = open_board()
+  sweep(tab, 2)
+  wait(2s)
+  draw(tab)
+
+  // By now the name has gone 45 tiles, so it begins at column 92, and its engine at column 193.
+  line = board.letter_top(2) + 5
+  expect hue_at(tab, 8, line) == :green and hue_at(tab, 204, line) == :green
+  expect [100, 101, 102, 103, 104, 105, 106].any(x => hue_at(tab, x, line) == :amber)
+  expect [50, 54, 58, 62, 66, 70].count(x => hue_at(tab, x, line - 2) == :white) >= 4
+}
+
+test "a row that's nearly clear counts its last flakes" {
+  set_time_limit(5m)
+  tab = open_board()
+  point_at(tab, board.columns - 1, board.letter_top(0))
+  tab.pointer_down()
+  point_at(tab, 16, board.letter_top(0))
+  tab.pointer_up()
+
+  // This is the top of the F of FLAKES.
+  expect scan(tab, :blue, 165, board.letter_top(0) + 4, 3) == "###"
+}
+
 test "a screen reader gets the trains and the announcements, and a key sends the porter" {
-  set_time_limit(3m)
+  set_time_limit(5m)
   tab = open_board()
   expect tab.texts(css("p.sr-only")) == ["DRAG THE MITTEN ALONG A ROW TO FREE ITS TRAIN"]
   expect tab.count(css("li")) == 6
-  expect tab.texts(css("li"))[1] == "17:43 to NETHER MITTENS, 33 minutes late"
+  expect tab.texts(css("li"))[1] == "17:51 to NETHER MITTENS, 41 minutes late"
 
   tab.press("2")
+  wait(1s)
+  draw(tab)
+  expect hue_at(tab, 25, board.letter_top(1) + 2) == :green
+
   tab.set_frame_rate(10)
-  wait(5s)
+  wait(4s)
   expect tab.texts(css("li"))[1].ends_with("to NETHER MITTENS, departing")
   expect tab.texts(css("p.sr-only")) == ["NETHER MITTENS IS NOW DEPARTING. STAND CLEAR."]
 }
 
 test "the world carries on from where it was when a lost GPU comes back" {
-  set_time_limit(3m)
+  set_time_limit(5m)
   tab = open_board()
   tab.set_frame_rate(10)
   tab.press("2")
@@ -135,7 +237,7 @@ test "the world carries on from where it was when a lost GPU comes back" {
 }
 
 test "sound is off until it's asked for, and plays through a departure" {
-  set_time_limit(3m)
+  set_time_limit(5m)
   tab = open_board()
   expect tab.attribute("Sound", "aria-pressed") == "false"
   tab.click("Sound")

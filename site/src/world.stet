@@ -45,7 +45,7 @@ pub type World {
 // There has just been a blizzard, so that every train begins under a drift.
 pub fn World.new(seed: u32) -> World {
   var world = World { dice: Dice(seed) }
-  for _ in 0..120 { world.move_snow(Weather { squall: 2.5 }) }
+  for _ in 0..150 { world.move_snow(Weather { squall: 2.5 }) }
   for _ in 0..220 { world.move_snow(Weather { squall: 0.4 }) }
   world
 }
