@@ -120,6 +120,18 @@ test "the first clatter sets off slides, with stray letters and a cloud" {
   expect cloud.map(tile => hue_at(tab, tile.x, tile.y)) == [Hue.blue; 5]
 }
 
+test "there's a dark gap between one tile and the next" {
+  set_time_limit(5m)
+  tab = open_board()
+  draw(tab)
+
+  // The top of the E in DEPARTURES is three tiles wide, and each is four pixels.
+  (middle, down) = in_window(52, 2)
+  (on_tile, on_gap) =
+    (tab.color_at(css("canvas"), middle, down), tab.color_at(css("canvas"), middle + 1.5, down))
+  expect Int(on_gap.r) + 10 < Int(on_tile.r)
+}
+
 test "flakes fall through the open part of the board" {
   set_time_limit(5m)
   tab = open_board()

@@ -110,3 +110,27 @@ test "the porter and the viewer can sweep at the same time" {
   expect world.timetable.trains.map(train => train.stage is :leaving(_))
     == [false, false, false, true, true, false]
 }
+
+test "the next train comes in cold, and is caught by the snow in its turn" {
+  var world = World(1)
+  sweep(edit world, 0, 27)
+  run(edit world, 260)
+  expect world.timetable.trains[0].service.destination == "CHILBLAIN CROSS"
+  expect world.timetable.trains[0].stage == :waiting and delay(world, 0) > 0
+}
+
+test "after wild brushing, the storm keeps going and snow keeps leaving" {
+  set_time_limit(5m)
+  var world = World(2), dice = Dice(3)
+  for _ in 0..150 {
+    place = vec2(dice.between(-40, 260), dice.between(-30, 150))
+    world.move_hand(if dice.chance(0.7) { :pressing(place) } else { :over(place) })
+    world.step()
+  }
+
+  world.move_hand(:away)
+  spilled = world.snow.spilled
+  run(edit world, 900)
+  expect world.snow.spilled > spilled + 1000
+  expect world.timetable.trains.all(train => train.delay > 0)
+}

@@ -1,0 +1,31 @@
+import ./helpers { tile }
+import ./train { Service }
+
+const top = board.letter_top(0)
+
+fn painted(ticks: Int, ledges: Ledges) -> Picture {
+  var late = Train.waiting(Service { destination: "HHHHHHHHHHHHHH", due: 0 })
+  for _ in 0..ticks { _ = late.step(700) }
+  var picture = Picture.filled(palette.blank)
+  paint_train(edit picture, late, 0, ledges)
+  picture
+}
+
+fn gleaming(picture: Picture) -> List<board.Tile> {
+  tiles = List.filled_by(board.tile_count, index => board.Tile.from_index(index))
+  tiles.filter(each_tile => picture.at(each_tile) == palette.gleam)
+}
+
+test "the top halves of letters riffle as a clatter passes, and then settle" {
+  riffling = gleaming(painted(13, Ledges()))
+  expect riffling.size > 50 and riffling.all(dot => 53 < dot.x < 125 and dot.y < top + 4)
+  expect gleaming(painted(30, Ledges())).is_empty()
+}
+
+test "a brushed letter gleams down to its foot, and a long delay is red" {
+  var ledges = Ledges()
+  ledges.warm(tile(47, top))
+  picture = painted(30, ledges)
+  expect gleaming(picture) == List.filled_by(9, down => tile(47, top + down))
+  expect picture.at(tile(209, top + 4)) == palette.red
+}
