@@ -1,7 +1,7 @@
 // The trains on the board, one to a row, each held to the snow that lies on that row.
 import ./board { Row, columns, row_count }
 import ./services
-import ./snow { Snow }
+import ./snow { Cell, Snow }
 import ./train { Change, Stage, Train }
 
 pub type Timetable { pub readonly trains: List<Train>, next_number: Int = row_count }
@@ -20,11 +20,21 @@ pub fn Timetable.latest_row(self) -> Row {
   latest
 }
 
-// This looks at each tile, so that it shares no mistake with the count that the code goes by.
+// The rows are 17 lines each, under a header of 9. That's spelled out here, so that the claims share
+// no mistake with the count that the code goes by.
+spec fn cells_of(snow: Snow, row: Row) -> [Cell] {
+  snow.cells[(9 + 17 * row) * columns..(26 + 17 * row) * columns]
+}
+
 spec fn is_clear(snow: Snow, row: Row) -> Bool {
-  every i in board.row_top(row) * columns..board.row_end(row) * columns {
-    snow.cells[i] is not :lying(_)
-  }
+  every cell in cells_of(snow, row) { cell is not :lying(_) }
+}
+
+// A row's delay goes by the flakes that lie on it, and a new train starts on time.
+pub spec fn Timetable.is_timed_by(self, before: Timetable, snow: Snow, row: Row) -> Bool {
+  (was, train) = (before.trains[row], @trains[row])
+  if was.stage is :gone { return train.delay == 0 and train.clatter == 0 }
+  train.is_timed_by(was, cells_of(snow, row).count(cell => cell is :lying(_)))
 }
 
 pub spec fn leaves_if_clear(train: Train, snow: Snow, row: Row) -> Bool {
@@ -34,6 +44,7 @@ pub spec fn leaves_if_clear(train: Train, snow: Snow, row: Row) -> Bool {
 // Moves every train on by a tick, and returns what happened on each row.
 pub fn Timetable.step(edit self, snow: Snow) -> List<Change?> {
   claim result.size == row_count
+  claim every row in 0..row_count { @is_timed_by(old self, snow, row) }
   claim every row in 0..row_count {
     if (old @trains)[row].stage is :waiting { leaves_if_clear(@trains[row], snow, row) }
   }
@@ -49,6 +60,7 @@ fn Timetable.step_row(edit self, row: Row, snow: Snow) -> Change? {
 
   claim (result == :departed) == (was_waiting and is_clear(snow, row))
   claim if was_waiting { leaves_if_clear(@trains[row], snow, row) }
+  claim @is_timed_by(old self, snow, row)
 
   claim every other in 0..row_count { other == row or @trains[other] == (old @trains)[other] }
 

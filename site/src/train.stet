@@ -34,7 +34,28 @@ pub fn Train.arriving(service: Service) -> Train { Train { service, stage: :arri
 pub fn Train.waiting(service: Service) -> Train { Train { service, stage: :waiting } }
 
 // How many minutes late a load of flakes makes a train.
-pub fn delay_for(load: Size) -> Size { load.ceil_div(flakes_per_minute) }
+pub fn delay_for(load: Size) -> Size {
+  claim result == true_delay(load)
+
+  load.ceil_div(flakes_per_minute)
+}
+
+// Ten flakes are a minute, and so is any part of ten.
+spec fn true_delay(flakes: Int) -> Int { (flakes + 9) / 10 }
+
+// How a tick may change the delay of a train that has this many flakes on its row.
+pub spec fn Train.is_timed_by(self, before: Train, flakes: Int) -> Bool {
+  is_due_a_look = before.stage is :waiting and flakes > 0 and before.clatter <= 1
+
+  // A change of time is true to the snow, and starts a clatter. Nothing else does.
+  if @delay != before.delay {
+    return is_due_a_look and @delay == true_delay(flakes) and @clatter == 24
+  }
+
+  // A quiet row is never far out, and never says that a buried train is on time.
+  is_near_enough = @delay > 0 and -12 < @delay - true_delay(flakes) < 12
+  @clatter == max(before.clatter - 1, 0) and (is_near_enough or not is_due_a_look)
+}
 
 pub proof fn more_snow_is_later(less: Size, more: Size) {
   claim if less <= more { delay_for(less) <= delay_for(more) }
@@ -54,16 +75,9 @@ pub fn Train.step(edit self, load: Size) -> Change? {
 
   claim if old @stage is :arriving(_) { @stage is :arriving(_) | :waiting }
 
-  // Each change of time is reported, is true to the snow, and starts a clatter. Nothing else does.
+  claim @is_timed_by(old self, load)
   claim (result == :later) == (@delay > old @delay)
   claim (result == :earlier) == (@delay < old @delay)
-  claim if @delay != old @delay { @delay == delay_for(load) and @clatter == clatter_ticks }
-  claim if @delay == old @delay { @clatter == max(old @clatter - 1, 0) }
-
-  // A quiet row is never far out, and never says that a buried train is on time.
-  claim if was_waiting and load > 0 and @clatter == 0 {
-    @delay > 0 and -12 < @delay - delay_for(load) < 12
-  }
 
   @clatter = max(@clatter - 1, 0)
   match @stage {

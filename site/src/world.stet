@@ -66,6 +66,9 @@ pub fn World.step(edit self) {
     }
   }
 
+  // Each posted delay goes by the flakes that end up on that row.
+  claim every row in 0..row_count { @timetable.is_timed_by(old @timetable, @snow, row) }
+
   @tick += 1
   @move_mittens()
   @move_snow(@weather())

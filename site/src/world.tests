@@ -30,6 +30,13 @@ test "a drift delays its train, whose clatter hands the delay down to the next" 
   expect delay(world, 2) < 40 and heaviest_below > 200 and latest_below > 12
 }
 
+test "a row that's buried to its top is late by all of that snow" {
+  var world = dusted_world()
+  heap(edit world.snow, 47, 95, board.row_end(2), board.row_height)
+  world.step()
+  expect world.snow.load_on(2) == 1615 and delay(world, 2) == 162
+}
+
 test "every train begins under a drift" {
   world = World(1)
   for row in 0..row_count { expect world.snow.load_on(row) > 150 }
