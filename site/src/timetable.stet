@@ -20,8 +20,8 @@ pub fn Timetable.latest_row(self) -> Row {
   latest
 }
 
-// The rows are 17 lines each, under a header of 9. That's spelled out here, so that the claims share
-// no mistake with the count that the code goes by.
+// The rows are 17 lines each, under a header of 9. That's spelled out here, so that the claims
+// share no mistake with the count that the code goes by.
 spec fn cells_of(snow: Snow, row: Row) -> [Cell] {
   snow.cells[(9 + 17 * row) * columns..(26 + 17 * row) * columns]
 }
@@ -41,9 +41,53 @@ pub spec fn leaves_if_clear(train: Train, snow: Snow, row: Row) -> Bool {
   train.stage == (if is_clear(snow, row) { Stage.leaving(0) } else { Stage.waiting })
 }
 
+// No train stalls on its way in or out, and a row gets a new one exactly when its last has gone.
+pub spec fn Timetable.keeps_running(self, before: Timetable, row: Row) -> Bool {
+  (was, train) = (before.trains[row], @trains[row])
+  if was.stage is :gone { return train.stage is :arriving(_) }
+  train.has_moved_on(was) and train.service == was.service
+}
+
+// Nobody is kept waiting on a clear row. Take any 112 ticks that go as World.step claims, with the
+// timetable and the snow after each. If a row stays clear, a train that was pulling in has left.
+pub proof fn clear_row_is_left(timetables: [Timetable], snows: [Snow], row: Row) {
+  require timetables.size == 113 and snows.size == 113
+  require every tick in 1..113 {
+    (before, now) = (timetables[tick - 1], timetables[tick])
+    now.keeps_running(before, row)
+      and if before.trains[row].stage is :waiting {
+        leaves_if_clear(now.trains[row], snows[tick], row)
+      }
+  }
+
+  require timetables[0].trains[row].stage is :arriving(_)
+  require every snow in snows { is_clear(snow, row) }
+  claim any timetable in timetables { timetable.trains[row].stage == :leaving(0) }
+
+  if timetables[0].trains[row].stage is :arriving(ticks) {
+    to_go = max(110 - ticks, 0)
+    pulls_in(timetables, row, ticks, to_go)
+    prove timetables[to_go + 1].trains[row].stage is :waiting
+    prove timetables[to_go + 2].trains[row].stage == :leaving(0)
+  }
+}
+
+proof fn pulls_in(timetables: [Timetable], row: Row, start: Int, ticks: Int) {
+  require 0 <= ticks < timetables.size and ticks <= max(110 - start, 0)
+  require every tick in 1..timetables.size {
+    timetables[tick].keeps_running(timetables[tick - 1], row)
+  }
+
+  require timetables[0].trains[row].stage is :arriving(first) and first == start
+  claim timetables[ticks].trains[row].stage is :arriving(now) and now == start + ticks
+
+  if ticks > 0 { pulls_in(timetables, row, start, ticks - 1) }
+}
+
 // Moves every train on by a tick, and returns what happened on each row.
 pub fn Timetable.step(edit self, snow: Snow) -> List<Change?> {
   claim result.size == row_count
+  claim every row in 0..row_count { @keeps_running(old self, row) }
   claim every row in 0..row_count { @is_timed_by(old self, snow, row) }
   claim every row in 0..row_count {
     if (old @trains)[row].stage is :waiting { leaves_if_clear(@trains[row], snow, row) }
@@ -60,6 +104,7 @@ fn Timetable.step_row(edit self, row: Row, snow: Snow) -> Change? {
 
   claim (result == :departed) == (was_waiting and is_clear(snow, row))
   claim if was_waiting { leaves_if_clear(@trains[row], snow, row) }
+  claim @keeps_running(old self, row)
   claim @is_timed_by(old self, snow, row)
 
   claim every other in 0..row_count { other == row or @trains[other] == (old @trains)[other] }

@@ -28,6 +28,8 @@ pub type Train {
   pub readonly delay: Size = 0,
   pub readonly clatter: Size = 0,
 }
+  claim @clatter <= 24
+  claim if @stage is :arriving(ticks) | :leaving(ticks) { ticks >= 0 }
 
 pub fn Train.arriving(service: Service) -> Train { Train { service, stage: :arriving(0) } }
 
@@ -63,6 +65,17 @@ pub proof fn more_snow_is_later(less: Size, more: Size) {
   claim (delay_for(less) == 0) == (less == 0)
 }
 
+// A train that's on the move gets further at every tick. It's in within 111, and out within 131.
+pub spec fn Train.has_moved_on(self, before: Train) -> Bool {
+  match before.stage {
+    :arriving(ticks) if ticks < 110 => @stage is :arriving(now) and now == ticks + 1
+    :arriving(_) => @stage is :waiting
+    :waiting => true
+    :leaving(ticks) if ticks < 130 => @stage is :leaving(now) and now == ticks + 1
+    :leaving(_) | :gone => @stage is :gone
+  }
+}
+
 // Moves on by one tick, given how many flakes lie on the train's row.
 pub fn Train.step(edit self, load: Size) -> Change? {
   spec was_waiting = old @stage is :waiting
@@ -73,7 +86,7 @@ pub fn Train.step(edit self, load: Size) -> Change? {
     @stage == (if load == 0 { Stage.leaving(0) } else { Stage.waiting })
   }
 
-  claim if old @stage is :arriving(_) { @stage is :arriving(_) | :waiting }
+  claim @has_moved_on(old self) and @service == old @service
 
   claim @is_timed_by(old self, load)
   claim (result == :later) == (@delay > old @delay)

@@ -66,6 +66,9 @@ pub fn World.step(edit self) {
     }
   }
 
+  // Trains keep coming and going.
+  claim every row in 0..row_count { @timetable.keeps_running(old @timetable, row) }
+
   // Each posted delay goes by the flakes that end up on that row.
   claim every row in 0..row_count { @timetable.is_timed_by(old @timetable, @snow, row) }
 
