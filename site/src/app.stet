@@ -51,6 +51,9 @@ task find_gpu {
 task play {
   run while @screen is some(canvas)
 
+  // A second world would wipe the board.
+  claim World.new.calls.size <= 1
+
   await until @has_gpu == true
   var world = World(seed)
   loop {

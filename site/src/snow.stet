@@ -27,7 +27,8 @@ pub type Snow {
   pub readonly spilled: Int = 0,
 } where cells.size == tile_count
   // Every flake that has come in is still on the board, or has gone over an edge.
-  claim @cells.count(cell => cell.has_flake()) == @entered - @spilled
+  claim @cells.count(cell => cell is not :air) == @entered - @spilled
+  claim every method { @entered >= old @entered and @spilled >= old @spilled }
 
 pub fn Snow.new() -> Snow {
   claim result.entered == 0 and result.spilled == 0
@@ -55,7 +56,7 @@ pub fn Snow.tiles_where(self, is_wanted: fn(Cell) -> Bool) -> List<Tile> {
 pub fn Snow.enter(edit self, x: Column, flight: Flight) {
   claim @has_flake(Tile { x, y: 0 })
   claim every i in 0..tile_count { i == x or identical(@cells[i], (old @cells)[i]) }
-  claim @spilled == old @spilled
+  claim @entered <= old @entered + 1 and @spilled == old @spilled
 
   if @cells[x].has_flake() { return }
   @cells[x] = :flying(flight)

@@ -41,6 +41,10 @@ pub type World {
   dice: Dice,
   tick: Int = 0,
 }
+  // Only a step changes the snow or the trains, so there's no way around its claims.
+  claim every pub method except [step] {
+    identical(@snow, old @snow) and identical(@timetable, old @timetable)
+  }
 
 // There has just been a blizzard, so that every train begins under a drift.
 pub fn World.new(seed: u32) -> World {
@@ -65,6 +69,10 @@ pub fn World.step(edit self) {
       leaves_if_clear(@timetable.trains[row], @snow, row)
     }
   }
+
+  // It's the same snow as before. What had come in and what had gone out are still on its account.
+  claim @snow.entered >= old @snow.entered and @snow.spilled >= old @snow.spilled
+  claim never uses Snow.new
 
   // Trains keep coming and going.
   claim every row in 0..row_count { @timetable.keeps_running(old @timetable, row) }
