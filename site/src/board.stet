@@ -30,6 +30,16 @@ pub fn Tile.place(self) -> Vec2 { vec2(F32(@x), F32(@y)) }
 
 pub fn Tile.shifted(self, right: Int, down: Int) -> Tile? { Tile.at(@x + right, @y + down) }
 
+// The next tile on the way to a goal, or this one if it's there already.
+pub fn Tile.toward(self, goal: Tile) -> Tile {
+  Tile { x: @x + (goal.x - @x).clamp(-1, 1), y: @y + (goal.y - @y).clamp(-1, 1) }
+}
+
+// A tile touches itself and the eight around it.
+pub spec fn Tile.touches(self, other: Tile) -> Bool {
+  -1 <= @x - other.x <= 1 and -1 <= @y - other.y <= 1
+}
+
 // Where the tile comes in a list of them all, line by line.
 pub fn Tile.index(self) -> TileIndex { @y * columns + @x }
 

@@ -73,7 +73,13 @@ fn roll_or_lie(edit snow: Snow, ledges: Ledges, tile: Tile, flight: Flight, edit
     else find_brink(snow, ledges, tile, -ahead, reach)
     else return lie(edit snow, ledges, tile, edit dice)
 
-  snow.swap(tile, brink)
+  var rolling = tile
+  while rolling != brink {
+    next = rolling.toward(brink)
+    snow.swap(rolling, next)
+    rolling = next
+  }
+
   snow.change(brink, :flying(Flight { ..flight, progress: vec2(0, 0.5) }))
 }
 

@@ -7,11 +7,13 @@ import ./snow { Cell, Flight, Snow }
 
 pub fn tile(x: Int, y: Int) -> Tile { Tile.at(x, y) else panic("that's off the board") }
 
-// Even a test has to bring its snow in at the top.
+// Even a test has to bring its snow in at the top, and pass it down. That lifts the rest of the
+// column by a tile, so the air that it displaced is then passed up.
 pub fn put(edit snow: Snow, at: Tile, state: Cell) {
   if state is :air or snow.has_flake(at) { return }
   snow.enter(at.x, Flight { velocity: Vec2.zero() })
-  snow.swap(tile(at.x, 0), at)
+  for y in 0..at.y { snow.swap(tile(at.x, y), tile(at.x, y + 1)) }
+  for y in reverse 1..at.y { snow.swap(tile(at.x, y), tile(at.x, y - 1)) }
   snow.change(at, state)
 }
 

@@ -66,29 +66,31 @@ fn pat(edit cracks: Slides, center: Vec2) {
 }
 
 fn press(edit snow: Snow, edit ledges: Ledges, center: Vec2, velocity: Vec2, edit dice: Dice) {
+  mitten: ProofOnly<Vec2> = proof_only(center)
   wool.each_stitch(center, (tile, _) => {
     ledges.warm(tile)
 
     // Most powder slips past, or a fast stroke would carry a whole drift off the side of the board.
     slips_past = snow.at(tile) is :flying(flight) and flight.is_powder and dice.chance(0.9)
     if snow.has_flake(tile) and not slips_past {
-      outside = way_out(snow, center, tile, velocity, edit dice) else tile
-      snow.swap(tile, outside)
-      launch(edit snow, outside, velocity, edit dice)
+      way = way_out(snow, center, tile, velocity, edit dice) else [tile]
+      snow.shove(way, mitten)
+      launch(edit snow, way[way.size - 1], velocity, edit dice)
     }
   })
 }
 
-// The first free tile ahead of the mitten, or none if the edge of the board comes first.
-fn way_out(snow: Snow, center: Vec2, start: Tile, velocity: Vec2, edit dice: Dice) -> Tile? {
+// The way to the first free tile ahead of the mitten, or none if the edge of the board comes first.
+fn way_out(snow: Snow, center: Vec2, start: Tile, velocity: Vec2, edit dice: Dice) -> List<Tile>? {
   scatter = vec2(dice.between(-0.4, 0.4), dice.between(-0.7, 0.2))
   heading =
     try (velocity.normalize_or_zero() + (start.place() - center) * 0.04 + scatter).normalize()
-  var place = start.place()
+  var place = start.place(), way: List<Tile> = [start]
   loop {
     place += heading
-    tile = try Tile.nearest(place)
-    if not snow.has_flake(tile) and wool.stitch_at(center, tile) is none { return tile }
+    tile = way[way.size - 1].toward(try Tile.nearest(place))
+    way.push(tile)
+    if not snow.has_flake(tile) and not wool.covers(center, tile) { return way }
   }
 }
 

@@ -2,6 +2,7 @@
 // these methods, so whatever they do, snow enters only at the top and leaves only over an edge.
 import shading { Vec2 }
 import ./board { Column, Row, Tile, columns, tile_count }
+import ./wool
 
 // A flake in the air. `velocity` is in tiles a tick, and `progress` is how far it has got toward
 // the next tile. `weight` is the speed at which it would sink through still air. It passes by
@@ -75,12 +76,41 @@ pub fn Snow.spill(edit self, tile: Tile) {
   @spilled += 1
 }
 
-// Exchanges what two tiles hold, which is how a flake moves into the air beside it.
+// Only lying snow separates the first tile from the second, which is straight below it.
+pub spec fn Snow.has_drift_between(self, top: Tile, foot: Tile) -> Bool {
+  top.x == foot.x
+    and top.y < foot.y
+    and every y in top.y + 1..foot.y { @cells[y * columns + top.x] is :lying(_) }
+}
+
+// The two tiles have exchanged what they held, and nothing else has changed.
+pub spec fn Snow.has_exchanged(self, before: Snow, a: Tile, b: Tile) -> Bool {
+  identical(@at(a), before.at(b))
+    and identical(@at(b), before.at(a))
+    and (@entered, @spilled) == (before.entered, before.spilled)
+    and every i in 0..tile_count {
+      i == a.index() or i == b.index() or identical(@cells[i], before.cells[i])
+    }
+}
+
+// Exchanges what two tiles hold, which is how a flake moves into the air beside it, or sinks
+// through a drift. It can't jump.
 pub fn Snow.swap(edit self, from: Tile, to: Tile) {
-  claim identical(@at(to), old @at(from)) and identical(@at(from), old @at(to))
-  claim @entered == old @entered and @spilled == old @spilled
+  proved require from.touches(to) or @has_drift_between(from, to)
+  claim @has_exchanged(old self, from, to)
 
   @cells.swap(from.index(), to.index())
+}
+
+// Pushes a flake from under a mitten to the end of an unbroken way, which leads only through the
+// mitten and the snow that's packed against it.
+pub fn Snow.shove(edit self, way: [Tile], mitten: ProofOnly<Vec2>) {
+  proved require way.size > 0 and wool.covers(mitten, way[0])
+  proved require every k in 1..way.size { way[k - 1].touches(way[k]) }
+  proved require every k in 0..way.size - 1 { @has_flake(way[k]) or wool.covers(mitten, way[k]) }
+  claim @has_exchanged(old self, way[0], way[way.size - 1])
+
+  @cells.swap(way[0].index(), way[way.size - 1].index())
 }
 
 // Changes what a flake is doing. It can't make a flake or remove one.

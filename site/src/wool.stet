@@ -40,6 +40,8 @@ pub fn stitch_at(center: Vec2, tile: Tile) -> Stitch? {
   stitch_for(try line.bytes.get(spot.x))
 }
 
+pub fn covers(center: Vec2, tile: Tile) -> Bool { stitch_at(center, tile) is not none }
+
 pub fn each_stitch(center: Vec2, visit: fn(Tile, Stitch)) {
   for tile in board.tiles_around(center, 9, 9) {
     if stitch_at(center, tile) is some(stitch) { visit(tile, stitch) }
