@@ -10,6 +10,7 @@ pub const row_count = 6
 pub const row_height = 17
 pub const letter_height = 9
 const header_height = 9
+pub const footer_top = header_height + row_count * row_height
 
 pub type Column = Int where 0 <= it < columns
 pub type Line = Int where 0 <= it < lines

@@ -67,6 +67,8 @@ pub fn try_to_land(
 
 // A flake rolls if there's a way down close by, which keeps drifts smooth.
 fn roll_or_lie(edit snow: Snow, ledges: Ledges, tile: Tile, flight: Flight, edit dice: Dice) {
+  claim Snow.swap.calls.size <= 3
+
   ahead = if flight.velocity.x > 0 { 1 } else { -1 }
   reach = 1 + dice.below(3)
   brink = find_brink(snow, ledges, tile, ahead, reach)
@@ -75,6 +77,8 @@ fn roll_or_lie(edit snow: Snow, ledges: Ledges, tile: Tile, flight: Flight, edit
 
   var rolling = tile
   while rolling != brink {
+    invariant rolling.y == brink.y and Snow.swap.calls.size + (brink.x - rolling.x).abs() <= 3
+
     next = rolling.toward(brink)
     snow.swap(rolling, next)
     rolling = next

@@ -24,3 +24,18 @@ test "a flake that's thrown at an edge goes over it" {
   blow(edit snow, Weather {}, 2)
   expect snow.spilled == 1 and flakes(snow).is_empty()
 }
+
+test "however hard a flake is thrown, it can't get from inland to beyond an edge in a tick" {
+  (start, velocity, end) = each(
+    (tile(8, 50), vec2(-900, 0), tile(0, 50)),
+    (tile(207, 50), vec2(900, 0), tile(215, 50)),
+    (tile(100, 8), vec2(0, -900), tile(100, 0)),
+    (tile(100, 113), vec2(0, 900), tile(100, 121)),
+  )
+  var snow = Snow()
+  put(edit snow, start, :flying(Flight { velocity }))
+  blow(edit snow, Weather {}, 1)
+  expect flakes(snow) == [end]
+  blow(edit snow, Weather {}, 1)
+  expect snow.spilled == 1
+}

@@ -29,6 +29,11 @@ pub fn Mitten.new() -> Mitten { Mitten {} }
 
 pub fn Mitten.move(edit self, hand: Hand) { @moves.push(hand) }
 
+// It isn't pressing on the board, and isn't about to.
+pub spec fn Mitten.is_idle(self) -> Bool {
+  @hand is not :pressing(_) and every hand in @moves { hand is not :pressing(_) }
+}
+
 pub fn Mitten.step(
   edit self,
   edit snow: Snow,
@@ -36,6 +41,8 @@ pub fn Mitten.step(
   edit cracks: Slides,
   edit dice: Dice,
 ) {
+  claim if (old self).is_idle() { identical(snow, old snow) }
+
   if @moves.is_empty() { @moves.push(@hand) }
   moves = replace(edit @moves, [])
   for next in moves {
@@ -82,11 +89,17 @@ fn press(edit snow: Snow, edit ledges: Ledges, center: Vec2, velocity: Vec2, edi
 
 // The way to the first free tile ahead of the mitten, or none if the edge of the board comes first.
 fn way_out(snow: Snow, center: Vec2, start: Tile, velocity: Vec2, edit dice: Dice) -> List<Tile>? {
+  proved require wool.covers(center, start)
+  claim if result is some(way) { snow.is_way_out(way, center) and way[0] == start }
+
   scatter = vec2(dice.between(-0.4, 0.4), dice.between(-0.7, 0.2))
   heading =
     try (velocity.normalize_or_zero() + (start.place() - center) * 0.04 + scatter).normalize()
   var place = start.place(), way: List<Tile> = [start]
   loop {
+    invariant snow.is_way_out(way, center) and way[0] == start
+    invariant snow.has_flake(way[way.size - 1]) or wool.covers(center, way[way.size - 1])
+
     place += heading
     tile = way[way.size - 1].toward(try Tile.nearest(place))
     way.push(tile)

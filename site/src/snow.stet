@@ -45,8 +45,13 @@ pub fn Snow.is_lying(self, tile: Tile) -> Bool { @cells[tile.index()].is_lying()
 
 // The tiles come line by line, from the top.
 pub fn Snow.tiles_where(self, is_wanted: fn(Cell) -> Bool) -> List<Tile> {
+  claim every tile in result { is_wanted(@at(tile)) }
+  claim every k in 1..result.size { result[k - 1].index() < result[k].index() }
+
   var tiles = List<Tile>()
   for index, cell in @cells {
+    invariant every tile in tiles { tile.index() < index }
+
     if is_wanted(cell) { tiles.push(Tile.from_index(index)) }
   }
 
@@ -102,12 +107,19 @@ pub fn Snow.swap(edit self, from: Tile, to: Tile) {
   @cells.swap(from.index(), to.index())
 }
 
-// Pushes a flake from under a mitten to the end of an unbroken way, which leads only through the
-// mitten and the snow that's packed against it.
+// It starts under the mitten, has no gaps, and leads only through the mitten and the snow that's
+// packed against it.
+pub spec fn Snow.is_way_out(self, way: [Tile], mitten: Vec2) -> Bool {
+  way.size > 0
+    and wool.covers(mitten, way[0])
+    and every k in 1..way.size {
+      way[k - 1].touches(way[k]) and (@has_flake(way[k - 1]) or wool.covers(mitten, way[k - 1]))
+    }
+}
+
+// Pushes a flake from under a mitten to the other end of a way.
 pub fn Snow.shove(edit self, way: [Tile], mitten: ProofOnly<Vec2>) {
-  proved require way.size > 0 and wool.covers(mitten, way[0])
-  proved require every k in 1..way.size { way[k - 1].touches(way[k]) }
-  proved require every k in 0..way.size - 1 { @has_flake(way[k]) or wool.covers(mitten, way[k]) }
+  proved require @is_way_out(way, mitten)
   claim @has_exchanged(old self, way[0], way[way.size - 1])
 
   @cells.swap(way[0].index(), way[way.size - 1].index())

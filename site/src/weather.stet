@@ -3,6 +3,7 @@ import math { tau }
 import shading { mix, sin, smoothstep, vec2 }
 import ./board { Row, Tile, columns, row_count }
 import ./dice { Dice }
+import ./inland { flakes_inland }
 import ./snow { Flight, Snow }
 
 // `wind` is in tiles a tick, toward the right. `squall` runs from 0 in a lull to 1 in a whiteout.
@@ -23,6 +24,8 @@ pub fn Weather.wind_at(self, tile: Tile) -> F32 {
 }
 
 pub fn Weather.let_snow_in(self, edit snow: Snow, edit dice: Dice) {
+  claim flakes_inland(snow) >= flakes_inland(old snow)
+
   tries = (mix(6, 14, @squall * @squall) + dice.roll()).to_int_clamped()
   for _ in 0..tries {
     x = dice.below(columns)
@@ -32,6 +35,8 @@ pub fn Weather.let_snow_in(self, edit snow: Snow, edit dice: Dice) {
       snow.enter(x, @new_flight(edit dice))
     }
   }
+
+  proof inland.edges_gain_no_more(old snow, snow, board.tile_count)
 }
 
 // The board has some depth, so a flake may get past several rows, or all of them, uncaught.

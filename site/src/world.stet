@@ -5,6 +5,7 @@ import ./dice { Dice }
 import ./drifts
 import ./falling
 import ./font { Label }
+import ./inland { flakes_in, flakes_inland }
 import ./ledges { Ledges }
 import ./lettering
 import ./mitten { Hand, Mitten }
@@ -62,6 +63,11 @@ pub fn World.send_porter(edit self, row: Row) {
   if @porter.send_to(row) { @report(:porter, row) }
 }
 
+// Neither the viewer nor the porter is about to touch the snow.
+spec fn World.is_left_alone(self) -> Bool {
+  @mitten.is_idle() and @porters_mitten.is_idle() and @porter is :resting(ticks) and ticks > 0
+}
+
 pub fn World.step(edit self) {
   // Whatever the storm and the mittens do, a waiting train leaves exactly if its row ends up clear.
   claim every row in 0..row_count {
@@ -73,6 +79,17 @@ pub fn World.step(edit self) {
   // It's the same snow as before. What had come in and what had gone out are still on its account.
   claim @snow.entered >= old @snow.entered and @snow.spilled >= old @snow.spilled
   claim never uses Snow.new
+
+  // Only the storm lets snow in, and only its flight or a mitten carries it anywhere.
+  claim never uses Snow.enter except [Weather.let_snow_in]
+  claim never uses Snow.spill except [falling.fly]
+  claim never uses Snow.swap except [falling.fly]
+  claim never uses Snow.shove except [mitten.press]
+  claim falling.step.calls.size == 1
+  claim if (old self).is_left_alone() { Snow.shove never called }
+
+  // Nothing vanishes from the middle of the board. Only a mitten could get it to an edge in time.
+  claim if (old self).is_left_alone() { flakes_in(@snow.cells) >= flakes_inland(old @snow) }
 
   // Trains keep coming and going.
   claim every row in 0..row_count { @timetable.keeps_running(old @timetable, row) }

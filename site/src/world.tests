@@ -141,3 +141,13 @@ test "after wild brushing, the storm keeps going and snow keeps leaving" {
   expect world.snow.spilled > spilled + 1000
   expect world.timetable.trains.all(train => train.delay > 0)
 }
+
+test "a storm works its way down an empty board from the top" {
+  var world = World { dice: Dice(1), tick: each(0, 4990, 1_000_000) }
+  for ticks in 1..=30 {
+    world.step()
+    expect world.snow.tiles_where(cell => cell.has_flake()).all(flake => flake.y <= ticks)
+  }
+
+  expect world.snow.tiles_where(cell => cell.has_flake()).count(flake => flake.y > 2) > 30
+}
