@@ -13,6 +13,7 @@ pub type Ledges {
   warm_until: List<Int>,
   tick: Int = 0,
 } where is_ledge.size == tile_count and warm_until.size == tile_count
+  claim @tick >= 0
 
 pub fn Ledges.new() -> Ledges {
   Ledges { is_ledge: List.filled(tile_count, false), warm_until: List.filled(tile_count, 0) }

@@ -42,6 +42,7 @@ pub fn Mitten.step(
   edit dice: Dice,
 ) {
   claim if (old self).is_idle() { identical(snow, old snow) }
+  claim snow.has_flakes_of(old snow) and cracks.has_cracks_of(old cracks)
 
   if @moves.is_empty() { @moves.push(@hand) }
   moves = replace(edit @moves, [])

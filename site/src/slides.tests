@@ -30,3 +30,9 @@ test "loose snow can't land again on the row that it came from" (seed: u32) {
 test "a clatter clears the letters' faces, even under the frozen layer" {
   expect left_after_clatter(1, sag: 4) < width * 5 / 2
 }
+
+test "the dice spare about five columns in six" {
+  var dice = Dice(each(1, 2, 3)), spared = 0
+  for _ in 0..10_000 { spared += Int(is_spared(0, 0, edit dice)) }
+  expect 8250 < spared < 8550
+}

@@ -29,7 +29,17 @@ pub type Snow {
 } where cells.size == tile_count
   // Every flake that has come in is still on the board, or has gone over an edge.
   claim @cells.count(cell => cell is not :air) == @entered - @spilled
-  claim every method { @entered >= old @entered and @spilled >= old @spilled }
+  claim every method { @carries_on_from(old self) }
+
+// No flake has been struck off its account.
+pub spec fn Snow.carries_on_from(self, before: Snow) -> Bool {
+  @entered >= before.entered and @spilled >= before.spilled
+}
+
+// No flake has come in or gone out.
+pub spec fn Snow.has_flakes_of(self, before: Snow) -> Bool {
+  @entered == before.entered and @spilled == before.spilled
+}
 
 pub fn Snow.new() -> Snow {
   claim result.entered == 0 and result.spilled == 0
@@ -92,7 +102,7 @@ pub spec fn Snow.has_drift_between(self, top: Tile, foot: Tile) -> Bool {
 pub spec fn Snow.has_exchanged(self, before: Snow, a: Tile, b: Tile) -> Bool {
   identical(@at(a), before.at(b))
     and identical(@at(b), before.at(a))
-    and (@entered, @spilled) == (before.entered, before.spilled)
+    and @has_flakes_of(before)
     and every i in 0..tile_count {
       i == a.index() or i == b.index() or identical(@cells[i], before.cells[i])
     }
@@ -110,11 +120,9 @@ pub fn Snow.swap(edit self, from: Tile, to: Tile) {
 // It starts under the mitten, has no gaps, and leads only through the mitten and the snow that's
 // packed against it.
 pub spec fn Snow.is_way_out(self, way: [Tile], mitten: Vec2) -> Bool {
-  way.size > 0
-    and wool.covers(mitten, way[0])
-    and every k in 1..way.size {
-      way[k - 1].touches(way[k]) and (@has_flake(way[k - 1]) or wool.covers(mitten, way[k - 1]))
-    }
+  way.size > 0 and wool.covers(mitten, way[0]) and every k in 1..way.size {
+    way[k - 1].touches(way[k]) and (@has_flake(way[k - 1]) or wool.covers(mitten, way[k - 1]))
+  }
 }
 
 // Pushes a flake from under a mitten to the other end of a way.
@@ -130,7 +138,7 @@ pub fn Snow.change(edit self, tile: Tile, state: Cell) {
   proved require state.has_flake()
   claim every i in 0..tile_count { @cells[i].has_flake() == (old @cells)[i].has_flake() }
   claim if @has_flake(tile) { identical(@at(tile), state) }
-  claim @entered == old @entered and @spilled == old @spilled
+  claim @has_flakes_of(old self)
 
   if @has_flake(tile) { @cells[tile.index()] = state }
 }

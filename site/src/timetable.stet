@@ -87,6 +87,10 @@ proof fn pulls_in(timetables: [Timetable], row: Row, start: Int, ticks: Int) {
 // Moves every train on by a tick, and returns what happened on each row.
 pub fn Timetable.step(edit self, snow: Snow) -> List<Change?> {
   claim result.size == row_count
+  claim every row in 0..row_count {
+    (result[row] == :departed) == ((old @trains)[row].stage is :waiting and is_clear(snow, row))
+  }
+
   claim every row in 0..row_count { @keeps_running(old self, row) }
   claim every row in 0..row_count { @is_timed_by(old self, snow, row) }
   claim every row in 0..row_count {

@@ -1,6 +1,6 @@
 // Everything that happens inside the board, tick by tick, and the picture that it makes.
 import ./announcer { Announcer, News }
-import ./board { Row, row_count }
+import ./board { Row, Tile, row_count }
 import ./dice { Dice }
 import ./drifts
 import ./falling
@@ -68,6 +68,22 @@ spec fn World.is_left_alone(self) -> Bool {
   @mitten.is_idle() and @porters_mitten.is_idle() and @porter is :resting(ticks) and ticks > 0
 }
 
+// A clatter passes nine columns at each tick, and so its whole row in 24.
+spec fn World.is_shaken(self, row: Row, clatter: Int) -> Bool {
+  every tile: Tile {
+    if slides.is_in_row(tile, row) and tile.x / 9 == 24 - clatter and @snow.is_lying(tile) {
+      @slides.has_crack_over(tile, row) or slides.is_spared(row, tile.x) returned true
+    }
+  }
+}
+
+// No snow is left lying on these cracks, unless it's frozen to a letter.
+spec fn World.has_loosened(self, cracks: Slides) -> Bool {
+  every tile: Tile {
+    if cracks.has_crack_at(tile) and @snow.is_lying(tile) { slides.is_frozen_on(@ledges, tile) }
+  }
+}
+
 pub fn World.step(edit self) {
   // Whatever the storm and the mittens do, a waiting train leaves exactly if its row ends up clear.
   claim every row in 0..row_count {
@@ -77,7 +93,7 @@ pub fn World.step(edit self) {
   }
 
   // It's the same snow as before. What had come in and what had gone out are still on its account.
-  claim @snow.entered >= old @snow.entered and @snow.spilled >= old @snow.spilled
+  claim @snow.carries_on_from(old @snow)
   claim never uses Snow.new
 
   // Only the storm lets snow in, and only its flight or a mitten carries it anywhere.
@@ -91,6 +107,12 @@ pub fn World.step(edit self) {
   // Nothing vanishes from the middle of the board. Only a mitten could get it to an edge in time.
   claim if (old self).is_left_alone() { flakes_in(@snow.cells) >= flakes_inland(old @snow) }
 
+  // A clatter cracks the snow in each column that it passes, unless the dice spare that one.
+  claim every row in 0..row_count { @is_shaken(row, (old @timetable).trains[row].clatter) }
+
+  // What cracked in the last tick has come loose.
+  claim @has_loosened(old @slides)
+
   // Trains keep coming and going.
   claim every row in 0..row_count { @timetable.keeps_running(old @timetable, row) }
 
@@ -101,11 +123,8 @@ pub fn World.step(edit self) {
   @move_mittens()
   @move_snow(@weather())
   @run_slides()
-  for row in 0..row_count { @disturb_snow(row) }
-  for row, change in @timetable.step(@snow) {
-    if change is some(news) { @respond_to(news, row) }
-  }
-
+  @disturb_rows()
+  @respond_to_all(@timetable.step(@snow))
   @announcer.step(@timetable)
 }
 
@@ -120,6 +139,9 @@ fn World.move_mittens(edit self) {
 }
 
 fn World.run_slides(edit self) {
+  claim identical(@timetable, old @timetable) and @snow.has_flakes_of(old @snow)
+  claim @has_loosened(old @slides)
+
   for tile in @slides.step(edit @snow, @ledges, edit @dice) {
     if @dice.chance(0.013) and board.row_at(tile.y) is some(row) {
       @strays.push(Stray.shaken_from(@timetable.trains[row].service.destination, tile, edit @dice))
@@ -131,8 +153,29 @@ fn World.run_slides(edit self) {
   @powder.step(@snow)
 }
 
+fn World.disturb_rows(edit self) {
+  claim @is_only_disturbed(old self)
+  claim every row in 0..row_count { @is_shaken(row, @timetable.trains[row].clatter) }
+
+  for row in 0..row_count { @disturb_snow(row) }
+}
+
+// Snow may have cracked or taken off, but nothing else has happened.
+spec fn World.is_only_disturbed(self, before: World) -> Bool {
+  identical(@timetable, before.timetable)
+    and identical(@ledges, before.ledges)
+    and @snow.has_flakes_of(before.snow)
+    and @slides.has_cracks_of(before.slides)
+    and every tile: Tile {
+      if @snow.is_lying(tile) { before.snow.is_lying(tile) }
+    }
+}
+
 // A train moves snow by clattering, and by leaving once it has got up some speed.
 fn World.disturb_snow(edit self, row: Row) {
+  claim @is_shaken(row, @timetable.trains[row].clatter)
+  claim @is_only_disturbed(old self)
+
   train = @timetable.trains[row]
   if train.stage is :leaving(ticks) and ticks > 15 {
     slipstream.blow(edit @snow, @ledges, lettering.name(train, row), edit @dice)
@@ -140,6 +183,26 @@ fn World.disturb_snow(edit self, row: Row) {
 
   if lettering.clatter_front(train) is some(front) {
     for x in front..front + lettering.clatter_speed { @slides.shake(@snow, row, x, edit @dice) }
+  }
+}
+
+fn World.respond_to_all(edit self, changes: [Change?]) {
+  proved require changes.size == row_count
+  claim identical(self, World {
+    ..old self,
+    ledges: @ledges,
+    departures: @departures,
+    announcer: @announcer,
+  })
+
+  claim every tile: Tile {
+    if slides.is_frozen_on(old @ledges, tile) and not slides.is_frozen_on(@ledges, tile) {
+      any row in 0..row_count { changes[row] == :departed and slides.is_in_row(tile, row) }
+    }
+  }
+
+  for row, change in changes {
+    if change is some(news) { @respond_to(news, row) }
   }
 }
 
@@ -162,6 +225,8 @@ fn World.report(edit self, topic: Topic, row: Row) {
 }
 
 fn World.move_snow(edit self, weather: Weather) {
+  claim @snow.carries_on_from(old @snow) and flakes_in(@snow.cells) >= flakes_inland(old @snow)
+
   @ledges.follow(@standing_labels())
   weather.let_snow_in(edit @snow, edit @dice)
   falling.step(edit @snow, @ledges, weather, edit @dice)

@@ -151,3 +151,25 @@ test "a storm works its way down an empty board from the top" {
 
   expect world.snow.tiles_where(cell => cell.has_flake()).count(flake => flake.y > 2) > 30
 }
+
+test "on every row, and however late in the day, a clatter brings down both ends of a deep drift" {
+  set_time_limit(2m)
+  row = Row(each(0..row_count))
+  var world = World { ..dusted_world(), tick: row * 200_000 }
+  heap(edit world.snow, 6, 105, board.letter_top(row), 8)
+
+  // A crack runs a tile a tick for up to 80 tiles, and its powder takes a while to fall.
+  var most_below = 0
+  for _ in 0..95 {
+    world.step()
+    powder = world.snow.tiles_where(cell => cell is :flying(flight) and flight.is_powder)
+    most_below = max(most_below, powder.count(flake => flake.y >= board.row_end(row)))
+  }
+
+  expect most_below > 50
+  lying =
+    world.snow.tiles_where(cell => cell.is_lying()).filter(flake => board.row_at(flake.y) == row)
+  expect lying.count(flake => flake.x < 41) < 35 * 4
+  expect lying.count(flake => 76 <= flake.x < 111) < 35 * 4
+  expect world.timetable.trains[row].stage == :waiting
+}
