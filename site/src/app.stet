@@ -10,6 +10,10 @@ import ./pointer
 import ./speaker { SoundButton }
 import ./world { World, ticks_a_second }
 
+// Whatever handlers and tasks there are, nothing is drawn on a canvas but the display's flaps.
+claim never uses graphics.GpuSurface except [display.draw_flaps, graphics.resize_to_display]
+claim never uses display.draw_flaps except [Display.draw]
+
 const seed = 1
 const tick_seconds = 1.0 / F64(ticks_a_second)
 
@@ -64,6 +68,13 @@ task play {
 
 // This returns when the GPU is lost.
 fn animate(edit world: World, canvas: HTMLCanvasElement) {
+  // The display is given the world's picture, untouched.
+  claim before Display.show(_, shown) {
+    last World.picture returned painted and identical(painted, shown)
+  }
+
+  claim Display.new.calls.size <= 1
+
   var display = Display(world.picture())
   var last_frame = await Window.next_frame(), unspent = tick_seconds / 4.0
   loop {

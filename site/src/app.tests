@@ -91,7 +91,7 @@ test "drifts are white, and lie just where the world has them" {
   for tile in drift { expect hue_at(tab, tile.x, tile.y) == :white }
 }
 
-// Up to five tiles that show one of these faces at every tick from `first` to `last`, in a twin.
+// The rows' tiles that show one of these faces at every tick from `first` to `last`, in a twin.
 fn steady_tiles(faces: [Face], first: Int, last: Int) -> List<Tile> {
   var twin = World(seed)
   var tiles = List.filled_by(board.tile_count, index => Tile.from_index(index))
@@ -103,7 +103,6 @@ fn steady_tiles(faces: [Face], first: Int, last: Int) -> List<Tile> {
     tiles.retain(tile => faces.has(picture.at(tile)))
   }
 
-  tiles.truncate(5)
   tiles
 }
 
@@ -116,8 +115,21 @@ test "the first clatter sets off slides, with stray letters and a cloud" {
   // Within the rows, only a half-turned stray has the headings' color.
   (strays, cloud) =
     (steady_tiles([palette.heading], 37, 39), steady_tiles(palette.haze[3..5], 36, 40))
-  expect strays.map(tile => hue_at(tab, tile.x, tile.y)) == [Hue.amber; 5]
-  expect cloud.map(tile => hue_at(tab, tile.x, tile.y)) == [Hue.blue; 5]
+  expect strays[..5].map(tile => hue_at(tab, tile.x, tile.y)) == [Hue.amber; 5]
+  expect cloud[..5].map(tile => hue_at(tab, tile.x, tile.y)) == [Hue.blue; 5]
+}
+
+test "all over the board, the screen is dark or lit just as the world's picture is" {
+  set_time_limit(5m)
+  tab = open_board()
+  wait(1100ms)
+  draw(tab)
+
+  dark = steady_tiles([palette.blank, palette.strip], 32, 40)
+  lit = steady_tiles([palette.amber, palette.drift[0]], 32, 40)
+  expect dark.size > 5000 and lit.size > 1000
+  for k in 0..dark.size by 41 { expect hue_at(tab, dark[k].x, dark[k].y) == :dark }
+  for k in 0..lit.size by 23 { expect hue_at(tab, lit[k].x, lit[k].y) is :amber | :white }
 }
 
 test "there's a dark gap between one tile and the next" {
@@ -130,6 +142,38 @@ test "there's a dark gap between one tile and the next" {
   (on_tile, on_gap) =
     (tab.color_at(css("canvas"), middle, down), tab.color_at(css("canvas"), middle + 1.5, down))
   expect Int(on_gap.r) + 10 < Int(on_tile.r)
+}
+
+test "a tile gets its face by flipping, so the upper half is lit before the lower" {
+  set_time_limit(5m)
+  tab = open_blank_tab()
+  tab.add_gpu()
+  tab.resize(window_width, window_height)
+  tab.visit("/")
+
+  // This tile is in the top of the E in DEPARTURES, and starts blank as they all do.
+  (across, upper) = in_window(52, 2)
+  var seen = List<(Bool, Bool)>()
+  for _ in 0..8 {
+    wait(17ms)
+    halves = (
+      tab.color_at(css("canvas"), across, upper).r > 70,
+      tab.color_at(css("canvas"), across, upper + 2.0).r > 70,
+    )
+    if seen.last() != halves and halves != (false, false) { seen.push(halves) }
+  }
+
+  expect seen == [(true, false), (true, true)]
+}
+
+test "nothing is laid over the tiles but the sound button" {
+  set_time_limit(5m)
+  tab = open_board()
+  sweep(tab, 2)
+  wait(1s)
+  expect tab.texts(css("li"))[2].ends_with("departing")
+  expect tab.count(css("canvas")) == 1 and tab.count(css("button")) == 1
+  expect tab.count(css("main > *")) == 2 + tab.count(css("main > .sr-only"))
 }
 
 test "flakes fall through the open part of the board" {

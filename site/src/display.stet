@@ -12,6 +12,8 @@ import ./palette
 import ./picture { Picture }
 
 pub type Display { flaps: Grid<Flap>, wanted: gpu.Buffer<Face> }
+  // A new picture only reaches the flaps as they turn.
+  claim every method except [turn_flaps] { identical(@flaps, old @flaps) }
 
 pub fn Display.new(picture: Picture) -> Display {
   Display {
@@ -30,12 +32,19 @@ pub fn Display.turn_flaps(edit self, seconds: F32) {
 }
 
 pub fn Display.draw(self, canvas: HTMLCanvasElement) {
+  claim before draw_flaps(flaps, _) { identical(flaps, @flaps) }
+
+  draw_flaps(@flaps, canvas)
+}
+
+// This isn't given the picture, so it can't show a face that no flap has turned to.
+fn draw_flaps(flaps: Grid<Flap>, canvas: HTMLCanvasElement) {
   var frame = Frame.new(canvas)
   camera = framing.camera(F32(frame.width) / F32(frame.height))
   pixel_size = camera.size / vec2(F32(frame.width), F32(frame.height))
 
   lamps = frame.render_to_texture(columns, lines, transparent, (edit pass) => {
-    pass.fill(pixel => shine(@flaps.at(pixel.column(), pixel.row()).mean_color()))
+    pass.fill(pixel => shine(flaps.at(pixel.column(), pixel.row()).mean_color()))
   })
 
   halo = blur(edit frame, lamps, 0.6)
@@ -50,7 +59,7 @@ pub fn Display.draw(self, canvas: HTMLCanvasElement) {
       outside = distance_outside(place)
       if outside > 0 { return develop(casing(place, outside, far)) }
 
-      color = tile_color(@flaps, place, pixel_size)
+      color = tile_color(flaps, place, pixel_size)
       lit = (color * (near * 0.8 + 1) + near * 0.035) * flap.relief(place, pixel_size)
       develop(lit + near * 0.03 + far * 0.022)
     })

@@ -16,6 +16,13 @@ pub data Flap { from: Face, to: Face, turn: F32 = 1 }
 
 // A flap finishes each turn before it starts the next, unless it's hurried.
 pub fn Flap.turn_toward(edit self, wanted: Face, seconds: F32) {
+  // A tile gets a new face only by turning to it from the one that it had, and only if it's wanted.
+  claim if @to == old @to { @from == old @from } else { @from == old @to and @to == wanted }
+  claim if old @turn >= 1 { @to == wanted }
+
+  // At 60 frames a second, even the quickest hinge is caught partway through its turn.
+  claim if @to != old @to and 0 <= seconds <= 0.021 { 0 <= @turn < 1 }
+
   is_ready = @turn >= 1 or face.is_hurried(wanted)
   if is_ready and wanted != @to { self = Flap { from: @to, to: wanted, turn: 0 } }
   @turn = min(@turn + @speed() * seconds, 1)
