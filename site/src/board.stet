@@ -46,6 +46,11 @@ pub fn Tile.index(self) -> TileIndex { @y * columns + @x }
 
 pub fn Tile.from_index(index: TileIndex) -> Tile { Tile { x: index % columns, y: index / columns } }
 
+// No two tiles share a cell, and no cell is without a tile.
+pub proof fn indexes_match_tiles(tile: Tile, index: TileIndex) {
+  claim Tile.from_index(tile.index()) == tile and Tile.from_index(index).index() == index
+}
+
 pub fn Tile.is_on_edge(self) -> Bool { @x == 0 or @x == columns - 1 or @y == 0 or @y == lines - 1 }
 
 // The tiles of the board that are within so many columns and lines of a place.

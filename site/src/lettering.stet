@@ -22,6 +22,9 @@ pub fn in_words(train: Train) -> Text {
 }
 
 pub fn time(train: Train, row: Row) -> Label {
+  spec minute_of_day = (train.service.due + train.delay) % 1440
+  claim result.text == "{(minute_of_day / 60).zero_pad(2)}:{(minute_of_day % 60).zero_pad(2)}"
+
   Label { text: expected_time(train), font: :tall, left: margin, top: board.letter_top(row) }
 }
 
@@ -47,6 +50,8 @@ fn travel(train: Train) -> Int {
 
 // This is blank until the train is late.
 pub fn delay(train: Train, row: Row) -> Label {
+  claim if train.delay == 0 { result.text == "" } else { result.text == "+{train.delay}" }
+
   flush_right(if train.delay == 0 { "" } else { "+{train.delay}" }, :tall, board.letter_top(row))
 }
 

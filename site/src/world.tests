@@ -1,5 +1,5 @@
 import shading { vec2 }
-import ./helpers { heap }
+import ./helpers { heap, tile }
 
 fn run(edit world: World, ticks: Int) {
   for _ in 0..ticks { world.step() }
@@ -172,4 +172,52 @@ test "on every row, and however late in the day, a clatter brings down both ends
   expect lying.count(flake => flake.x < 41) < 35 * 4
   expect lying.count(flake => 76 <= flake.x < 111) < 35 * 4
   expect world.timetable.trains[row].stage == :waiting
+}
+
+// Whether a label's tiles are lit, and the others around them aren't. Tiles with snow don't count.
+fn reads(world: World, picture: Picture, label: Label) -> Bool {
+  var ink = Set<Tile>()
+  label.each_tile(dot => ink.add(dot))
+  for y in label.top..label.top + board.letter_height {
+    for x in label.left - 3..label.right() + 3 {
+      spot = tile(x, y)
+      if world.snow.has_flake(spot) { continue }
+      if palette.is_background(picture.at(spot)) == ink.has(spot) { return false }
+    }
+  }
+
+  true
+}
+
+test "the picture spells out the time and the delay that a row's flakes come to" {
+  (row, width, depth, time, late) = each(
+    (0, 31, 1, "17:06", "+4"),
+    (1, 100, 8, "18:30", "+80"),
+    (2, 89, 9, "18:39", "+81"),
+    (3, 100, 10, "19:03", "+100"),
+    (4, 130, 17, "21:12", "+221"),
+    (5, 100, 3, "18:09", "+30"),
+  )
+  var world = World { dice: Dice(1) }
+  heap(edit world.snow, 45, width, board.row_end(row), depth)
+  for _ in 0..30 { _ = world.timetable.step(world.snow) }
+
+  (picture, top) = (world.picture(), board.letter_top(row))
+  expect reads(world, picture, Label { text: time, font: :tall, left: 6, top })
+  expect reads(world, picture, lettering.flush_right(late, :tall, top))
+}
+
+test "the picture shows each flake where it is, and no others" {
+  snowy = World(1)
+  (picture, bare) = (snowy.picture(), World { ..snowy, snow: Snow() }.picture())
+  for y in 0..board.footer_top {
+    for x in 0..board.columns {
+      spot = tile(x, y)
+      if palette.is_background(bare.at(spot)) {
+        expect palette.is_background(picture.at(spot)) == not snowy.snow.has_flake(spot)
+      } else if snowy.snow.is_lying(spot) {
+        expect picture.at(spot) != bare.at(spot)
+      }
+    }
+  }
 }
