@@ -1,4 +1,5 @@
 import ./helpers { tile }
+import ./services
 
 fn lines_covered(stray: Stray) -> Int {
   var picture = Picture.filled(palette.blank)
@@ -21,4 +22,10 @@ test "a stray comes from the name, falls, and is gone in a few seconds" (seed: u
   expect strays is [stray] and "RIME".bytes.has(stray.character) and stray.center.y > 30
   for _ in 0..60 { tumble(edit strays) }
   expect strays.is_empty()
+}
+
+test "every destination has a letter to lose" {
+  name = services.destinations[each(0..services.destinations.size)]
+  var dice = Dice(1)
+  expect name.bytes.has(Stray.shaken_from(name, tile(50, 20), edit dice).character)
 }
