@@ -16,6 +16,7 @@ const most_moves = 8
 
 pub fn step(edit snow: Snow, ledges: Ledges, weather: Weather, edit dice: Dice) {
   claim snow.carries_on_from(old snow)
+  claim fly.calls.size <= (old snow).cells.count(cell => cell is :flying(_))
 
   // Only a flake that's near an edge can go over it.
   claim flakes_in(snow.cells) >= flakes_inland(old snow)

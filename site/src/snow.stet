@@ -55,6 +55,7 @@ pub fn Snow.is_lying(self, tile: Tile) -> Bool { @cells[tile.index()].is_lying()
 
 // The tiles come line by line, from the top.
 pub fn Snow.tiles_where(self, is_wanted: fn(Cell) -> Bool) -> List<Tile> {
+  claim result.size == @cells.count(is_wanted)
   claim every tile in result { is_wanted(@at(tile)) }
   claim every k in 1..result.size { result[k - 1].index() < result[k].index() }
 

@@ -67,8 +67,10 @@ pub proof fn clear_row_is_left(timetables: [Timetable], snows: [Snow], row: Row)
   if timetables[0].trains[row].stage is :arriving(ticks) {
     to_go = max(110 - ticks, 0)
     pulls_in(timetables, row, ticks, to_go)
+
+    // It waits for one tick, and leaves at the next.
     prove timetables[to_go + 1].trains[row].stage is :waiting
-    prove timetables[to_go + 2].trains[row].stage == :leaving(0)
+      and timetables[to_go + 2].trains[row].stage == :leaving(0)
   }
 }
 
