@@ -16,24 +16,39 @@ It needs a browser that has WebGPU.
 
 ## Its rules
 
-These are proved:
+### Proved, and where each proof stops
 
-- **Snow enters only at the top, and leaves only over an edge.** The flakes on the board always number those that have come in, less those that have spilled. Letting one in changes only a tile of the top line, and spilling one only a tile on an edge. Moving or changing a flake does neither. (snow.stet)
-- **A train departs exactly when its row is clear.** At the end of each tick, a train that was waiting has begun to leave if no flake lies on its row, and is still waiting if any does. (world.stet, timetable.stet)
-- **More snow means later.** More flakes never mean less delay, ten more always mean more, and only a clear row means none. A quiet row with snow on it has posted a delay that's above 0, and within 11 minutes of the true one. Counting the flakes for this is only tested. (train.stet)
-- **A train's clatter starts exactly when its posted delay changes,** and the new delay is the true one. (train.stet)
+The claims on `World.step` in world.stet are the place to start. They hold for every tick, whatever the storm and the mittens do.
 
-These are only tested:
+- **Snow enters only at the top, and leaves only over an edge.** The flakes on the board always number those that have come in, less those that have spilled. Only the storm lets one in, on the top line, and one only spills by flying off a tile on an edge. That any snow does come in or go out is only tested. (snow.stet)
+- **It's the same snow from one tick to the next.** No tick lowers either of those counts, or makes a fresh board. Nothing but a tick changes a world's snow or trains, and the task that plays the page makes just one world. (world.stet, app.stet)
+- **A flake can't jump.** It moves to a tile that it touches, or straight down through a drift, and makes at most 11 such moves in a flight. A tick has no more flights than there are flakes in the air. The only other way to move is to be pushed from under a mitten, along an unbroken way through that mitten and the snow against it. That a mitten is where the hand is, and has the shape that's drawn, is only tested. (snow.stet, falling.stet)
+- **Snow doesn't vanish from the middle.** If neither mitten is at work, a tick ends with at least as many flakes as it had eight or more tiles in from every edge. A fast stroke really can carry a flake to an edge within a tick. (world.stet, inland.stet)
+- **A train departs exactly when its row is clear.** At the end of each tick, a train that was waiting has begun to leave if no flake lies on its row, and is still waiting if any does. (timetable.stet)
+- **No train stalls.** One pulls in within 111 ticks and out within 131, and is then replaced, but never before. So if its row stays clear, an arriving train departs within 112 ticks, which is under four seconds. That its name moves across the board is only tested. (train.stet, timetable.stet)
+- **More snow means later.** The true delay is a minute for every ten flakes that lie on the row, or part of ten, however many there are. When a train has waited through a tick and its row is quiet, its posted delay is above 0, and within 11 minutes of the true one. A clatter starts exactly when a train's posted delay changes, and the new delay is the true one. It can be further out during that clatter, which lasts 24 ticks. The text of the time and of the delay both follow the posted delay. Setting that text in tiles is only tested. (train.stet, timetable.stet, lettering.stet)
+- **A clatter shakes snow loose.** It passes every column of its row, and cracks the top flake of each unless the dice spare that column. In the next tick, a cracked flake that's still lying takes to the air, marked to land no higher than the next row, unless it's frozen to a letter. Neither a crack nor a plume shifts a frozen flake. The dice may spare all of a small drift, so no claim says how much falls. Their odds, which flakes are frozen, how a crack spreads and where the powder really lands are only tested. (world.stet, slides.stet, slipstream.stet)
+- **Everything on the canvas is drawn from the flaps.** One function does all the drawing, and it's given only the flaps and the canvas. At each tick that's shown, the display gets the world's picture, with one face to a tile, and only `turn_flaps` changes a flap. The proof stops at the shaders, and doesn't cover the page's markup or styles. (app.stet, display.stet)
 
-- How snow moves between entering and leaving: its fall, drifts, cornices, slides and plumes, that a clatter shakes it onto the rows below, and all that the mittens do.
-- That the lettering says what the timetable holds, and that the screen shows it. The page's tests look in the GPU's picture for lettering, flakes, drifts, clouds, stray letters, both mittens, the engine, the plume and the announcements.
-- That a departed train is replaced and the new one pulls in, and that nothing panics.
+One more rule is proved of the source, but isn't promised on a browser's GPU, which may round differently. **A flap gets a new face only by turning from its last one,** and at 60 frames a second no turn is over within its first frame. On a slower screen one can be. (flap.stet)
 
-Everything in the board is shown by tiles flipping, because one face for each tile is all that the GPU is told. That's how it's built, and no claim says so. The sounds are tested for their levels, but nobody has listened to them, and the shaders have only run on a software GPU.
+### Only tested
+
+- How snow moves within those limits: its fall, drifts, cornices, slides and plumes, that a clatter or a sweep makes the train below later, and how the mittens plough, fling, carve and pat.
+- That the picture spells out the right times and delays, and shows each flake where it is. Falling snow passes behind the letters, and the mittens, stray letters and announcements are in front of it all.
+- That every flap turns to the picture's face, and that the screen shows it. The page's tests catch a tile halfway over, and compare tiles all over the rows with the picture. They look for lettering, flakes, drifts, clouds, stray letters, both mittens, the engine, the plume and the announcements, and see that the markup puts only the sound button over the board.
+- That nothing panics or loops for ever.
+
+The sounds are tested for their levels, but nobody has listened to them, and the shaders have only run on a software GPU.
+
+### Checked as it runs
+
+None of the rules above is left to a check at run time. About 70 sums, indexes and ranges keep Stet's guards, which `stet check -v` lists.
 
 ## What the brief left open
 
 - A row is its lettering and the eight lines above that. Snow that's flying through it doesn't count.
+- The top is an edge too, so a flake can be flung out over it.
 - A new train has to finish pulling in before it can leave. If nothing has settled by then, it leaves on time.
 - Ten flakes are a minute, and a time gets earlier again as its snow goes. The board usually waits for a change of 12 minutes, or it would never stop clattering.
 - A clatter can't shift the layer that's frozen to the tops of the letters. That takes a mitten.
@@ -46,7 +61,7 @@ It's all in site/src. Start with world.stet, which steps everything 30 times a s
 
 | | |
 |-|-|
-| The rules | board, snow, train, timetable |
+| The rules | board, snow, inland, train, timetable |
 | How snow moves | weather, falling, ledges, drifts, slides, slipstream |
 | Who's there | mitten, wool, porter, announcer, script, services |
 | What each tile should show | picture, face, palette, font, lettering, paint_rows, paint_snow, powder, strays, stragglers |
