@@ -36,6 +36,8 @@ fn grip_at(snow: Snow, ledges: Ledges, tile: Tile) -> Int {
 
 // Passes grip from flake to flake, and drops those that have none left.
 pub fn hold_or_drop(edit snow: Snow, ledges: Ledges) {
+  claim snow.has_flakes_of(old snow)
+
   for tile in reverse snow.tiles_where(cell => cell.is_lying()) {
     grip = grip_at(snow, ledges, tile)
     if grip == 0 {

@@ -41,7 +41,7 @@ pub fn Mitten.step(
   edit cracks: Slides,
   edit dice: Dice,
 ) {
-  claim if (old self).is_idle() { identical(snow, old snow) }
+  claim if (old self).is_idle() { identical(snow, old snow) and Snow.shove never called }
   claim snow.has_flakes_of(old snow) and cracks.has_cracks_of(old cracks)
 
   if @moves.is_empty() { @moves.push(@hand) }

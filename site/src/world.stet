@@ -129,6 +129,10 @@ pub fn World.step(edit self) {
 }
 
 fn World.move_mittens(edit self) {
+  claim identical(@timetable, old @timetable)
+  claim @snow.has_flakes_of(old @snow) and @slides.has_cracks_of(old @slides)
+  claim if (old self).is_left_alone() { identical(@snow, old @snow) and Snow.shove never called }
+
   if @mitten.hand is :pressing(_) { @porter.reassure() }
   if @porter.is_impatient() { @send_porter(@timetable.latest_row()) }
   @porters_mitten.move(@porter.step())
