@@ -292,6 +292,19 @@ test "the world carries on from where it was when a lost GPU comes back" {
   expect scan(tab, :amber, 47, 2, 3) == "##."
 }
 
+test "the board carries on if its GPU went and came back while the tab was hidden" {
+  set_time_limit(5m)
+  tab = open_board()
+  tab.hide()
+  tab.lose_gpu(missing_for: 1s)
+  wait(6s)
+  tab.show()
+  tab.press("2")
+  wait(500ms)
+  expect tab.texts(css("p.sr-only")) == ["A PORTER WILL NOW DEMONSTRATE THE MITTEN."]
+  expect scan(tab, :amber, 47, 2, 3) == "##."
+}
+
 test "sound is off until it's asked for, and plays through a departure" {
   set_time_limit(5m)
   tab = open_board()
