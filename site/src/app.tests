@@ -211,6 +211,10 @@ fn sweep(tab: BrowserTab, row: Row) {
   tab.pointer_up()
 }
 
+fn departing(tab: BrowserTab) -> List<Bool> {
+  tab.texts(css("li")).map(words => words.ends_with("departing"))
+}
+
 test "the mitten is drawn in red tiles under the pointer" {
   set_time_limit(5m)
   tab = open_board()
@@ -303,6 +307,29 @@ test "the board carries on if its GPU went and came back while the tab was hidde
   wait(500ms)
   expect tab.texts(css("p.sr-only")) == ["A PORTER WILL NOW DEMONSTRATE THE MITTEN."]
   expect scan(tab, :amber, 47, 2, 3) == "##."
+}
+
+test "the same world plays on, whichever part of a GPU's absence the tab is hidden for" {
+  set_time_limit(5m)
+  (misses_loss, misses_return) = (each(false, true), each(false, true))
+  tab = open_board()
+  tab.set_frame_rate(4)
+  sweep(tab, 0)
+  wait(500ms)
+
+  for absence in [0s, 3s] {
+    if misses_loss { tab.hide() }
+    tab.lose_gpu(missing_for: absence)
+    wait(500ms)
+    if misses_return { tab.hide() } else { tab.show() }
+    wait(absence + 2s)
+    tab.show()
+    wait(500ms)
+  }
+
+  sweep(tab, 3)
+  wait(1s)
+  expect departing(tab) == [true, false, false, true, false, false]
 }
 
 test "sound is off until it's asked for, and plays through a departure" {
