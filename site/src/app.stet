@@ -26,8 +26,11 @@ const porter_keys = List.filled_by(row_count, row => shortcuts.Command {
   keys: "{row + 1}",
 })
 
+// Each GPU that's found has a new number, since what was made on one is no use on the next.
+type GpuState = looking | missing | found(number: Int)
+
 var screen: HTMLCanvasElement? = none
-var has_gpu: Bool? = none
+var gpu_state = GpuState.looking
 var keyboard = shortcuts.Listener()
 var row_to_sweep: Row? = none
 
@@ -37,11 +40,15 @@ var rows_in_words: List<Text> = []
 
 // A browser may take its GPU away, as after a long sleep, and then have none for a while.
 task find_gpu {
+  var number = 0
   loop {
-    @has_gpu = await gpu.start()
-    if @has_gpu == true {
+    if await gpu.start() {
+      number += 1
+      @gpu_state = :found(number)
       await gpu.lost()
-      @has_gpu = none
+      @gpu_state = :looking
+    } else {
+      @gpu_state = :missing
     }
 
     await sleep(2s)
@@ -58,15 +65,15 @@ task play {
   // A second world would wipe the board.
   claim World.new.calls.size <= 1
 
-  await until @has_gpu == true
+  await until @gpu_state is :found(_)
   var world = World(seed)
   loop {
     await animate(edit world, canvas)
-    await until @has_gpu == true
+    await until @gpu_state is :found(_)
   }
 }
 
-// This returns when the GPU is lost.
+// This returns once its GPU has been lost. In a hidden tab, there may be another by then.
 fn animate(edit world: World, canvas: HTMLCanvasElement) {
   // The display is given the world's picture, untouched.
   claim before Display.show(_, shown) {
@@ -75,11 +82,12 @@ fn animate(edit world: World, canvas: HTMLCanvasElement) {
 
   claim Display.new.calls.size <= 1
 
+  displays_gpu = @gpu_state
   var display = Display(world.picture())
   var last_frame = await Window.next_frame(), unspent = tick_seconds / 4.0
   loop {
     now = await Window.next_frame()
-    if @has_gpu != true { return }
+    if @gpu_state != displays_gpu { return }
     seconds = min((now - last_frame) / 1000.0, longest_frame_seconds)
     last_frame = now
 
@@ -133,7 +141,7 @@ view Page() {
       for row, words in @rows_in_words key row { <li>{words}</li> }
     </ol>
     <p class="sr-only" role="status">{@announcement}</p>
-    if @has_gpu == false {
+    if @gpu_state is :missing {
       <p class="apology">"We regret that this board needs WebGPU."</p>
     }
   </main>
