@@ -332,6 +332,24 @@ test "the same world plays on, whichever part of a GPU's absence the tab is hidd
   expect departing(tab) == [true, false, false, true, false, false]
 }
 
+test "a finger that's lifted while the GPU is lost doesn't leave the mitten pressing" {
+  set_time_limit(5m)
+  tab = open_board()
+  tab.set_frame_rate(10)
+  (start, line) = in_window(0, board.letter_top(3))
+  tab.finger_down(css("canvas"), start, line)
+  wait(300ms)
+  tab.lose_gpu(missing_for: 1s)
+  wait(300ms)
+  tab.finger_up()
+  wait(3s)
+
+  tab.finger_down(css("canvas"), in_window(214, 0).0, line)
+  tab.finger_up()
+  wait(500ms)
+  expect departing(tab) == [false; 6]
+}
+
 test "sound is off until it's asked for, and plays through a departure" {
   set_time_limit(5m)
   tab = open_board()
