@@ -350,6 +350,32 @@ test "a finger that's lifted while the GPU is lost doesn't leave the mitten pres
   expect departing(tab) == [false; 6]
 }
 
+test "a hand sweeps nothing that it crossed unseen, and sweeps again once the board is back" {
+  set_time_limit(5m)
+  (is_pressed_before, is_lifted_between) = (each(false, true), each(false, true))
+  tab = open_board()
+  tab.set_frame_rate(4)
+  line = board.letter_top(3)
+  point_at(tab, 0, line)
+  if is_pressed_before { tab.pointer_down() }
+  wait(500ms)
+
+  tab.lose_gpu(missing_for: 1s)
+  wait(500ms)
+  if not is_pressed_before { tab.pointer_down() }
+  if is_lifted_between { tab.pointer_up() }
+  point_at(tab, 214, line)
+  if is_lifted_between { tab.pointer_down() }
+  wait(3s)
+
+  point_at(tab, 215, line)
+  wait(1s)
+  expect departing(tab) == [false; 6]
+  point_at(tab, 0, line)
+  wait(1s)
+  expect departing(tab) == [false, false, false, true, false, false]
+}
+
 test "sound is off until it's asked for, and plays through a departure" {
   set_time_limit(5m)
   tab = open_board()
