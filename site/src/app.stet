@@ -42,7 +42,11 @@ var rows_in_words: List<Text> = []
 task find_gpu {
   var number = 0
   loop {
-    if await gpu.start() {
+    is_found = await gpu.start()
+
+    // These were made over a blank screen.
+    pointer.forget_moves()
+    if is_found {
       number += 1
       @gpu_state = :found(number)
       await gpu.lost()
@@ -52,9 +56,6 @@ task find_gpu {
     }
 
     await sleep(2s)
-
-    // These were made over a blank screen.
-    _ = pointer.take_moves()
   }
 }
 

@@ -11,6 +11,9 @@ var pressing_id: Int? = none
 
 pub fn take_moves() -> List<Hand> { replace(edit @moves, []) }
 
+// The hand is lifted in their place, or its next press would join up with its last.
+pub fn forget_moves() { @moves = [:away] }
+
 pub fn press(event: PointerEvent) {
   if event.button == 0 and @pressing_id is none { @pressing_id = event.id }
   follow(event)
