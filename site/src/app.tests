@@ -226,6 +226,35 @@ test "the mitten is drawn in red tiles under the pointer" {
   expect hue_at(tab, 170, 65) == :white and hue_at(tab, 161, 58) != :red
 }
 
+// Drags at an even pace from column 40 to column 85 of the first row, moving once in each frame.
+fn drag_into_first_name(tab: BrowserTab, frames: Int, frames_a_second: Int) {
+  ((start, line), (end, _)) = (in_window(40, board.letter_top(0)), in_window(85, 0))
+  tab.set_frame_rate(frames_a_second)
+  tab.point_at(css("canvas"), start, line)
+  tab.pointer_down()
+  wait(200ms)
+  for frame in 1..=frames {
+    tab.point_at(css("canvas"), start + (end - start) * F64(frame) / F64(frames), line)
+    wait(1s / frames_a_second)
+  }
+}
+
+// Flung snow leaves a cloud over the letters that were dragged past, and ploughed snow doesn't.
+fn has_left_cloud(tab: BrowserTab) -> Bool {
+  tab.set_frame_rate(60)
+  wait(200ms)
+  draw(tab)
+  spots = List.filled_by(20, k => in_window(58 + k, 13))
+  spots.count(((across, down)) => tab.color_at(css("canvas"), across, down).b > 70) > 12
+}
+
+test "a slow drag ploughs on a slow screen too" {
+  set_time_limit(5m)
+  tab = open_board()
+  drag_into_first_name(tab, 10, 10)
+  expect not has_left_cloud(tab)
+}
+
 test "a finger sweeps a row too, and leaves no mitten behind" {
   set_time_limit(5m)
   tab = open_board()
