@@ -248,11 +248,16 @@ fn has_left_cloud(tab: BrowserTab) -> Bool {
   spots.count(((across, down)) => tab.color_at(css("canvas"), across, down).b > 70) > 12
 }
 
-test "a slow drag ploughs on a slow screen too" {
+test "at any frame rate, a slow drag ploughs and one that's twice as quick flings" {
   set_time_limit(5m)
+  (frames_a_second, is_quick) = (each(10, 20, 60, 120), each(false, true))
   tab = open_board()
-  drag_into_first_name(tab, 10, 10)
-  expect not has_left_cloud(tab)
+  drag_into_first_name(
+    tab,
+    if is_quick { frames_a_second / 2 } else { frames_a_second },
+    frames_a_second,
+  )
+  expect has_left_cloud(tab) == is_quick
 }
 
 test "a finger sweeps a row too, and leaves no mitten behind" {
