@@ -86,6 +86,7 @@ fn animate(edit world: World, canvas: HTMLCanvasElement) {
   displays_gpu = @gpu_state
   var display = Display(world.picture())
   var last_frame = await Window.next_frame(), unspent = tick_seconds / 4.0
+  var last_input = last_frame
   loop {
     now = await Window.next_frame()
     if @gpu_state != displays_gpu { return }
@@ -94,7 +95,8 @@ fn animate(edit world: World, canvas: HTMLCanvasElement) {
 
     unspent += seconds
     if unspent >= tick_seconds {
-      pass_input_to(edit world)
+      pass_input_to(edit world, (now - last_input) / 1000.0)
+      last_input = now
       while unspent >= tick_seconds {
         world.step()
         unspent -= tick_seconds
@@ -111,8 +113,13 @@ fn animate(edit world: World, canvas: HTMLCanvasElement) {
   }
 }
 
-fn pass_input_to(edit world: World) {
-  for hand in pointer.take_moves() { world.move_hand(hand) }
+// The moves are taken to be spread evenly over the seconds since the last were passed on.
+fn pass_input_to(edit world: World, seconds: F64) {
+  moves = pointer.take_moves()
+  for hand in moves {
+    world.move_hand(hand, ticks: F32(seconds / tick_seconds) / F32(moves.size))
+  }
+
   if @row_to_sweep.take() is some(row) { world.send_porter(row) }
 }
 

@@ -14,6 +14,9 @@ import ./wool
 // Places are in tiles, and may be off the board.
 pub type Hand = away | over(Vec2) | pressing(Vec2)
 
+// The hand took this many ticks to get here from its last place.
+data Move { hand: Hand, ticks: F32 }
+
 // These are in tiles a tick.
 const flinging_speed: F32 = 2
 const fastest_fling: F32 = 3
@@ -23,15 +26,15 @@ const longest_pat: F32 = 3
 
 // `moves` are those that the hand has made since the last tick, and `stroke` is how far it has gone
 // since it pressed.
-pub type Mitten { pub readonly hand: Hand = :away, moves: List<Hand> = [], stroke: F32 = 0 }
+pub type Mitten { pub readonly hand: Hand = :away, moves: List<Move> = [], stroke: F32 = 0 }
 
 pub fn Mitten.new() -> Mitten { Mitten {} }
 
-pub fn Mitten.move(edit self, hand: Hand) { @moves.push(hand) }
+pub fn Mitten.move(edit self, hand: Hand, ticks: F32 = 1) { @moves.push(Move { hand, ticks }) }
 
 // It isn't pressing on the board, and isn't about to.
 pub spec fn Mitten.is_idle(self) -> Bool {
-  @hand is not :pressing(_) and every hand in @moves { hand is not :pressing(_) }
+  @hand is not :pressing(_) and every move in @moves { move.hand is not :pressing(_) }
 }
 
 pub fn Mitten.step(
@@ -44,13 +47,12 @@ pub fn Mitten.step(
   claim if (old self).is_idle() { identical(snow, old snow) and Snow.shove never called }
   claim snow.has_flakes_of(old snow) and cracks.has_cracks_of(old cracks)
 
-  if @moves.is_empty() { @moves.push(@hand) }
-  moves = replace(edit @moves, [])
-  for next in moves {
-    match (@hand, next) {
+  if @moves.is_empty() { @move(copy @hand) }
+  for move in replace(edit @moves, []) {
+    match (@hand, move.hand) {
       (:pressing(from), :pressing(to)) => {
         @stroke += (to - from).length()
-        velocity = (to - from) * F32(moves.size)
+        velocity = (to - from) / move.ticks
         for center in places_between(from, to) {
           press(edit snow, edit ledges, center, velocity, edit dice)
         }
@@ -59,7 +61,7 @@ pub fn Mitten.step(
       else => @stroke = 0
     }
 
-    @hand = next
+    @hand = move.hand
   }
 }
 

@@ -57,7 +57,8 @@ pub fn World.new(seed: u32) -> World {
 
 pub fn World.weather(self) -> Weather { Weather.at(@tick) }
 
-pub fn World.move_hand(edit self, hand: Hand) { @mitten.move(hand) }
+// `ticks` is how long the move took, which sets the mitten's speed.
+pub fn World.move_hand(edit self, hand: Hand, ticks: F32 = 1) { @mitten.move(hand, ticks: ticks) }
 
 pub fn World.send_porter(edit self, row: Row) {
   if @porter.send_to(row) { @report(:porter, row) }
