@@ -108,6 +108,32 @@ test "the porter stays away while the viewer is at work" {
   }
 }
 
+// With no ticks, the press is over before the world next steps, as a trackpad's can be.
+fn tap(edit world: World, spot: Tile, ticks: Int) {
+  world.move_hand(:pressing(spot.place()))
+  run(edit world, ticks)
+  world.move_hand(:away)
+  world.step()
+}
+
+test "a tap on a row's last flake frees its train, however brief it is" {
+  var world = World { dice: Dice(1) }
+  heap(edit world.snow, 49, 1, board.letter_top(5), 1)
+  world.step()
+  expect world.timetable.trains[5].stage == :waiting
+  tap(edit world, tile(49, board.letter_top(5) - 1), each(0, 1, 2, 5))
+  expect world.timetable.trains[5].stage is :leaving(_)
+}
+
+test "the porter stays away from a viewer who only taps" {
+  var world = dusted_world()
+  for _ in 0..6 {
+    tap(edit world, tile(170, 5), 0)
+    run(edit world, 99)
+    expect world.porter is :resting(_)
+  }
+}
+
 test "the porter and the viewer can sweep at the same time" {
   var world = World(1)
   world.send_porter(4)
