@@ -68,6 +68,21 @@ test "pushing up from below carves an arch, whose roof stays up" {
   expect bench.snow.is_lying(tile(101, top - 5)) and not bench.snow.has_flake(tile(101, top - 2))
 }
 
+test "wherever a hand has pressed, no snow is left lying" (path: List<(u8, Bool)>) {
+  var bench = Bench()
+  for (x, is_pressed) in path {
+    bench.mitten.move(if is_pressed { :pressing(at(x)) } else { :over(at(x)) })
+  }
+
+  bench.mitten.move(:away)
+  bench.mitten.step(edit bench.snow, edit bench.ledges, edit bench.cracks, edit bench.dice)
+  for (x, is_pressed) in path {
+    if is_pressed {
+      wool.each_stitch(at(x), (spot, _) => { expect not bench.snow.is_lying(spot) })
+    }
+  }
+}
+
 test "no stroke loses a flake, even one that runs off the board" (path: List<(u8, u8, Bool)>) {
   var bench = Bench()
   for (x, y, is_pressed) in path {

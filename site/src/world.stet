@@ -69,6 +69,8 @@ spec fn World.is_left_alone(self) -> Bool {
   @mitten.is_idle() and @porters_mitten.is_idle() and @porter is :resting(ticks) and ticks > 0
 }
 
+spec fn World.is_in_viewers_hands(self) -> Bool { @porter is :resting(_) and not @mitten.is_idle() }
+
 // A clatter passes nine columns at each tick, and so its whole row in 24.
 spec fn World.is_shaken(self, row: Row, clatter: Int) -> Bool {
   every tile: Tile {
@@ -114,6 +116,9 @@ pub fn World.step(edit self) {
   // What cracked in the last tick has come loose.
   claim @has_loosened(old @slides)
 
+  // Any press of the viewer's puts the porter off for over half a minute.
+  claim if (old self).is_in_viewers_hands() { @porter is :resting(ticks) and ticks > 900 }
+
   // Trains keep coming and going.
   claim every row in 0..row_count { @timetable.keeps_running(old @timetable, row) }
 
@@ -133,6 +138,7 @@ fn World.move_mittens(edit self) {
   claim identical(@timetable, old @timetable)
   claim @snow.has_flakes_of(old @snow) and @slides.has_cracks_of(old @slides)
   claim if (old self).is_left_alone() { identical(@snow, old @snow) and Snow.shove never called }
+  claim if (old self).is_in_viewers_hands() { @porter is :resting(ticks) and ticks > 900 }
 
   if @mitten.hand is :pressing(_) { @porter.reassure() }
   if @porter.is_impatient() { @send_porter(@timetable.latest_row()) }
