@@ -26,11 +26,16 @@ const longest_pat: F32 = 3
 
 // `moves` are those that the hand has made since the last tick, and `stroke` is how far it has gone
 // since it pressed.
-pub type Mitten { pub readonly hand: Hand = :away, moves: List<Move> = [], stroke: F32 = 0 }
+pub type Mitten { hand: Hand = :away, moves: List<Move> = [], stroke: F32 = 0 }
 
 pub fn Mitten.new() -> Mitten { Mitten {} }
 
 pub fn Mitten.move(edit self, hand: Hand, ticks: F32 = 1) { @moves.push(Move { hand, ticks }) }
+
+// A tap counts, even if it was over before this tick.
+pub fn Mitten.is_in_use(self) -> Bool {
+  @hand is :pressing(_) or @moves.any(move => move.hand is :pressing(_))
+}
 
 // It isn't pressing on the board, and isn't about to.
 pub spec fn Mitten.is_idle(self) -> Bool {
@@ -49,6 +54,10 @@ pub fn Mitten.step(
 
   if @moves.is_empty() { @move(copy @hand) }
   for move in replace(edit @moves, []) {
+    invariant if (old self).is_idle() {
+      @hand is not :pressing(_) and identical(snow, old snow) and Snow.shove never called
+    }
+
     match (@hand, move.hand) {
       (:pressing(from), :pressing(to)) => {
         @stroke += (to - from).length()
@@ -57,7 +66,9 @@ pub fn Mitten.step(
           press(edit snow, edit ledges, center, velocity, edit dice)
         }
       }
-      (:pressing(center), _) if @stroke <= longest_pat => pat(edit cracks, center)
+      (:pressing(center), _) if @stroke <= longest_pat => {
+        pat(edit snow, edit cracks, center, edit dice)
+      }
       else => @stroke = 0
     }
 
@@ -71,7 +82,12 @@ fn places_between(from: Vec2, to: Vec2) -> List<Vec2> {
   List.filled_by(steps + 1, k => from.mix(to, F32(k) / F32(steps)))
 }
 
-fn pat(edit cracks: Slides, center: Vec2) {
+// Knocks off the snow under the mitten, even if it's frozen on, and cracks the snow around it.
+fn pat(edit snow: Snow, edit cracks: Slides, center: Vec2, edit dice: Dice) {
+  wool.each_stitch(center, (tile, _) => {
+    if snow.is_lying(tile) { slides.loosen(edit snow, tile, edit dice) }
+  })
+
   for tile in board.tiles_around(center, 9, 9) { cracks.crack(tile, 45) }
 }
 

@@ -107,7 +107,7 @@ pub fn Slides.step(edit self, edit snow: Snow, ledges: Ledges, edit dice: Dice) 
   var loosened = List<Tile>()
   for crack in replace(edit @cracks, []) {
     if not snow.is_lying(crack.tile) or is_frozen_on(ledges, crack.tile) { continue }
-    throw(edit snow, crack.tile, vec2(dice.between(-0.6, 0.6), dice.between(-0.7, 0.2)), edit dice)
+    loosen(edit snow, crack.tile, edit dice)
     loosened.push(crack.tile)
     if crack.reach > 0 { @spread(crack, edit dice) }
   }
@@ -126,6 +126,10 @@ fn Slides.spread(edit self, crack: Crack, edit dice: Dice) {
 // The layer that touches the top of a letter can't be shaken off. That takes a mitten.
 pub fn is_frozen_on(ledges: Ledges, tile: Tile) -> Bool {
   not ledges.holds(tile) and tile.shifted(0, 1) is some(below) and ledges.holds(below)
+}
+
+pub fn loosen(edit snow: Snow, tile: Tile, edit dice: Dice) {
+  throw(edit snow, tile, vec2(dice.between(-0.6, 0.6), dice.between(-0.7, 0.2)), edit dice)
 }
 
 // Sends a flake flying as powder. Most of that lands on the next row down, and some goes further.

@@ -140,7 +140,7 @@ fn World.move_mittens(edit self) {
   claim if (old self).is_left_alone() { identical(@snow, old @snow) and Snow.shove never called }
   claim if (old self).is_in_viewers_hands() { @porter is :resting(ticks) and ticks > 900 }
 
-  if @mitten.hand is :pressing(_) { @porter.reassure() }
+  if @mitten.is_in_use() { @porter.reassure() }
   if @porter.is_impatient() { @send_porter(@timetable.latest_row()) }
   @porters_mitten.move(@porter.step())
 
