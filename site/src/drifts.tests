@@ -30,6 +30,16 @@ test "a lot of snow heaps up, and sags over their faces" {
     and lying_tiles(snow).any(flake => flake.y > 41)
 }
 
+test "a sagging drift leaves alone a flake that's flying underneath it" {
+  var snow = Snow(), dice = Dice(u32(each(0..10)))
+  flight = Flight { velocity: vec2(0, 0.7) }
+  heap(edit snow, 50, 13, 40, 6)
+  put(edit snow, tile(55, 40), :flying(flight))
+  put(edit snow, tile(55, 33), :flying(flight))
+  expect try_to_land(edit snow, ledges_under("HH", 50, 40), tile(55, 33), flight, edit dice)
+  expect snow.tiles_where(cell => cell is :flying(_)) == [tile(55, 40)]
+}
+
 test "snow that's bound for a lower row passes both the letters and their drift" {
   var snow = Snow()
   heap(edit snow, 50, 27, 40, 3)
