@@ -110,9 +110,9 @@ pub spec fn Snow.has_exchanged(self, before: Snow, a: Tile, b: Tile) -> Bool {
 }
 
 // Exchanges what two tiles hold, which is how a flake moves into the air beside it, or sinks
-// through a drift. It can't jump.
+// through a drift to the air below. It can't jump.
 pub fn Snow.swap(edit self, from: Tile, to: Tile) {
-  proved require from.touches(to) or @has_drift_between(from, to)
+  proved require from.touches(to) or (@has_drift_between(from, to) and not @has_flake(to))
   claim @has_exchanged(old self, from, to)
 
   @cells.swap(from.index(), to.index())
@@ -126,9 +126,10 @@ pub spec fn Snow.is_way_out(self, way: [Tile], mitten: Vec2) -> Bool {
   }
 }
 
-// Pushes a flake from under a mitten to the other end of a way.
+// Pushes a flake from under a mitten to the air at the other end of a way.
 pub fn Snow.shove(edit self, way: [Tile], mitten: ProofOnly<Vec2>) {
   proved require @is_way_out(way, mitten)
+  proved require way.size == 1 or not @has_flake(way[way.size - 1])
   claim @has_exchanged(old self, way[0], way[way.size - 1])
 
   @cells.swap(way[0].index(), way[way.size - 1].index())
