@@ -180,13 +180,9 @@ test "flakes fall through the open part of the board" {
   set_time_limit(5m)
   tab = open_board()
   draw(tab)
-  var twin = World(seed)
-  for _ in 0..5 { twin.step() }
-  flakes = twin.snow
-    .tiles_where(cell => cell is :flying(flight) and flight.lands_from < 60)
-    .filter(tile => 160 < tile.x < 185 and 50 < tile.y < 100)
+  flakes = steady_tiles([palette.fresh_snow[0]], 5, 7).filter(tile => 150 < tile.x < 190)
   expect flakes.size >= 8
-  expect flakes[..8].count(tile => hue_at(tab, tile.x, tile.y) == :white) >= 4
+  for tile in flakes { expect hue_at(tab, tile.x, tile.y) == :white }
 }
 
 test "the delays and the announcement are spelled out in tiles" {
@@ -284,7 +280,7 @@ test "a swept name pulls away behind a green engine, with a white plume" {
   line = board.letter_top(2) + 5
   expect hue_at(tab, 8, line) == :green and hue_at(tab, 204, line) == :green
   expect [100, 101, 102, 103, 104, 105, 106].any(x => hue_at(tab, x, line) == :amber)
-  expect [50, 54, 58, 62, 66, 70].count(x => hue_at(tab, x, line - 2) == :white) >= 4
+  expect [50, 54, 58, 62, 66, 70].count(x => hue_at(tab, x, line - 1) == :white) >= 4
 }
 
 test "a row that's nearly clear counts its last flakes" {

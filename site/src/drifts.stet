@@ -113,6 +113,6 @@ fn lie(edit snow: Snow, ledges: Ledges, tile: Tile, edit dice: Dice) {
   while snow.is_lying(foot) { foot = foot.shifted(0, 1) else return }
   is_heavy = foot.y - tile.y >= sagging_depth
   if is_heavy and dice.chance(0.36) and foot.shifted(0, 1) is some(under) and ledges.holds(under) {
-    snow.swap(tile, foot)
+    if not snow.has_flake(foot) { snow.swap(tile, foot) }
   }
 }
