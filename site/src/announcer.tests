@@ -38,6 +38,12 @@ test "a delay waits its turn and is read out as it then stands, and a departure 
   expect announcer.page == "MUCH WAITING IS NOW DEPARTING. STAND CLEAR."
 }
 
+test "a delay that has shrunk to a minute is read out in the singular" {
+  var announcer = Announcer()
+  announcer.hear(News { topic: :delay, row: 1 }, late_by(70))
+  expect next_page(edit announcer, late_by(1)) == "NETHER MITTENS IS DELAYED BY 1 MINUTE."
+}
+
 test "the announcer only ever grows wearier" {
   var announcer = Announcer(), moods = List<Mood>()
   for _ in 0..200 {
