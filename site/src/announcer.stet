@@ -57,7 +57,8 @@ fn Announcer.announce(edit self, news: News, timetable: Timetable) {
 }
 
 fn pages_of(line: Str, train: Train) -> List<Text> {
-  filled_in = line.replace("@", train.service.destination).replace("#", "{train.delay}")
+  delay = train.delay.with_noun("MINUTE", "MINUTES")
+  filled_in = line.replace("@", train.service.destination).replace("#", delay)
   filled_in.split('|').list().map(page => "{page}")
 }
 

@@ -1,5 +1,5 @@
-// All that the announcer can say. In a line, @ stands for a destination and # for its minutes of
-// delay, and | starts a new page.
+// All that the announcer can say. In a line, @ stands for a destination and # for its delay, as in
+// "12 MINUTES", and | starts a new page.
 
 pub type Mood = brisk | strained | weary | resigned
 
@@ -56,23 +56,23 @@ fn small_talk(mood: Mood) -> List<Text> {
 fn delays(mood: Mood) -> List<Text> {
   match mood {
     :brisk => [
-      "@ IS DELAYED BY # MINUTES.",
+      "@ IS DELAYED BY #.",
       "WE APOLOGISE FOR THE SNOW ON @.",
       "@ IS DELAYED BY ITS OWN SNOW.",
     ]
     :strained => [
-      "@ IS NOW # MINUTES LATE.|THIS IS DUE TO THE PREVIOUS ANNOUNCEMENT.",
+      "@ IS NOW # LATE.|THIS IS DUE TO THE PREVIOUS ANNOUNCEMENT.",
       "@ HAS THE WRONG KIND OF SNOW.",
       "WE ARE, AGAIN, SORRY ABOUT @.",
     ]
     :weary => [
-      "@. # MINUTES. YOU KNOW WHY.",
+      "@. #. YOU KNOW WHY.",
       "DO YOU REALLY NEED TO GO TO @?",
       "@ IS UNDER THERE SOMEWHERE.",
     ]
     :resigned => [
       "@ IS MORE OF AN IDEA NOW.",
-      "# MINUTES. BUT THEN, WHAT IS A MINUTE?",
+      "#. BUT THEN, WHAT IS A MINUTE?",
       "I WENT TO @ ONCE.|YOU ARE NOT MISSING MUCH.",
       "@: NO.",
     ]
