@@ -23,8 +23,9 @@ pub data Tile { x: Column, y: Line }
 // This is none for a place that's off the board.
 pub fn Tile.at(x: Int, y: Int) -> Tile? { Tile { x: try Column.of(x), y: try Line.of(y) } }
 
+// A half always goes up, so that places a tile apart never skip the first column or line.
 pub fn Tile.nearest(place: Vec2) -> Tile? {
-  Tile.at(place.x.round().to_int_clamped(), place.y.round().to_int_clamped())
+  Tile.at((place.x + 0.5).floor().to_int_clamped(), (place.y + 0.5).floor().to_int_clamped())
 }
 
 pub fn Tile.place(self) -> Vec2 { vec2(F32(@x), F32(@y)) }
