@@ -3,6 +3,7 @@ import shading { Vec2, vec2 }
 import ./board { Tile }
 import ./dice { Dice }
 import ./ledges { Ledges }
+import ./slides
 import ./snow { Flight, Snow }
 
 // A flake on a ledge has this grip, and so does a stack on top of it. Each tile of overhang costs
@@ -37,6 +38,7 @@ fn grip_at(snow: Snow, ledges: Ledges, tile: Tile) -> Int {
 // Passes grip from flake to flake, and drops those that have none left.
 pub fn hold_or_drop(edit snow: Snow, ledges: Ledges) {
   claim snow.has_flakes_of(old snow)
+  claim slides.keeps_frozen_layer(old snow, snow, ledges)
 
   for tile in reverse snow.tiles_where(cell => cell.is_lying()) {
     grip = grip_at(snow, ledges, tile)
@@ -56,6 +58,9 @@ pub fn try_to_land(
   flight: Flight,
   edit dice: Dice,
 ) -> Bool {
+  claim if not (old snow).is_lying(tile) { snow.has_drifts_of(old snow) }
+  claim result or identical(snow, old snow)
+
   if can_rest_on(snow, ledges, tile.shifted(0, 1)) {
     roll_or_lie(edit snow, ledges, tile, flight, edit dice)
   } else if can_cling(snow, ledges, tile) and dice.chance(0.3) {
@@ -70,6 +75,7 @@ pub fn try_to_land(
 // A flake rolls if there's a way down close by, which keeps drifts smooth.
 fn roll_or_lie(edit snow: Snow, ledges: Ledges, tile: Tile, flight: Flight, edit dice: Dice) {
   claim Snow.swap.calls.size <= 3
+  claim if not (old snow).is_lying(tile) { snow.has_drifts_of(old snow) }
 
   ahead = if flight.velocity.x > 0 { 1 } else { -1 }
   reach = 1 + dice.below(3)
@@ -80,6 +86,9 @@ fn roll_or_lie(edit snow: Snow, ledges: Ledges, tile: Tile, flight: Flight, edit
   var rolling = tile
   while rolling != brink {
     invariant rolling.y == brink.y and Snow.swap.calls.size + (brink.x - rolling.x).abs() <= 3
+    invariant (old snow).is_lying(tile)
+      or (snow.has_drifts_of(old snow) and not snow.is_lying(rolling))
+    invariant is_open_between(snow, rolling, brink)
 
     next = rolling.toward(brink)
     snow.swap(rolling, next)
@@ -89,9 +98,24 @@ fn roll_or_lie(edit snow: Snow, ledges: Ledges, tile: Tile, flight: Flight, edit
   snow.change(brink, :flying(Flight { ..flight, progress: vec2(0, 0.5) }))
 }
 
+// Along its line as far as the second tile, no snow lies in the way of the first.
+spec fn is_open_between(snow: Snow, from: Tile, to: Tile) -> Bool {
+  every x in min(from.x, to.x)..=max(from.x, to.x) {
+    x == from.x or not snow.is_lying(Tile { ..from, x })
+  }
+}
+
 // The nearest tile on one side that has nothing under it.
 fn find_brink(snow: Snow, ledges: Ledges, tile: Tile, side: Int, reach: Int) -> Tile? {
+  claim if side.abs() == 1 and result is some(brink) { is_open_between(snow, tile, brink) }
+
   for distance in 1..=reach {
+    invariant every x in 0..board.columns {
+      if side.abs() == 1 and 0 < (x - tile.x) * side < distance {
+        not snow.is_lying(Tile { ..tile, x })
+      }
+    }
+
     beside = try tile.shifted(side * distance, 0)
     if snow.has_flake(beside) { return none }
     if not can_rest_on(snow, ledges, beside.shifted(0, 1)) { return beside }
@@ -106,6 +130,8 @@ fn can_cling(snow: Snow, ledges: Ledges, tile: Tile) -> Bool {
 }
 
 fn lie(edit snow: Snow, ledges: Ledges, tile: Tile, edit dice: Dice) {
+  claim if not (old snow).is_lying(tile) { snow.has_drifts_of(old snow) }
+
   snow.change(tile, :lying(grip_at(snow, ledges, tile)))
 
   // Flakes are all alike, so moving the top one to the bottom lowers the whole stack.

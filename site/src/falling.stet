@@ -16,6 +16,7 @@ const most_moves = 8
 
 pub fn step(edit snow: Snow, ledges: Ledges, weather: Weather, edit dice: Dice) {
   claim snow.carries_on_from(old snow)
+  claim snow.has_drifts_of(old snow)
   claim fly.calls.size <= (old snow).cells.count(cell => cell is :flying(_))
 
   // Only a flake that's near an edge can go over it.
@@ -52,10 +53,13 @@ fn fly(edit snow: Snow, ledges: Ledges, start: Tile, take flight: Flight, edit d
   claim old snow.spilled <= snow.spilled <= old snow.spilled + 1
   claim if inland.has(start.index()) { snow.spilled == old snow.spilled }
   claim snow.entered == old snow.entered
+  claim if not (old snow).is_lying(start) { snow.has_drifts_of(old snow) }
 
   var tile = start
   for moves in 0..most_moves {
     invariant Snow.swap.calls.size <= moves
+    invariant (old snow).is_lying(start)
+      or (snow.has_drifts_of(old snow) and not snow.is_lying(tile))
     invariant start.x - moves <= tile.x <= start.x + moves
     invariant start.y - moves <= tile.y <= max(start.y, board.footer_top) + moves
 

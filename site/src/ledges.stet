@@ -23,6 +23,10 @@ pub fn Ledges.holds(self, tile: Tile) -> Bool { @is_ledge[tile.index()] and not 
 
 pub fn Ledges.is_warm(self, tile: Tile) -> Bool { @tick < @warm_until[tile.index()] }
 
+pub spec fn Ledges.is_no_warmer_than(self, before: Ledges) -> Bool {
+  every tile: Tile { before.is_warm(tile) or not @is_warm(tile) }
+}
+
 // Warmth soaks down to a letter's foot, so it's enough to brush the tops.
 pub fn Ledges.warm(edit self, tile: Tile) {
   row = board.row_at(tile.y) else return

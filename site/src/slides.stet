@@ -128,6 +128,12 @@ pub fn is_frozen_on(ledges: Ledges, tile: Tile) -> Bool {
   not ledges.holds(tile) and tile.shifted(0, 1) is some(below) and ledges.holds(below)
 }
 
+pub spec fn keeps_frozen_layer(before: Snow, now: Snow, ledges: Ledges) -> Bool {
+  every tile: Tile {
+    if before.is_lying(tile) and is_frozen_on(ledges, tile) { now.is_lying(tile) }
+  }
+}
+
 pub fn loosen(edit snow: Snow, tile: Tile, edit dice: Dice) {
   throw(edit snow, tile, vec2(dice.between(-0.6, 0.6), dice.between(-0.7, 0.2)), edit dice)
 }

@@ -15,9 +15,7 @@ const tail_radius: F32 = 6
 pub fn blow(edit snow: Snow, ledges: Ledges, name: Label, edit dice: Dice) {
   // The plume is real snow, and leaves the layer that's frozen to a neighbor's letters.
   claim snow.has_flakes_of(old snow)
-  claim every tile: Tile {
-    if (old snow).is_lying(tile) and slides.is_frozen_on(ledges, tile) { snow.is_lying(tile) }
-  }
+  claim slides.keeps_frozen_layer(old snow, snow, ledges)
 
   rails = name.top + name.font.height
   tail = vec2(F32(name.left - 3), F32(rails - 3))

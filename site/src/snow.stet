@@ -41,6 +41,11 @@ pub spec fn Snow.has_flakes_of(self, before: Snow) -> Bool {
   @entered == before.entered and @spilled == before.spilled
 }
 
+// Every tile that had snow lying on it still has.
+pub spec fn Snow.has_drifts_of(self, before: Snow) -> Bool {
+  every i in 0..tile_count { before.cells[i] is not :lying(_) or @cells[i] is :lying(_) }
+}
+
 pub fn Snow.new() -> Snow {
   claim result.entered == 0 and result.spilled == 0
 

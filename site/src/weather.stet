@@ -25,6 +25,7 @@ pub fn Weather.wind_at(self, tile: Tile) -> F32 {
 
 pub fn Weather.let_snow_in(self, edit snow: Snow, edit dice: Dice) {
   claim snow.carries_on_from(old snow) and flakes_inland(snow) >= flakes_inland(old snow)
+  claim snow.has_drifts_of(old snow)
 
   tries = (mix(6, 14, @squall * @squall) + dice.roll()).to_int_clamped()
   for _ in 0..tries {

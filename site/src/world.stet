@@ -87,6 +87,17 @@ spec fn World.has_loosened(self, cracks: Slides) -> Bool {
   }
 }
 
+// A flake is still lying wherever one was frozen to a letter that's still there.
+spec fn World.has_frozen_layer_of(self, before: World) -> Bool {
+  every tile: Tile {
+    if before.snow.is_lying(tile)
+        and slides.is_frozen_on(before.ledges, tile)
+        and slides.is_frozen_on(@ledges, tile) {
+      @snow.is_lying(tile)
+    }
+  }
+}
+
 pub fn World.step(edit self) {
   // Whatever the storm and the mittens do, a waiting train leaves exactly if its row ends up clear.
   claim every row in 0..row_count {
@@ -109,6 +120,9 @@ pub fn World.step(edit self) {
 
   // Nothing vanishes from the middle of the board. Only a mitten could get it to an edge in time.
   claim if (old self).is_left_alone() { flakes_in(@snow.cells) >= flakes_inland(old @snow) }
+
+  // It takes a mitten to shift the frozen layer, so a buried train stays until it's brushed.
+  claim if (old self).is_left_alone() { @has_frozen_layer_of(old self) }
 
   // A clatter cracks the snow in each column that it passes, unless the dice spare that one.
   claim every row in 0..row_count { @is_shaken(row, (old @timetable).trains[row].clatter) }
@@ -138,6 +152,7 @@ fn World.move_mittens(edit self) {
   claim identical(@timetable, old @timetable)
   claim @snow.has_flakes_of(old @snow) and @slides.has_cracks_of(old @slides)
   claim if (old self).is_left_alone() { identical(@snow, old @snow) and Snow.shove never called }
+  claim if (old self).is_left_alone() { @ledges.is_no_warmer_than(old @ledges) }
   claim if (old self).is_in_viewers_hands() { @porter is :resting(ticks) and ticks > 900 }
 
   if @mitten.is_in_use() { @porter.reassure() }
@@ -152,6 +167,7 @@ fn World.move_mittens(edit self) {
 fn World.run_slides(edit self) {
   claim identical(@timetable, old @timetable) and @snow.has_flakes_of(old @snow)
   claim @has_loosened(old @slides)
+  claim slides.keeps_frozen_layer(old @snow, @snow, @ledges)
 
   for tile in @slides.step(edit @snow, @ledges, edit @dice) {
     if @dice.chance(0.013) and board.row_at(tile.y) is some(row) {
@@ -177,6 +193,7 @@ spec fn World.is_only_disturbed(self, before: World) -> Bool {
     and identical(@ledges, before.ledges)
     and @snow.has_flakes_of(before.snow)
     and @slides.has_cracks_of(before.slides)
+    and slides.keeps_frozen_layer(before.snow, @snow, @ledges)
     and every tile: Tile {
       if @snow.is_lying(tile) { before.snow.is_lying(tile) }
     }
@@ -212,6 +229,11 @@ fn World.respond_to_all(edit self, changes: [Change?]) {
     }
   }
 
+  // Only a warm ledge can change, by going cold.
+  claim every tile: Tile {
+    (old @ledges).is_warm(tile) or @ledges.holds(tile) == (old @ledges).holds(tile)
+  }
+
   for row, change in changes {
     if change is some(news) { @respond_to(news, row) }
   }
@@ -237,6 +259,8 @@ fn World.report(edit self, topic: Topic, row: Row) {
 
 fn World.move_snow(edit self, weather: Weather) {
   claim @snow.carries_on_from(old @snow) and flakes_in(@snow.cells) >= flakes_inland(old @snow)
+  claim slides.keeps_frozen_layer(old @snow, @snow, @ledges)
+  claim @ledges.is_no_warmer_than(old @ledges)
 
   @ledges.follow(@standing_labels())
   weather.let_snow_in(edit @snow, edit @dice)

@@ -87,6 +87,13 @@ test "a departing name trails a plume of real snow" {
   expect powder.count(flake => tail - 45 < flake.x < tail and board.row_at(flake.y) == 2) > 60
 }
 
+test "without the porter, no train gets away through two whole squalls and lulls" {
+  set_time_limit(5m)
+  var world = World { ..World(1), porter: :resting(1_000_000) }
+  run(edit world, 3800)
+  expect world.departures == 0
+}
+
 test "left alone, the porter frees the latest train" {
   set_time_limit(2m)
   var world = World(1)
