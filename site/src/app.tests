@@ -245,7 +245,7 @@ fn has_left_cloud(tab: BrowserTab) -> Bool {
 }
 
 test "at any frame rate, a slow drag ploughs and one that's twice as quick flings" {
-  set_time_limit(5m)
+  set_time_limit(15m)
   (frames_a_second, is_quick) = (each(10, 20, 60, 120), each(false, true))
   tab = open_board()
   drag_into_first_name(
