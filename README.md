@@ -4,8 +4,8 @@ A storm has got inside a departure board of 26,352 hinged tiles. Snow settles on
 
 - **Drag along a row** to sweep it. Once it's clear from the time to the delay, its train leaves. The last few flakes blink.
 - **Drag slowly** to plough, **quickly** to fling, or **up from underneath** to carve an arch or a cornice.
-- **Tap a drift** to start a slide.
-- **Press 1 to 6** to send the porter to a row. If you leave the board alone, he comes out by himself.
+- **Tap a drift** to start a slide, or a last flake to knock it off.
+- **Press 1 to 6** to send the porter to a row, unless he's already sweeping. If you leave the board alone, he comes out by himself.
 - The button in the corner turns on the sound.
 
 It needs a browser that has WebGPU.
@@ -13,6 +13,19 @@ It needs a browser that has WebGPU.
     stet run      # serves it at http://127.0.0.1:8080
     stet test     # the page's tests need Chromium
     stet prove
+
+## Questions for the owner
+
+The brief doesn't settle these. Each says what the board does today.
+
+1. **Should more snow always show as later?** A delay is usually only posted when it has changed by 12 minutes. So for about one pair of rows in eight, the one with more snow shows the shorter delay. Posting sooner would mean more clattering and thinner drifts.
+2. **Should a very slow sweep free a train?** Letters shed snow for ten seconds after they're brushed. A sweep that takes nine seconds or less nearly always works, one of twelve works about half the time, and one of eighteen hardly ever. A row could instead stay warm until the mitten is lifted.
+3. **Whose is a drift that's more than eight tiles deep?** Its top counts against the train above, or against nobody in the header. It could instead count against the train whose letters carry it.
+4. **Should a train leave while it's still pulling in?** It waits up to four seconds on a clear row, and snow on its time doesn't delay it until it's in.
+5. **Should every clatter drop some snow?** About one in 750 drops none, on a row that's nearly bare.
+6. **Should a keyboard be able to pat, fling and carve?** It can only send the porter, and a key that's pressed during his four-second sweep is ignored. Only a screen reader is told of the keys. The arrow keys could move the mitten.
+7. **Should a moving name be seen to flip at 30 frames a second?** There, its flaps and the mitten's finish turning between two frames. Slower ones would leave it striped for as long as it moves.
+8. **May the sound button cover a few tiles?** In a small window it overlaps the board's corner, and can hide the end of a long announcement.
 
 ## Its rules
 
@@ -22,12 +35,14 @@ The claims on `World.step` in world.stet are the place to start. They hold for e
 
 - **Snow enters only at the top, and leaves only over an edge.** The flakes on the board always number those that have come in, less those that have spilled. Only the storm lets one in, on the top line, and one only spills by flying off a tile on an edge. That any snow does come in or go out is only tested. (snow.stet)
 - **It's the same snow from one tick to the next.** No tick lowers either of those counts, or makes a fresh board. Nothing but a tick changes a world's snow or trains, and the task that plays the page makes just one world. (world.stet, app.stet)
-- **A flake can't jump.** It moves to a tile that it touches, or straight down through a drift, and makes at most 11 such moves in a flight. A tick has no more flights than there are flakes in the air. The only other way to move is to be pushed from under a mitten, along an unbroken way through that mitten and the snow against it. That a mitten is where the hand is, and has the shape that's drawn, is only tested. (snow.stet, falling.stet)
+- **A flake can't jump.** It moves to a tile that it touches, or straight down through a drift to an empty one, and makes at most 11 such moves in a flight. A tick has no more flights than there are flakes in the air. The only other way to move is to be pushed from under a mitten, along an unbroken way through that mitten and the snow against it. That a mitten is where the hand is, and has the shape that's drawn, is only tested. (snow.stet, falling.stet)
 - **Snow doesn't vanish from the middle.** If neither mitten is at work, a tick ends with at least as many flakes as it had eight or more tiles in from every edge. A fast stroke really can carry a flake to an edge within a tick. (world.stet, inland.stet)
 - **A train departs exactly when its row is clear.** At the end of each tick, a train that was waiting has begun to leave if no flake lies on its row, and is still waiting if any does. (timetable.stet)
+- **Only a mitten shifts the frozen layer.** If neither mitten is at work, snow that's frozen to the top of a letter is still there after a tick, as long as that letter is. That the letters stay, and so that no buried train gets away unbrushed, is only tested. (world.stet, drifts.stet, falling.stet)
 - **No train stalls.** One pulls in within 111 ticks and out within 131, and is then replaced, but never before. So if its row stays clear, an arriving train departs within 112 ticks, which is under four seconds. That its name moves across the board is only tested. (train.stet, timetable.stet)
 - **More snow means later.** The true delay is a minute for every ten flakes that lie on the row, or part of ten, however many there are. When a train has waited through a tick and its row is quiet, its posted delay is above 0, and within 11 minutes of the true one. A clatter starts exactly when a train's posted delay changes, and the new delay is the true one. It can be further out during that clatter, which lasts 24 ticks. The text of the time and of the delay both follow the posted delay. Setting that text in tiles is only tested. (train.stet, timetable.stet, lettering.stet)
 - **A clatter shakes snow loose.** It passes every column of its row, and cracks the top flake of each unless the dice spare that column. In the next tick, a cracked flake that's still lying takes to the air, marked to land no higher than the next row, unless it's frozen to a letter. Neither a crack nor a plume shifts a frozen flake. The dice may spare all of a small drift, so no claim says how much falls. Their odds, which flakes are frozen, how a crack spreads and where the powder really lands are only tested. (world.stet, slides.stet, slipstream.stet)
+- **A press keeps the porter away.** If he's resting, even the briefest one sets his wait to over half a minute. That he then waits is only tested. (world.stet)
 - **Everything on the canvas is drawn from the flaps.** One function does all the drawing, and it's given only the flaps and the canvas. At each tick that's shown, the display gets the world's picture, with one face to a tile, and only `turn_flaps` changes a flap. The proof stops at the shaders, and doesn't cover the page's markup or styles. (app.stet, display.stet)
 
 One more rule is proved of the source, but isn't promised on a browser's GPU, which may round differently. **A flap gets a new face only by turning from its last one,** and at 60 frames a second no turn is over within its first frame. On a slower screen one can be. (flap.stet)
@@ -37,6 +52,8 @@ One more rule is proved of the source, but isn't promised on a browser's GPU, wh
 - How snow moves within those limits: its fall, drifts, cornices, slides and plumes, that a clatter or a sweep makes the train below later, and how the mittens plough, fling, carve and pat.
 - That the picture spells out the right times and delays, and shows each flake where it is. Falling snow passes behind the letters, and the mittens, stray letters and announcements are in front of it all.
 - That every flap turns to the picture's face, and that the screen shows it. The page's tests catch a tile halfway over, and compare tiles all over the rows with the picture. They look for lettering, flakes, drifts, clouds, stray letters, both mittens, the engine, the plume and the announcements, and see that the markup puts only the sound button over the board.
+- That the same drag ploughs or flings at 10 to 120 frames a second.
+- That the world outlives a lost GPU, even in a hidden tab, and that what's brushed on the blank screen is ignored.
 - That nothing panics or loops for ever.
 
 The sounds are tested for their levels, but nobody has listened to them, and the shaders have only run on a software GPU.

@@ -121,7 +121,7 @@ pub fn World.step(edit self) {
   // Nothing vanishes from the middle of the board. Only a mitten could get it to an edge in time.
   claim if (old self).is_left_alone() { flakes_in(@snow.cells) >= flakes_inland(old @snow) }
 
-  // It takes a mitten to shift the frozen layer, so a buried train stays until it's brushed.
+  // It takes a mitten to shift the layer that's frozen to the letters.
   claim if (old self).is_left_alone() { @has_frozen_layer_of(old self) }
 
   // A clatter cracks the snow in each column that it passes, unless the dice spare that one.
