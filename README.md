@@ -14,20 +14,18 @@ It needs a browser that has WebGPU.
     stet test     # the page's tests need Chromium
     stet prove
 
-## Questions for the owner
-
-The brief doesn't settle these. Each says what the board does today.
-
-1. **Should more snow always show as later?** A delay is usually only posted when it has changed by 12 minutes. So for about one pair of rows in eight, the one with more snow shows the shorter delay. Posting sooner would mean more clattering and thinner drifts.
-2. **Should a very slow sweep free a train?** Letters shed snow for ten seconds after they're brushed. A sweep that takes nine seconds or less nearly always works, one of twelve works about half the time, and one of eighteen hardly ever. A row could instead stay warm until the mitten is lifted.
-3. **Whose is a drift that's more than eight tiles deep?** Its top counts against the train above, or against nobody in the header. It could instead count against the train whose letters carry it.
-4. **Should a train leave while it's still pulling in?** It waits up to four seconds on a clear row, and snow on its time doesn't delay it until it's in.
-5. **Should every clatter drop some snow?** About one in 750 drops none, on a row that's nearly bare.
-6. **Should a keyboard be able to pat, fling and carve?** It can only send the porter, and a key that's pressed during his four-second sweep is ignored. Only a screen reader is told of the keys. The arrow keys could move the mitten.
-7. **Should a moving name be seen to flip at 30 frames a second?** There, its flaps and the mitten's finish turning between two frames. Slower ones would leave it striped for as long as it moves.
-8. **May the sound button cover a few tiles?** In a small window it overlaps the board's corner, and can hide the end of a long announcement.
-
 ## Its rules
+
+### What the brief left open
+
+- A row is its lettering and the eight lines above that. Snow that's flying through it doesn't count. The top of a deeper drift counts against the row that it reaches, or against nobody in the header.
+- The top is an edge too, so a flake can be flung out over it.
+- A new train has to finish pulling in before it can leave, which takes up to four seconds, and snow doesn't delay it until it's in. If nothing has settled by then, it leaves on time.
+- Ten flakes are a minute, and a time gets earlier again as its snow goes. The board usually waits for a change of 12 minutes, or it would never stop clattering. So the snowier of two rows can show the shorter delay.
+- A clatter can't shift the layer that's frozen to the tops of the letters. That takes a mitten. On a row that's nearly bare, a rare clatter drops nothing.
+- Brushed letters gleam and shed snow for ten seconds, or no row could be cleared in a storm.
+- A plume is real snow, which the train takes from the air and from its neighbors' drifts. The gray cloud around it and the stray letters are only flipped tiles, and delay nobody.
+- The flaps of a moving name or a mitten turn quickly, or they'd leave it striped. At 30 frames a second, they finish between two frames.
 
 ### Proved, and where each proof stops
 
@@ -61,16 +59,6 @@ The sounds are tested for their levels, but nobody has listened to them, and the
 ### Checked as it runs
 
 None of the rules above is left to a check at run time. About 70 sums, indexes and ranges keep Stet's guards, which `stet check -v` lists.
-
-## What the brief left open
-
-- A row is its lettering and the eight lines above that. Snow that's flying through it doesn't count.
-- The top is an edge too, so a flake can be flung out over it.
-- A new train has to finish pulling in before it can leave. If nothing has settled by then, it leaves on time.
-- Ten flakes are a minute, and a time gets earlier again as its snow goes. The board usually waits for a change of 12 minutes, or it would never stop clattering.
-- A clatter can't shift the layer that's frozen to the tops of the letters. That takes a mitten.
-- Brushed letters gleam and shed snow for ten seconds, or no row could be cleared in a storm.
-- A plume is real snow, which the train takes from the air and from its neighbors' drifts. The gray cloud around it and the stray letters are only flipped tiles, and delay nobody.
 
 ## The code
 
