@@ -1,4 +1,4 @@
-import shading { vec2 }
+import shading { Vec2, vec2 }
 import ./helpers { heap, tile }
 
 fn run(edit world: World, ticks: Int) {
@@ -65,6 +65,60 @@ test "one sweep frees a train in the thick of the storm, and no other" {
       expect (train.stage is not :waiting) == (other == row)
     }
   }
+}
+
+// Drags at an even pace, and leaves the mitten pressed.
+fn drag(edit world: World, from: Vec2, to: Vec2, ticks: Int) {
+  for tick in 0..=ticks {
+    world.move_hand(:pressing(from.mix(to, F32(tick) / F32(ticks))))
+    world.step()
+  }
+}
+
+fn on_tops(row: Row, x: Int) -> Vec2 { vec2(F32(x), F32(board.letter_top(row))) }
+
+test "a slow sweep frees its train, and no other" {
+  set_time_limit(5m)
+  (row, seconds) = (Row(each(0..row_count)), each(18, 30))
+  var world = World(1)
+  run(edit world, 8 * ticks_a_second)
+  drag(edit world, on_tops(row, 0), on_tops(row, board.columns - 1), seconds * ticks_a_second)
+  world.move_hand(:away)
+  run(edit world, 10)
+  expect world.timetable.trains[row].stage is :leaving(_) and world.departures == 1
+}
+
+// Whether each of a label's tiles is warm.
+fn warmth_of(world: World, label: Label) -> List<Bool> {
+  var warmth = List<Bool>()
+  label.each_tile(dot => warmth.push(world.ledges.is_warm(dot)))
+  warmth
+}
+
+type Afterward = nothing | second_press | porter
+
+test "a time stays warm through a long press and ten seconds more, whatever happens elsewhere" {
+  set_time_limit(5m)
+  afterward = each(Afterward.all)
+  var world = World(1)
+  time = lettering.time(world.timetable.trains[0], 0)
+  drag(edit world, on_tops(0, 0), on_tops(0, 36), 10)
+  world.move_hand(:pressing(vec2(36, 0)))
+  for _ in 0..20 * ticks_a_second {
+    world.step()
+    expect not warmth_of(world, time).has(false)
+  }
+
+  world.move_hand(:away)
+  for second in 1..=11 {
+    run(edit world, ticks_a_second)
+    if second <= 9 { expect not warmth_of(world, time).has(false) }
+    if second == 1 and afterward == :second_press { world.move_hand(:pressing(vec2(36, 0))) }
+    if second == 8 and afterward == :porter { world.send_porter(5) }
+  }
+
+  expect (world.porter is :sweeping(5, _)) == (afterward == :porter)
+  expect not warmth_of(world, time).has(true)
 }
 
 test "what's swept off one row makes the next one later" {
