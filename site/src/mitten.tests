@@ -93,3 +93,56 @@ test "no stroke loses a flake, even one that runs off the board" (path: List<(u8
   bench.mitten.step(edit bench.snow, edit bench.ledges, edit bench.cracks, edit bench.dice)
   expect bench.snow.tiles_where(cell => cell.has_flake()).size == 97 * 6
 }
+
+// Two mittens brush three letters, which are far apart on the first row.
+type Which = Int where 0 <= it < 2
+type Spot = Int where 0 <= it < 3
+
+table Pause          | ticks: Int {
+  tick               | 1
+  short              | 149
+  almost_ten_seconds | 299
+  long               | 700
+}
+
+type Action = brush(Which, Spot) | lift(Which, hovers: Bool) | pause(Pause)
+
+// `ended` is the tick at which its press was lifted.
+data Brushing { mitten: Which, spot: Spot, ended: Int? = none }
+
+test "a letter is warm exactly until each press that brushed it has been over for ten seconds" (
+  actions: List<Action>,
+) {
+  set_time_limit(2m)
+  var snow = Snow(), ledges = ledges_under("H".repeat(30), 0, board.letter_top(0))
+  var mittens = [Mitten(), Mitten()], cracks = Slides(), dice = Dice(1)
+  var model = List<Brushing>(), now = 0
+  for action in actions + [:pause(:long)] {
+    match action {
+      :brush(which, spot) => {
+        // It dips down from the top line, so that it brushes nothing on the way.
+        for y in [0, board.letter_top(0), 0] {
+          mittens[which].move(:pressing(vec2(F32(30 + 70 * spot), F32(y))))
+        }
+
+        model.push(Brushing { mitten: which, spot })
+      }
+      :lift(which, hovers) => {
+        mittens[which].move(if hovers { :over(vec2(30, 20)) } else { :away })
+        for edit brushing in model {
+          if brushing.mitten == which and brushing.ended is none { brushing.ended = now + 1 }
+        }
+      }
+      :pause(pause) => for _ in 0..pause.ticks {
+        now += 1
+        ledges.cool()
+        for edit mitten in mittens { mitten.step(edit snow, edit ledges, edit cracks, edit dice) }
+        for spot in 0..3 {
+          is_warm =
+            model.any(brushing => brushing.spot == spot and now - (brushing.ended else now) < 300)
+          expect ledges.is_warm(tile(30 + 70 * spot, board.letter_top(0))) == is_warm
+        }
+      }
+    }
+  }
+}
