@@ -3,36 +3,58 @@
 import ./board { Row, Tile, columns, tile_count }
 import ./font { Label }
 
-// Snow slips off a brushed letter for this long. Otherwise a row could never be cleared, since new
-// flakes would land behind the mitten before it had reached the end.
+// Snow slips off a brushed letter until the press has been over for this long. Otherwise a row
+// could never be cleared, since new flakes would land behind the mitten before it had reached the
+// end.
 const warm_ticks = 300
+
+pub type Wearer = viewer | porter
+
+// `is_kept_by` says, for each wearer, whether a press that's still going on has brushed the tile.
+// `until` is the tick at which the presses that are over wear off.
+data Warmth { is_kept_by: [Bool; 2] = [false; 2], until: Int = 0 }
 
 pub type Ledges {
   labels: List<Label> = [],
   is_ledge: List<Bool>,
-  warm_until: List<Int>,
+  warmth: List<Warmth>,
   tick: Int = 0,
-} where is_ledge.size == tile_count and warm_until.size == tile_count
+} where is_ledge.size == tile_count and warmth.size == tile_count
   claim @tick >= 0
 
 pub fn Ledges.new() -> Ledges {
-  Ledges { is_ledge: List.filled(tile_count, false), warm_until: List.filled(tile_count, 0) }
+  Ledges { is_ledge: List.filled(tile_count, false), warmth: List.filled(tile_count, Warmth {}) }
 }
 
 pub fn Ledges.holds(self, tile: Tile) -> Bool { @is_ledge[tile.index()] and not @is_warm(tile) }
 
-pub fn Ledges.is_warm(self, tile: Tile) -> Bool { @tick < @warm_until[tile.index()] }
+pub fn Ledges.is_warm(self, tile: Tile) -> Bool {
+  warmth = @warmth[tile.index()]
+  warmth.is_kept_by.has(true) or @tick < warmth.until
+}
 
 pub spec fn Ledges.is_no_warmer_than(self, before: Ledges) -> Bool {
   every tile: Tile { before.is_warm(tile) or not @is_warm(tile) }
 }
 
 // Warmth soaks down to a letter's foot, so it's enough to brush the tops.
-pub fn Ledges.warm(edit self, tile: Tile) {
+pub fn Ledges.warm(edit self, tile: Tile, wearer: Wearer) {
   row = board.row_at(tile.y) else return
   if tile.y < board.letter_top(row) { return }
+
+  // Nothing is warmed past the end of the row's lettering, or the next train would come in warm.
+  if not @labels.any(label => board.row_at(label.top) == row and tile.x <= label.right()) { return }
   for y in tile.y..board.row_end(row) {
-    @warm_until[Tile { ..tile, y }.index()] = @tick + warm_ticks
+    @warmth[Tile { ..tile, y }.index()].is_kept_by[Int(wearer)] = true
+  }
+}
+
+// A press is over, so all that it brushed starts to cool.
+pub fn Ledges.release(edit self, wearer: Wearer) {
+  for edit warmth in @warmth {
+    if not warmth.is_kept_by[Int(wearer)] { continue }
+    warmth.is_kept_by[Int(wearer)] = false
+    warmth.until = @tick + warm_ticks
   }
 }
 
@@ -40,7 +62,7 @@ pub fn Ledges.warm(edit self, tile: Tile) {
 pub fn Ledges.cool(edit self) { @tick += 1 }
 
 pub fn Ledges.chill_row(edit self, row: Row) {
-  @warm_until[board.row_top(row) * columns..board.row_end(row) * columns].fill(0)
+  @warmth[board.row_top(row) * columns..board.row_end(row) * columns].fill(Warmth {})
 }
 
 pub fn Ledges.follow(edit self, labels: List<Label>) {

@@ -4,7 +4,7 @@ import shading { Vec2, vec2 }
 import ./board { Tile }
 import ./dice { Dice }
 import ./face { Face }
-import ./ledges { Ledges }
+import ./ledges { Ledges, Wearer }
 import ./palette
 import ./picture { Picture }
 import ./slides { Slides }
@@ -26,9 +26,9 @@ const longest_pat: F32 = 3
 
 // `moves` are those that the hand has made since the last tick, and `stroke` is how far it has gone
 // since it pressed.
-pub type Mitten { hand: Hand = :away, moves: List<Move> = [], stroke: F32 = 0 }
+pub type Mitten { wearer: Wearer, hand: Hand = :away, moves: List<Move> = [], stroke: F32 = 0 }
 
-pub fn Mitten.new() -> Mitten { Mitten {} }
+pub fn Mitten.new(wearer: Wearer) -> Mitten { Mitten { wearer } }
 
 pub fn Mitten.move(edit self, hand: Hand, ticks: F32 = 1) { @moves.push(Move { hand, ticks }) }
 
@@ -64,7 +64,7 @@ pub fn Mitten.step(
         @stroke += (to - from).length()
         velocity = (to - from) / move.ticks
         for center in places_between(from, to) {
-          press(edit snow, edit ledges, center, velocity, edit dice)
+          press(edit snow, edit ledges, @wearer, center, velocity, edit dice)
         }
       }
       (:pressing(center), _) if @stroke <= longest_pat => {
@@ -73,6 +73,7 @@ pub fn Mitten.step(
       else => @stroke = 0
     }
 
+    if @hand is :pressing(_) and move.hand is not :pressing(_) { ledges.release(@wearer) }
     @hand = move.hand
   }
 }
@@ -92,10 +93,17 @@ fn pat(edit snow: Snow, edit cracks: Slides, center: Vec2, edit dice: Dice) {
   for tile in board.tiles_around(center, 9, 9) { cracks.crack(tile, 45) }
 }
 
-fn press(edit snow: Snow, edit ledges: Ledges, center: Vec2, velocity: Vec2, edit dice: Dice) {
+fn press(
+  edit snow: Snow,
+  edit ledges: Ledges,
+  wearer: Wearer,
+  center: Vec2,
+  velocity: Vec2,
+  edit dice: Dice,
+) {
   mitten: ProofOnly<Vec2> = proof_only(center)
   wool.each_stitch(center, (tile, _) => {
-    ledges.warm(tile)
+    ledges.warm(tile, wearer)
 
     // Most powder slips past, or a fast stroke would carry a whole drift off the side of the board.
     slips_past = snow.at(tile) is :flying(flight) and flight.is_powder and dice.chance(0.9)

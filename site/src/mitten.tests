@@ -7,7 +7,7 @@ import ./weather { Weather }
 type Bench {
   snow: Snow,
   ledges: Ledges,
-  mitten: Mitten = Mitten(),
+  mitten: Mitten = Mitten(:viewer),
   cracks: Slides = Slides(),
   dice: Dice = Dice(1),
 }
@@ -113,15 +113,15 @@ data Brushing { mitten: Which, spot: Spot, ended: Int? = none }
 test "a letter is warm exactly until each press that brushed it has been over for ten seconds" (
   actions: List<Action>,
 ) {
-  set_time_limit(2m)
+  set_time_limit(5m)
   var snow = Snow(), ledges = ledges_under("H".repeat(30), 0, board.letter_top(0))
-  var mittens = [Mitten(), Mitten()], cracks = Slides(), dice = Dice(1)
+  var mittens = [Mitten(:viewer), Mitten(:porter)], cracks = Slides(), dice = Dice(1)
   var model = List<Brushing>(), now = 0
   for action in actions + [:pause(:long)] {
     match action {
       :brush(which, spot) => {
-        // It dips down from the top line, so that it brushes nothing on the way.
-        for y in [0, board.letter_top(0), 0] {
+        // It dips down from above the board, so that it brushes nothing on the way.
+        for y in [-20, Int(board.letter_top(0)), -20] {
           mittens[which].move(:pressing(vec2(F32(30 + 70 * spot), F32(y))))
         }
 

@@ -1,4 +1,4 @@
-import ./helpers { tile }
+import ./helpers { ledges_under, tile }
 import ./train { Service }
 
 const top = board.letter_top(0)
@@ -23,8 +23,8 @@ test "the top halves of letters riffle as a clatter passes, and then settle" {
 }
 
 test "a brushed letter gleams down to its foot, and a long delay is red" {
-  var ledges = Ledges()
-  ledges.warm(tile(47, top))
+  var ledges = ledges_under("H", 47, top)
+  ledges.warm(tile(47, top), :viewer)
   picture = painted(30, ledges)
   expect gleaming(picture) == List.filled_by(9, down => tile(47, top + down))
   expect picture.at(tile(209, top + 4)) == palette.red

@@ -36,9 +36,9 @@ pub type World {
   slides: Slides = Slides(),
   powder: Powder = Powder(),
   strays: List<Stray> = [],
-  mitten: Mitten = Mitten(),
+  mitten: Mitten = Mitten(:viewer),
   porter: Porter = Porter(),
-  porters_mitten: Mitten = Mitten(),
+  porters_mitten: Mitten = Mitten(:porter),
   dice: Dice,
   tick: Int = 0,
 }
@@ -50,6 +50,7 @@ pub type World {
 // There has just been a blizzard, so that every train begins under a drift.
 pub fn World.new(seed: u32) -> World {
   var world = World { dice: Dice(seed) }
+  world.ledges.follow(world.standing_labels())
   for _ in 0..150 { world.move_snow(Weather { squall: 2.5 }) }
   for _ in 0..220 { world.move_snow(Weather { squall: 0.4 }) }
   world
@@ -140,6 +141,7 @@ pub fn World.step(edit self) {
   claim every row in 0..row_count { @timetable.is_timed_by(old @timetable, @snow, row) }
 
   @tick += 1
+  @ledges.follow(@standing_labels())
   @move_mittens()
   @move_snow(@weather())
   @run_slides()
@@ -262,7 +264,6 @@ fn World.move_snow(edit self, weather: Weather) {
   claim slides.keeps_frozen_layer(old @snow, @snow, @ledges)
   claim @ledges.is_no_warmer_than(old @ledges)
 
-  @ledges.follow(@standing_labels())
   weather.let_snow_in(edit @snow, edit @dice)
   falling.step(edit @snow, @ledges, weather, edit @dice)
   drifts.hold_or_drop(edit @snow, @ledges)

@@ -213,6 +213,38 @@ test "the next train comes in cold, and is caught by the snow in its turn" {
   expect world.timetable.trains[0].stage == :waiting and delay(world, 0) > 0
 }
 
+fn is_cold(world: World, row: Row) -> Bool {
+  labels = lettering.standing(world.timetable.trains[row], row)
+  labels.size == 3 and labels.all(label => not warmth_of(world, label).has(true))
+}
+
+test "the next train comes in cold even in the middle of a press" {
+  set_time_limit(2m)
+  var world = World(1)
+  drag(edit world, on_tops(1, 0), on_tops(1, 230), each(1, 10, 100))
+  run(edit world, 10)
+  expect world.departures == 1
+  while world.timetable.trains[1].stage != :waiting { world.step() }
+  expect is_cold(world, 1)
+}
+
+test "brushing an empty row doesn't warm the letters that haven't come in yet" {
+  set_time_limit(2m)
+  var world = World(1)
+
+  // The mitten scrubs to and fro from the departure on, but keeps off the new time once that shows.
+  drag(edit world, on_tops(1, 0), on_tops(1, 230), 1)
+  expect world.departures == 1
+  while world.timetable.trains[1].stage != :arriving(100) {
+    left = if world.timetable.trains[1].stage is :arriving(_) { 45 } else { 0 }
+    for x in [left, 230] { world.move_hand(:pressing(on_tops(1, x))) }
+    world.step()
+  }
+
+  while world.timetable.trains[1].stage != :waiting { world.step() }
+  expect is_cold(world, 1)
+}
+
 test "after wild brushing, the storm keeps going and snow keeps leaving" {
   set_time_limit(5m)
   var world = World(2), dice = Dice(3)
