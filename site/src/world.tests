@@ -326,6 +326,24 @@ test "the picture spells out the time and the delay that a row's flakes come to"
   expect reads(world, picture, lettering.flush_right(late, :tall, top))
 }
 
+test "the time can be read all the while that the next train pulls in" {
+  var world = World(1)
+  sweep(edit world, 1, 27)
+  while world.timetable.trains[1].stage is not :arriving(_) { world.step() }
+  loop {
+    bare = World { ..world, snow: Snow(), powder: Powder(), strays: [] }
+    (picture, train) = (bare.picture(), world.timetable.trains[1])
+    expect reads(bare, picture, lettering.time(train, 1))
+    if train.stage == :waiting {
+      name = Label { text: "CHILBLAIN CROSS", font: :tall, left: 47, top: board.letter_top(1) }
+      expect reads(bare, picture, name)
+      break
+    }
+
+    world.step()
+  }
+}
+
 test "the picture shows each flake where it is, and no others" {
   snowy = World(1)
   (picture, bare) = (snowy.picture(), World { ..snowy, snow: Snow() }.picture())
