@@ -1,4 +1,5 @@
 import ./helpers { ledges_under, tile }
+import ./services
 import ./train { Service }
 
 const top = board.letter_top(0)
@@ -28,4 +29,29 @@ test "a brushed letter gleams down to its foot, and a long delay is red" {
   picture = painted(30, ledges)
   expect gleaming(picture) == List.filled_by(9, down => tile(47, top + down))
   expect picture.at(tile(209, top + 4)) == palette.red
+}
+
+// A time fills columns 6 to 35, so the three after it end at 38.
+test "a moving name and its engine show whole, but only from the fourth column after the time" {
+  set_time_limit(2m)
+  number = each(0..services.destinations.size)
+  row = Row(number % row_count)
+  var passing = Train.arriving(services.numbered(number))
+  while passing.stage != :gone {
+    var picture = Picture.filled(palette.blank), wanted = Picture.filled(palette.blank)
+    paint_train(edit picture, passing, row, Ledges())
+
+    name = lettering.name(passing, row)
+    for (label, ink) in [(name, palette.amber), (lettering.engine_for(name), palette.green)] {
+      label.each_tile(dot => if dot.x > 38 { wanted.set(dot, face.hurried(ink)) })
+    }
+
+    time_ink = if passing.stage is :leaving(_) { palette.green } else { palette.amber }
+    wanted.write(lettering.time(passing, row), time_ink)
+    if passing.stage != :waiting {
+      expect (passing.stage, picture == wanted) == (passing.stage, true)
+    }
+
+    _ = passing.step(0)
+  }
 }
