@@ -21,6 +21,7 @@ It needs a browser that has WebGPU.
 - A row is its lettering and the eight lines above that. Snow that's flying through it doesn't count. The top of a deeper drift counts against the row that it reaches, or against nobody in the header.
 - The top is an edge too, so a flake can be flung out over it.
 - A new train has to finish pulling in before it can leave, which takes up to four seconds, and snow doesn't delay it until it's in. If nothing has settled by then, it leaves on time.
+- An arriving name and its engine come out from behind the time, as from a tunnel. They only show from the fourth column after it.
 - Ten flakes are a minute, and a time gets earlier again as its snow goes. The board usually waits for a change of 12 minutes, or it would never stop clattering. So the snowier of two rows can show the shorter delay.
 - A clatter can't shift the layer that's frozen to the tops of the letters. That takes a mitten. On a row that's nearly bare, a rare clatter drops nothing.
 - Brushed letters are warm, so they gleam and shed snow, or no row could be cleared in a storm. They stay warm while the press that brushed them lasts, and for ten seconds after. A later press prolongs only those that it brushes. The porter's mitten has the same rule, and neither keeps the other's letters warm.

@@ -14,6 +14,9 @@ const heading_top = 2
 // Letters go on riffling until a clatter is this many tiles past them.
 const clatter_length = 55
 
+// A train stays hidden for this many columns after its time, so that the two don't run together.
+const tunnel_margin = 3
+
 pub fn empty_board(departures: Int) -> Picture {
   var picture = Picture.filled(palette.blank)
   for row in 0..row_count {
@@ -39,8 +42,8 @@ pub fn paint_train(edit picture: Picture, train: Train, row: Row, ledges: Ledges
   (time, name) = (lettering.time(train, row), lettering.name(train, row))
   if train.stage is not :waiting {
     picture.write(time, if train.stage is :arriving(_) { palette.amber } else { palette.green })
-    picture.write(name, face.hurried(palette.amber))
-    picture.write(lettering.engine_for(name), face.hurried(palette.green))
+    write_moving(edit picture, name, palette.amber, time)
+    write_moving(edit picture, lettering.engine_for(name), palette.green, time)
     return
   }
 
@@ -48,6 +51,12 @@ pub fn paint_train(edit picture: Picture, train: Train, row: Row, ledges: Ledges
   write_clattering(edit picture, time, palette.amber, front, ledges)
   write_clattering(edit picture, name, palette.amber, front, ledges)
   write_clattering(edit picture, lettering.delay(train, row), delay_ink(train.delay), front, ledges)
+}
+
+// A train comes out from behind its time, as from a tunnel.
+fn write_moving(edit picture: Picture, label: Label, ink: Face, time: Label) {
+  mouth = time.right() + tunnel_margin
+  label.each_tile(tile => if tile.x >= mouth { picture.set(tile, face.hurried(ink)) })
 }
 
 // Letters riffle just behind the front of a clatter, and gleam where they've been brushed.
