@@ -344,6 +344,28 @@ test "the time can be read all the while that the next train pulls in" {
   }
 }
 
+test "a row that looks swept counts the flakes on its delay too, and they hold its train" {
+  (on_name, on_delay, count) = each((0, 48, "48"), (25, 30, "55"), (26, 0, ""))
+  top = board.letter_top(2)
+  var world = World { dice: Dice(1) }
+  heap(edit world.snow, 50, on_name, top, 1)
+  heap(edit world.snow, 204, 6, top, on_delay / 6)
+  for _ in 0..30 { _ = world.timetable.step(world.snow) }
+  expect world.timetable.trains[2].stage == :waiting
+
+  var wanted = Picture.filled(palette.blank)
+  if count != "" {
+    wanted.write(Label { text: count, font: :small, left: 165, top: top - 2 }, palette.ice)
+    wanted.write(Label { text: "FLAKES", font: :small, left: 165, top: top + 4 }, palette.ice)
+  }
+
+  (lit, unlit) = (world.picture(), World { ..world, tick: 10 }.picture())
+  expect ice_in(unlit) == ice_in(wanted)
+  expect (ice_in(lit) != ice_in(unlit)) == (count != "")
+}
+
+fn ice_in(picture: Picture) -> List<Bool> { picture.faces.map(shown => shown == palette.ice) }
+
 test "the picture shows each flake where it is, and no others" {
   snowy = World(1)
   (picture, bare) = (snowy.picture(), World { ..snowy, snow: Snow() }.picture())
