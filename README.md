@@ -26,6 +26,7 @@ It needs a browser that has WebGPU.
 - A clatter can't shift the layer that's frozen to the tops of the letters. That takes a mitten. On a row that's nearly bare, a rare clatter drops nothing.
 - Brushed letters are warm, so they gleam and shed snow, or no row could be cleared in a storm. They stay warm while the press that brushed them lasts, and for ten seconds after. A later press prolongs only those that it brushes. The porter's mitten has the same rule, and neither keeps the other's letters warm.
 - A departure leaves its row cold for the next train, even in the middle of a press. That train's time can be warmed once it shows, and its name once it's in. A figure that changes on a waiting row keeps the warmth of its place.
+- A waiting row shows its count of flakes, and blinks them all, exactly when 25 or fewer lie to the left of the board's last 40 columns. The count is of the whole row, and every flake holds the train.
 - A plume is real snow, which the train takes from the air and from its neighbors' drifts. The gray cloud around it and the stray letters are only flipped tiles, and delay nobody.
 - The flaps of a moving name or a mitten turn quickly, or they'd leave it striped. At 30 frames a second, they finish between two frames.
 
