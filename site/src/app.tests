@@ -1,3 +1,4 @@
+import shading { vec2 }
 import test_tabs { BrowserTab, css, open_blank_tab, open_tab, wait }
 import ./board { Tile }
 import ./face { Face }
@@ -174,6 +175,22 @@ test "nothing is laid over the tiles but the sound button" {
   expect tab.texts(css("li"))[2].ends_with("departing")
   expect tab.count(css("canvas")) == 1 and tab.count(css("button")) == 1
   expect tab.count(css("main > *")) == 2 + tab.count(css("main > .sr-only"))
+}
+
+// The button is in the bottom right corner, so it's clear if it starts past the last column or
+// line.
+fn is_button_clear(tab: BrowserTab, width: Int, height: Int) -> Bool {
+  button = tab.bounding_box("Sound")
+  corner = framing.place_of(vec2(F32(button.x), F32(button.y)), vec2(F32(width), F32(height)))
+  is_whole = button.x + button.width <= F64(width) and button.y + button.height <= F64(height)
+  is_whole and (corner.x >= F32(board.columns) or corner.y >= F32(board.lines))
+}
+
+test "the sound button is clear of the announcement on a phone that's on its side" {
+  set_time_limit(5m)
+  tab = open_tab("/")
+  tab.resize(667, 375)
+  expect is_button_clear(tab, 667, 375)
 }
 
 test "flakes fall through the open part of the board" {
