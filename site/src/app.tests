@@ -193,6 +193,20 @@ test "the sound button is clear of the announcement on a phone that's on its sid
   expect is_button_clear(tab, 667, 375)
 }
 
+test "the sound button covers no tile in a window of any shape, though it's larger for a finger" {
+  set_time_limit(5m)
+  tab = open_blank_tab()
+  if each(false, true) { tab.add_touch_screen() }
+  tab.visit("/")
+  sizes = [320, 321, 375, 480, 667, 800, 1280, 2560]
+  for width in sizes {
+    for height in sizes {
+      tab.resize(width, height)
+      expect (width, height, is_button_clear(tab, width, height)) == (width, height, true)
+    }
+  }
+}
+
 test "flakes fall through the open part of the board" {
   set_time_limit(5m)
   tab = open_board()
