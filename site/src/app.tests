@@ -7,13 +7,14 @@ import ./palette
 
 with test_tabs
 
-const window_width = 888
+// In this window, a tile is four pixels square.
+const window_width = 888 + framing.button_room
 const window_height = 512
 
-fn open_board() -> BrowserTab {
+fn open_board(width: Int = window_width, height: Int = window_height) -> BrowserTab {
   tab = open_blank_tab()
   tab.add_gpu()
-  tab.resize(window_width, window_height)
+  tab.resize(width, height)
   tab.visit("/")
   tab.set_gpu_drawing(false)
   wait(200ms)
@@ -28,18 +29,19 @@ fn draw(tab: BrowserTab) {
 }
 
 // Where the middle of a tile's upper leaf is in the window.
-fn in_window(x: Int, y: Int) -> (F64, F64) {
-  view = framing.camera(F32(window_width) / F32(window_height))
+fn in_window(x: Int, y: Int, width: Int = window_width, height: Int = window_height) -> (F64, F64) {
+  view = framing.camera(vec2(F32(width), F32(height)))
   across = (F32(x) + 0.5 - view.top_left.x) / view.size.x
   down = (F32(y) + 0.3 - view.top_left.y) / view.size.y
-  (F64(across) * F64(window_width), F64(down) * F64(window_height))
+  (F64(across) * F64(width), F64(down) * F64(height))
 }
 
 type Hue = dark | white | amber | red | green | blue | other
 
-fn hue_at(tab: BrowserTab, x: Int, y: Int) -> Hue {
-  (across, down) = in_window(x, y)
-  color = tab.color_at(css("canvas"), across, down)
+fn hue_at(tab: BrowserTab, x: Int, y: Int) -> Hue { hue_of_pixel(tab, in_window(x, y)) }
+
+fn hue_of_pixel(tab: BrowserTab, pixel: (F64, F64)) -> Hue {
+  color = tab.color_at(css("canvas"), pixel.0, pixel.1)
   (r, g, b) = (Int(color.r), Int(color.g), Int(color.b))
   if max(r, max(g, b)) < 120 { return :dark }
   if min(r, min(g, b)) > 175 { return :white }
@@ -167,7 +169,7 @@ test "a tile gets its face by flipping, so the upper half is lit before the lowe
   expect seen == [(true, false), (true, true)]
 }
 
-test "nothing is laid over the tiles but the sound button" {
+test "nothing is laid over the canvas but the sound button" {
   set_time_limit(5m)
   tab = open_board()
   sweep(tab, 2)
@@ -251,6 +253,33 @@ test "the mitten is drawn in red tiles under the pointer" {
   draw(tab)
   expect hue_at(tab, 170, 61) == :red and hue_at(tab, 164, 58) == :red
   expect hue_at(tab, 170, 65) == :white and hue_at(tab, 161, 58) != :red
+}
+
+test "in any window, the whole board shows beside the button, with the mitten under the pointer" {
+  set_time_limit(10m)
+  (width, height) = each((667, 375), (320, 320), (390, 800), (1280, 720))
+  tab = open_board(width: width, height: height)
+  (left, top) = in_window(-1, -1, width: width, height: height)
+  (right, bottom) = in_window(board.columns, board.lines, width: width, height: height)
+  expect left > 0.0 and top > 0.0 and right < F64(width) and bottom < F64(height)
+  expect is_button_clear(tab, width, height)
+
+  (_, line) = in_window(0, board.letter_top(2), width: width, height: height)
+  tab.point_at(css("canvas"), left, line)
+  tab.pointer_down()
+  tab.point_at(css("canvas"), right, line)
+  tab.pointer_up()
+
+  // The picture and the pointer would differ most near the button. The mitten's fingers are red,
+  // and its cuff is white.
+  (across, down) = in_window(205, 112, width: width, height: height)
+  tab.point_at(css("canvas"), across, down)
+  tab.pointer_down()
+  wait(300ms)
+  draw(tab)
+  expect departing(tab) == [false, false, true, false, false, false]
+  expect hue_of_pixel(tab, in_window(205, 107, width: width, height: height)) == :red
+  expect hue_of_pixel(tab, in_window(206, 117, width: width, height: height)) == :white
 }
 
 // Drags at an even pace from column 40 to column 85 of the first row, moving once in each frame.

@@ -40,7 +40,7 @@ pub fn Display.draw(self, canvas: HTMLCanvasElement) {
 // This isn't given the picture, so it can't show a face that no flap has turned to.
 fn draw_flaps(flaps: Grid<Flap>, canvas: HTMLCanvasElement) {
   var frame = Frame.new(canvas)
-  camera = framing.camera(F32(frame.width) / F32(frame.height))
+  camera = framing.camera(vec2(F32(canvas.client_width), F32(canvas.client_height)))
   pixel_size = camera.size / vec2(F32(frame.width), F32(frame.height))
 
   lamps = frame.render_to_texture(columns, lines, transparent, (edit pass) => {
