@@ -316,6 +316,29 @@ test "at any frame rate, a slow drag ploughs and one that's twice as quick fling
   expect has_left_cloud(tab) == is_quick
 }
 
+test "a drag that begins with Ctrl held brushes nothing, and the next one does" {
+  set_time_limit(5m)
+  is_held_throughout = each(true, false)
+  tab = open_board()
+  tab.set_frame_rate(10)
+  point_at(tab, 0, board.letter_top(2))
+  tab.key_down("ctrl")
+  tab.pointer_down()
+  if not is_held_throughout { tab.key_up("ctrl") }
+  point_at(tab, board.columns - 1, board.letter_top(2))
+  tab.pointer_up()
+  if is_held_throughout { tab.key_up("ctrl") }
+  wait(1s)
+
+  var untouched = World(seed)
+  for _ in 0..36 { untouched.step() }
+  expect tab.texts(css("li")) == untouched.timetable.trains.map(lettering.in_words)
+
+  sweep(tab, 2)
+  wait(500ms)
+  expect departing(tab) == [false, false, true, false, false, false]
+}
+
 test "a finger sweeps a row too, and leaves no mitten behind" {
   set_time_limit(5m)
   tab = open_board()
