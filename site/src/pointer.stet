@@ -14,8 +14,9 @@ pub fn take_moves() -> List<Hand> { replace(edit @moves, []) }
 // The hand is lifted in their place, or its next press would join up with its last.
 pub fn forget_moves() { @moves = [:away] }
 
+// On a Mac, Ctrl-click opens a menu, and its release may never be heard.
 pub fn press(event: PointerEvent) {
-  if event.button == 0 and @pressing_id is none { @pressing_id = event.id }
+  if event.button == 0 and not event.ctrl and @pressing_id is none { @pressing_id = event.id }
   follow(event)
 }
 
