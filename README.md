@@ -28,6 +28,7 @@ It needs a browser that has WebGPU.
 - A departure leaves its row cold for the next train, even in the middle of a press. That train's time can be warmed once it shows, and its name once it's in. A figure that changes on a waiting row keeps the warmth of its place.
 - A waiting row shows its count of flakes, and blinks them all, exactly when 25 or fewer lie to the left of the board's last 40 columns. The count is of the whole row, and every flake holds the train.
 - A plume is real snow, which the train takes from the air and from its neighbors' drifts. The gray cloud around it and the stray letters are only flipped tiles, and delay nobody.
+- The welcome has two pages of eight seconds each, and the second mentions the keys. A departure or the porter cuts it short. The keyboard can't pat, fling or carve.
 - A press that begins with Ctrl held is ignored, since that opens a menu on a Mac.
 - The sound button covers no tile in any window of at least 320 by 320. The board leaves it room on the right of a wide window, and at the bottom of a tall one.
 - The flaps of a moving name or a mitten turn quickly, or they'd leave it striped. At 30 frames a second, they finish between two frames.

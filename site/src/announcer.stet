@@ -17,8 +17,8 @@ pub data News { topic: Topic, row: Row = 0 }
 // `age` is how many ticks the page has been up. `counts` has how often each topic has been spoken
 // of.
 pub type Announcer {
-  pub readonly page: Text = script.welcome,
-  later_pages: List<Text> = [],
+  pub readonly page: Text = script.welcome[0],
+  later_pages: List<Text> = script.welcome[1..],
   age: Int = 0,
   next: News = News { topic: :small_talk },
   last_topic: Topic = :small_talk,

@@ -19,7 +19,7 @@ fn next_page(edit announcer: Announcer, timetable: Timetable) -> Text {
 test "every page fits the board, in characters that the font has" {
   var buried = Train.waiting(services.numbered(each(0..services.destinations.size)))
   _ = buried.step(columns * board.row_height)
-  for line in script.lines(each(Topic.all), each(Mood.all)) {
+  for line in script.welcome + script.lines(each(Topic.all), each(Mood.all)) {
     for page in pages_of(line, buried) {
       expect (page, Font.small.width_of(page) <= columns - 2) == (page, true)
       expect page.replace(" ", "").bytes.all(character => Font.small.glyph(character).dots.size > 0)
@@ -30,7 +30,8 @@ test "every page fits the board, in characters that the font has" {
 test "a delay waits its turn and is read out as it then stands, and a departure interrupts" {
   var announcer = Announcer()
   announcer.hear(News { topic: :delay, row: 1 }, late_by(70))
-  expect announcer.page == script.welcome
+  expect announcer.page == script.welcome[0]
+  expect next_page(edit announcer, late_by(70)) == script.welcome[1]
   expect next_page(edit announcer, late_by(45)) == "NETHER MITTENS IS DELAYED BY 45 MINUTES."
   announcer.hear(News { topic: :delay, row: 1 }, late_by(60))
   expect next_page(edit announcer, late_by(60)) == "PLEASE DO NOT TAP THE DRIFTS. THEY MAY SLIDE."
@@ -41,6 +42,7 @@ test "a delay waits its turn and is read out as it then stands, and a departure 
 test "a delay that has shrunk to a minute is read out in the singular" {
   var announcer = Announcer()
   announcer.hear(News { topic: :delay, row: 1 }, late_by(70))
+  expect next_page(edit announcer, late_by(70)) == script.welcome[1]
   expect next_page(edit announcer, late_by(1)) == "NETHER MITTENS IS DELAYED BY 1 MINUTE."
 }
 

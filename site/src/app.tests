@@ -396,6 +396,25 @@ test "a screen reader gets the trains and the announcements, and a key sends the
   expect tab.texts(css("p.sr-only")) == ["NETHER MITTENS IS NOW DEPARTING. STAND CLEAR."]
 }
 
+test "the welcome goes on to mention the keys, and an 18-second sweep then frees a train" {
+  set_time_limit(10m)
+  tab = open_board()
+  tab.set_frame_rate(10)
+  wait(8s)
+  expect tab.texts(css("p.sr-only")) == ["OR PRESS 1 TO 6 TO SEND THE PORTER"]
+
+  point_at(tab, 0, board.letter_top(3))
+  tab.pointer_down()
+  for frame in 1..=180 {
+    wait(100ms)
+    point_at(tab, frame * (board.columns - 1) / 180, board.letter_top(3))
+  }
+
+  tab.pointer_up()
+  wait(300ms)
+  expect departing(tab) == [false, false, false, true, false, false]
+}
+
 test "the world carries on from where it was when a lost GPU comes back" {
   set_time_limit(5m)
   tab = open_board()

@@ -5,7 +5,10 @@ pub type Mood = brisk | strained | weary | resigned
 
 pub type Topic = small_talk | delay | avalanche | porter | departure | miracle
 
-pub const welcome = "DRAG THE MITTEN ALONG A ROW TO FREE ITS TRAIN"
+pub const welcome: List<Text> = [
+  "DRAG THE MITTEN ALONG A ROW TO FREE ITS TRAIN",
+  "OR PRESS 1 TO 6 TO SEND THE PORTER",
+]
 
 pub fn lines(topic: Topic, mood: Mood) -> List<Text> {
   match topic {
