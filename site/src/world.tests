@@ -141,10 +141,10 @@ test "a departing name trails a plume of real snow" {
   expect powder.count(flake => tail - 45 < flake.x < tail and board.row_at(flake.y) == 2) > 60
 }
 
-test "without the porter, no train gets away through two whole squalls and lulls" {
+test "without the porter, no train gets away in over five minutes of squalls and lulls" {
   set_time_limit(5m)
   var world = World { ..World(1), porter: :resting(1_000_000) }
-  run(edit world, 3800)
+  run(edit world, 9300)
   expect world.departures == 0
 }
 
