@@ -7,7 +7,8 @@ pub const board_size: Vec2 = vec2(F32(board.columns), F32(board.lines))
 // This much of the casing and the wall always shows on each side, in tiles.
 const surround: F32 = 3
 
-// This many CSS pixels are kept for the sound button, which style.css puts in the bottom right corner.
+// This many CSS pixels are kept for the sound button, which style.css puts in the bottom right
+// corner.
 pub const button_room = 52
 
 // The part of the world that a window shows, in tiles. Its size is in CSS pixels. The board keeps
