@@ -79,3 +79,9 @@ pub fn Letter.each_tile(self, visit: fn(Tile)) {
 pub fn Label.each_tile(self, visit: fn(Tile)) {
   for letter in @letters() { letter.each_tile(visit) }
 }
+
+pub fn Label.tiles(self) -> List<Tile> {
+  var tiles = List<Tile>()
+  @each_tile(tile => tiles.push(tile))
+  tiles
+}

@@ -21,6 +21,13 @@ pub type Ledges {
   tick: Int = 0,
 } where is_ledge.size == tile_count and warmth.size == tile_count
   claim @tick >= 0
+  claim are_ledges_of(@is_ledge, @labels)
+
+spec fn are_ledges_of(is_ledge: [Bool], labels: [Label]) -> Bool {
+  is_ledge.size == tile_count and every label in labels {
+    every tile in label.tiles() { is_ledge[tile.index()] }
+  }
+}
 
 pub fn Ledges.new() -> Ledges {
   Ledges { is_ledge: List.filled(tile_count, false), warmth: List.filled(tile_count, Warmth {}) }
@@ -35,6 +42,14 @@ pub fn Ledges.is_warm(self, tile: Tile) -> Bool {
 
 pub spec fn Ledges.is_no_warmer_than(self, before: Ledges) -> Bool {
   every tile: Tile { before.is_warm(tile) or not @is_warm(tile) }
+}
+
+pub spec fn Ledges.has_letters_of(self, before: Ledges) -> Bool {
+  identical(@labels, before.labels) and identical(@is_ledge, before.is_ledge)
+}
+
+pub spec fn Ledges.holds_unless_warm(self, label: Label) -> Bool {
+  every tile in label.tiles() { @holds(tile) or @is_warm(tile) }
 }
 
 // Warmth soaks down to a letter's foot, so it's enough to brush the tops.
@@ -66,14 +81,23 @@ pub fn Ledges.chill_row(edit self, row: Row) {
 }
 
 pub fn Ledges.follow(edit self, labels: List<Label>) {
+  claim every label in labels { @holds_unless_warm(label) }
+
   if labels == @labels { return }
-  @labels = labels
-  @is_ledge.fill(false)
+  (@labels, @is_ledge) = (labels, find_ledges(labels))
+}
+
+fn find_ledges(labels: [Label]) -> List<Bool> {
+  claim are_ledges_of(result, labels)
+
+  var is_ledge = List.filled(tile_count, false)
   for label in labels {
-    label.each_tile(tile => {
+    for tile in label.tiles() {
       for right in -1..=1 {
-        if tile.shifted(right, 0) is some(ledge) { @is_ledge[ledge.index()] = true }
+        if tile.shifted(right, 0) is some(ledge) { is_ledge[ledge.index()] = true }
       }
-    })
+    }
   }
+
+  is_ledge
 }

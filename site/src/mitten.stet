@@ -51,6 +51,7 @@ pub fn Mitten.step(
 ) {
   claim if (old self).is_idle() { identical(snow, old snow) and Snow.shove never called }
   claim if (old self).is_idle() { identical(ledges, old ledges) }
+  claim ledges.has_letters_of(old ledges)
   claim snow.has_flakes_of(old snow) and cracks.has_cracks_of(old cracks)
 
   if @moves.is_empty() { @move(copy @hand) }

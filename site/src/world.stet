@@ -22,7 +22,7 @@ import ./snow { Snow }
 import ./stragglers
 import ./strays { Stray }
 import ./timetable { Timetable, leaves_if_clear }
-import ./train { Change }
+import ./train { Change, Train }
 import ./weather { Weather }
 
 pub const ticks_a_second = 30
@@ -99,6 +99,13 @@ spec fn World.has_frozen_layer_of(self, before: World) -> Bool {
   }
 }
 
+// The labels are listed here, so that the claims share no mistake with the code that gathers them.
+spec fn World.holds_snow_on(self, train: Train, row: Row) -> Bool {
+  @ledges.holds_unless_warm(lettering.time(train, row))
+    and @ledges.holds_unless_warm(lettering.name(train, row))
+    and @ledges.holds_unless_warm(lettering.delay(train, row))
+}
+
 pub fn World.step(edit self) {
   // Whatever the storm and the mittens do, a waiting train leaves exactly if its row ends up clear.
   claim every row in 0..row_count {
@@ -121,6 +128,13 @@ pub fn World.step(edit self) {
 
   // Nothing vanishes from the middle of the board. Only a mitten could get it to an edge in time.
   claim if (old self).is_left_alone() { flakes_in(@snow.cells) >= flakes_inland(old @snow) }
+
+  // A waiting train's lettering holds snow, except where it's warm.
+  claim every row in 0..row_count {
+    if (old @timetable).trains[row].stage is :waiting {
+      @holds_snow_on((old @timetable).trains[row], row)
+    }
+  }
 
   // It takes a mitten to shift the layer that's frozen to the letters.
   claim if (old self).is_left_alone() { @has_frozen_layer_of(old self) }
@@ -151,7 +165,7 @@ pub fn World.step(edit self) {
 }
 
 fn World.move_mittens(edit self) {
-  claim identical(@timetable, old @timetable)
+  claim identical(@timetable, old @timetable) and @ledges.has_letters_of(old @ledges)
   claim @snow.has_flakes_of(old @snow) and @slides.has_cracks_of(old @slides)
   claim if (old self).is_left_alone() { identical(@snow, old @snow) and Snow.shove never called }
   claim if (old self).is_left_alone() { @ledges.is_no_warmer_than(old @ledges) }
@@ -232,6 +246,7 @@ fn World.respond_to_all(edit self, changes: [Change?]) {
   }
 
   // Only a warm ledge can change, by going cold.
+  claim @ledges.has_letters_of(old @ledges)
   claim every tile: Tile {
     (old @ledges).is_warm(tile) or @ledges.holds(tile) == (old @ledges).holds(tile)
   }
@@ -262,7 +277,7 @@ fn World.report(edit self, topic: Topic, row: Row) {
 fn World.move_snow(edit self, weather: Weather) {
   claim @snow.carries_on_from(old @snow) and flakes_in(@snow.cells) >= flakes_inland(old @snow)
   claim slides.keeps_frozen_layer(old @snow, @snow, @ledges)
-  claim @ledges.is_no_warmer_than(old @ledges)
+  claim identical(@ledges, old @ledges)
 
   weather.let_snow_in(edit @snow, edit @dice)
   falling.step(edit @snow, @ledges, weather, edit @dice)
@@ -270,6 +285,15 @@ fn World.move_snow(edit self, weather: Weather) {
 }
 
 fn World.standing_labels(self) -> List<Label> {
+  claim every row in 0..row_count {
+    train = @timetable.trains[row]
+    if train.stage is :waiting {
+      result.has(lettering.time(train, row))
+        and result.has(lettering.name(train, row))
+        and result.has(lettering.delay(train, row))
+    }
+  }
+
   var labels = List<Label>()
   for row, train in @timetable.trains { labels.append(lettering.standing(train, row)) }
   labels
