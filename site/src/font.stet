@@ -1,8 +1,10 @@
 // The board's two fonts, in which each dot is a whole tile. They're read from fonts/ at build time.
 import ./board { Tile }
 
+type DotLine = Int where 0 <= it < board.letter_height
+
 // `dots` are measured from the glyph's top left corner.
-pub data Glyph { width: Int, dots: List<(Int, Int)> }
+pub data Glyph { width: Int, dots: List<(Int, DotLine)> }
 
 pub table Font | height: Int {
   tall         | board.letter_height
@@ -29,10 +31,10 @@ fn read_sheet(sheet: Str, space_width: Int) -> List<Glyph> {
 }
 
 fn read_glyph(picture: [Str]) -> Glyph {
-  var dots = List<(Int, Int)>()
+  var dots = List<(Int, DotLine)>()
   for y, line in picture {
     for x, dot in line.bytes {
-      if dot == '#' { dots.push((x, y)) }
+      if dot == '#' { dots.push((x, DotLine(y))) }
     }
   }
 
@@ -58,6 +60,8 @@ pub data Letter { character: u8, font: Font, left: Int, top: Int }
 pub fn Label.right(self) -> Int { @left + @font.width_of(@text) }
 
 pub fn Label.letters(self) -> List<Letter> {
+  claim every letter in result { letter.top == @top }
+
   var letters = List<Letter>(), left = @left
   for character in @text.bytes {
     if character != ' ' {
@@ -81,7 +85,14 @@ pub fn Label.each_tile(self, visit: fn(Tile)) {
 }
 
 pub fn Label.tiles(self) -> List<Tile> {
+  claim every tile in result { @top <= tile.y < @top + board.letter_height }
+
   var tiles = List<Tile>()
-  @each_tile(tile => tiles.push(tile))
+  @each_tile(tile => {
+    invariant every found in tiles { @top <= found.y < @top + board.letter_height }
+
+    tiles.push(tile)
+  })
+
   tiles
 }

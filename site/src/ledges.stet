@@ -22,7 +22,18 @@ pub type Ledges {
 } where is_ledge.size == tile_count and warmth.size == tile_count
   claim @tick >= 0
   claim are_ledges_of(@is_ledge, @labels)
+  claim are_level_with(@is_ledge, @labels)
 
+// No ledge is above or below the lettering, so snow that lies on its top is frozen on.
+spec fn are_level_with(is_ledge: [Bool], labels: [Label]) -> Bool {
+  is_ledge.size == tile_count and every tile: Tile {
+    if is_ledge[tile.index()] {
+      any label in labels { label.top <= tile.y < label.top + board.letter_height }
+    }
+  }
+}
+
+// Every tile of the lettering is a ledge.
 spec fn are_ledges_of(is_ledge: [Bool], labels: [Label]) -> Bool {
   is_ledge.size == tile_count and every label in labels {
     every tile in label.tiles() { is_ledge[tile.index()] }
@@ -33,7 +44,9 @@ pub fn Ledges.new() -> Ledges {
   Ledges { is_ledge: List.filled(tile_count, false), warmth: List.filled(tile_count, Warmth {}) }
 }
 
-pub fn Ledges.holds(self, tile: Tile) -> Bool { @is_ledge[tile.index()] and not @is_warm(tile) }
+pub fn Ledges.has(self, tile: Tile) -> Bool { @is_ledge[tile.index()] }
+
+pub fn Ledges.holds(self, tile: Tile) -> Bool { @has(tile) and not @is_warm(tile) }
 
 pub fn Ledges.is_warm(self, tile: Tile) -> Bool {
   warmth = @warmth[tile.index()]
@@ -89,6 +102,7 @@ pub fn Ledges.follow(edit self, labels: List<Label>) {
 
 fn find_ledges(labels: [Label]) -> List<Bool> {
   claim are_ledges_of(result, labels)
+  claim are_level_with(result, labels)
 
   var is_ledge = List.filled(tile_count, false)
   for label in labels {

@@ -1,5 +1,5 @@
 // The trains on the board, one to a row, each held to the snow that lies on that row.
-import ./board { Row, columns, row_count }
+import ./board { Row, Tile, columns, row_count }
 import ./services
 import ./snow { Cell, Snow }
 import ./train { Change, Stage, Train }
@@ -39,6 +39,19 @@ pub spec fn Timetable.is_timed_by(self, before: Timetable, snow: Snow, row: Row)
 
 pub spec fn leaves_if_clear(train: Train, snow: Snow, row: Row) -> Bool {
   train.stage == (if is_clear(snow, row) { Stage.leaving(0) } else { Stage.waiting })
+}
+
+// A flake on top of a row's letters is on its eighth line, so the row isn't clear.
+pub proof fn one_flake_holds(train: Train, snow: Snow, row: Row, tile: Tile) {
+  claim if leaves_if_clear(train, snow, row)
+      and tile.y == board.letter_top(row) - 1
+      and snow.is_lying(tile) {
+    train.stage is :waiting
+  }
+
+  if tile.y == board.letter_top(row) - 1 {
+    prove identical(cells_of(snow, row)[7 * columns + tile.x], snow.at(tile))
+  }
 }
 
 // No train stalls on its way in or out, and a row gets a new one exactly when its last has gone.

@@ -50,7 +50,7 @@ pub type World {
 // There has just been a blizzard, so that every train begins under a drift.
 pub fn World.new(seed: u32) -> World {
   var world = World { dice: Dice(seed) }
-  world.ledges.follow(world.standing_labels())
+  world.follow_lettering()
   for _ in 0..150 { world.move_snow(Weather { squall: 2.5 }) }
   for _ in 0..220 { world.move_snow(Weather { squall: 0.4 }) }
   world
@@ -106,6 +106,17 @@ spec fn World.holds_snow_on(self, train: Train, row: Row) -> Bool {
     and @ledges.holds_unless_warm(lettering.delay(train, row))
 }
 
+// The tile is just above a waiting train's lettering, which is cold there.
+spec fn World.is_atop_cold_letter(self, tile: Tile, row: Row) -> Bool {
+  (train, below) = (@timetable.trains[row], Tile { ..tile, y: board.letter_top(row) })
+  train.stage is :waiting
+    and tile.y == below.y - 1
+    and not @ledges.is_warm(below)
+    and (lettering.time(train, row).tiles().has(below)
+      or lettering.name(train, row).tiles().has(below)
+      or lettering.delay(train, row).tiles().has(below))
+}
+
 pub fn World.step(edit self) {
   // Whatever the storm and the mittens do, a waiting train leaves exactly if its row ends up clear.
   claim every row in 0..row_count {
@@ -139,6 +150,17 @@ pub fn World.step(edit self) {
   // It takes a mitten to shift the layer that's frozen to the letters.
   claim if (old self).is_left_alone() { @has_frozen_layer_of(old self) }
 
+  // So no buried train gets away unbrushed.
+  claim every row in 0..row_count {
+    every tile: Tile {
+      if (old self).is_left_alone()
+          and (old self).is_atop_cold_letter(tile, row)
+          and (old @snow).is_lying(tile) {
+        @snow.is_lying(tile) and @timetable.trains[row].stage is :waiting
+      }
+    }
+  }
+
   // A clatter cracks the snow in each column that it passes, unless the dice spare that one.
   claim every row in 0..row_count { @is_shaken(row, (old @timetable).trains[row].clatter) }
 
@@ -155,13 +177,43 @@ pub fn World.step(edit self) {
   claim every row in 0..row_count { @timetable.is_timed_by(old @timetable, @snow, row) }
 
   @tick += 1
-  @ledges.follow(@standing_labels())
+  @follow_lettering()
   @move_mittens()
   @move_snow(@weather())
   @run_slides()
   @disturb_rows()
   @respond_to_all(@timetable.step(@snow))
   @announcer.step(@timetable)
+
+  prove every row in 0..row_count {
+    every tile: Tile {
+      if (old @timetable).trains[row].stage is :waiting
+          and tile.y == board.letter_top(row) - 1
+          and @snow.is_lying(tile) {
+        @timetable.trains[row].stage is :waiting
+      }
+    }
+  } by {
+    timetable.one_flake_holds(@timetable.trains[row], @snow, row, tile)
+  }
+}
+
+fn World.follow_lettering(edit self) {
+  claim identical(self, World { ..old self, ledges: @ledges })
+  claim every tile: Tile { @ledges.is_warm(tile) == (old @ledges).is_warm(tile) }
+  claim every row in 0..row_count {
+    if @timetable.trains[row].stage is :waiting { @holds_snow_on(@timetable.trains[row], row) }
+  }
+
+  claim every row in 0..row_count {
+    every tile: Tile {
+      if (old self).is_atop_cold_letter(tile, row) {
+        slides.is_frozen_on(@ledges, tile) and not @ledges.has(tile)
+      }
+    }
+  }
+
+  @ledges.follow(@standing_labels())
 }
 
 fn World.move_mittens(edit self) {
@@ -292,6 +344,10 @@ fn World.standing_labels(self) -> List<Label> {
         and result.has(lettering.name(train, row))
         and result.has(lettering.delay(train, row))
     }
+  }
+
+  claim every label in result {
+    any row in 0..row_count { label.top == board.letter_top(row) }
   }
 
   var labels = List<Label>()
