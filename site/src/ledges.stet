@@ -21,6 +21,8 @@ pub type Ledges {
   tick: Int = 0,
 } where is_ledge.size == tile_count and warmth.size == tile_count
   claim @tick >= 0
+  // A press that's over has at most ten seconds of warmth left.
+  claim every warmth in @warmth { warmth.until <= @tick + 300 }
   claim are_ledges_of(@is_ledge, @labels)
   claim are_level_with(@is_ledge, @labels)
 
@@ -57,16 +59,31 @@ pub spec fn Ledges.is_no_warmer_than(self, before: Ledges) -> Bool {
   every tile: Tile { before.is_warm(tile) or not @is_warm(tile) }
 }
 
+// No tile is waiting for a press of this wearer's to end.
+pub spec fn Ledges.is_released_by(self, wearer: Wearer) -> Bool {
+  every warmth in @warmth { not warmth.is_kept_by[Int(wearer)] }
+}
+
+// Whoever isn't this wearer is keeping the same tiles warm as before.
+pub spec fn Ledges.has_other_press_of(self, before: Ledges, wearer: Wearer) -> Bool {
+  other = 1 - Int(wearer)
+  every i in 0..tile_count {
+    @warmth[i].is_kept_by[other] == before.warmth[i].is_kept_by[other]
+  }
+}
+
 pub spec fn Ledges.has_letters_of(self, before: Ledges) -> Bool {
   identical(@labels, before.labels) and identical(@is_ledge, before.is_ledge)
 }
 
 pub spec fn Ledges.holds_unless_warm(self, label: Label) -> Bool {
-  every tile in label.tiles() { @holds(tile) or @is_warm(tile) }
+  every tile in label.tiles() { @has(tile) and @holds(tile) != @is_warm(tile) }
 }
 
 // Warmth soaks down to a letter's foot, so it's enough to brush the tops.
 pub fn Ledges.warm(edit self, tile: Tile, wearer: Wearer) {
+  claim @has_other_press_of(old self, wearer)
+
   row = board.row_at(tile.y) else return
   if tile.y < board.letter_top(row) { return }
 
@@ -79,6 +96,9 @@ pub fn Ledges.warm(edit self, tile: Tile, wearer: Wearer) {
 
 // A press is over, so all that it brushed starts to cool.
 pub fn Ledges.release(edit self, wearer: Wearer) {
+  claim @is_released_by(wearer) and @has_other_press_of(old self, wearer)
+  claim every tile: Tile { @is_warm(tile) == (old self).is_warm(tile) }
+
   for edit warmth in @warmth {
     if not warmth.is_kept_by[Int(wearer)] { continue }
     warmth.is_kept_by[Int(wearer)] = false

@@ -26,7 +26,12 @@ const longest_pat: F32 = 3
 
 // `moves` are those that the hand has made since the last tick, and `stroke` is how far it has gone
 // since it pressed.
-pub type Mitten { wearer: Wearer, hand: Hand = :away, moves: List<Move> = [], stroke: F32 = 0 }
+pub type Mitten {
+  pub readonly wearer: Wearer,
+  hand: Hand = :away,
+  moves: List<Move> = [],
+  stroke: F32 = 0,
+}
 
 pub fn Mitten.new(wearer: Wearer) -> Mitten { Mitten { wearer } }
 
@@ -42,6 +47,10 @@ pub spec fn Mitten.is_idle(self) -> Bool {
   @hand is not :pressing(_) and every move in @moves { move.hand is not :pressing(_) }
 }
 
+pub spec fn Mitten.keeps_warm_only_by_pressing(self, ledges: Ledges) -> Bool {
+  @hand is :pressing(_) or ledges.is_released_by(@wearer)
+}
+
 pub fn Mitten.step(
   edit self,
   edit snow: Snow,
@@ -51,8 +60,12 @@ pub fn Mitten.step(
 ) {
   claim if (old self).is_idle() { identical(snow, old snow) and Snow.shove never called }
   claim if (old self).is_idle() { identical(ledges, old ledges) }
-  claim ledges.has_letters_of(old ledges)
   claim snow.has_flakes_of(old snow) and cracks.has_cracks_of(old cracks)
+  claim ledges.has_letters_of(old ledges)
+  claim @wearer == old @wearer and ledges.has_other_press_of(old ledges, @wearer)
+  claim if (old self).keeps_warm_only_by_pressing(old ledges) {
+    @keeps_warm_only_by_pressing(ledges)
+  }
 
   if @moves.is_empty() { @move(copy @hand) }
   for move in replace(edit @moves, []) {
@@ -102,6 +115,8 @@ fn press(
   velocity: Vec2,
   edit dice: Dice,
 ) {
+  claim ledges.has_other_press_of(old ledges, wearer)
+
   mitten: ProofOnly<Vec2> = proof_only(center)
   wool.each_stitch(center, (tile, _) => {
     ledges.warm(tile, wearer)

@@ -46,6 +46,10 @@ pub type World {
   claim every pub method except [step] {
     identical(@snow, old @snow) and identical(@timetable, old @timetable)
   }
+  // A lifted mitten keeps nothing warm, whatever the other is doing.
+  claim @mitten.wearer != @porters_mitten.wearer
+  claim @mitten.keeps_warm_only_by_pressing(@ledges)
+  claim @porters_mitten.keeps_warm_only_by_pressing(@ledges)
 
 // There has just been a blizzard, so that every train begins under a drift.
 pub fn World.new(seed: u32) -> World {
@@ -146,6 +150,10 @@ pub fn World.step(edit self) {
       @holds_snow_on((old @timetable).trains[row], row)
     }
   }
+
+  // Only a mitten warms a letter.
+  claim never uses Ledges.warm except [mitten.press]
+  claim if (old self).is_left_alone() { @ledges.is_no_warmer_than(old @ledges) }
 
   // It takes a mitten to shift the layer that's frozen to the letters.
   claim if (old self).is_left_alone() { @has_frozen_layer_of(old self) }
@@ -298,7 +306,7 @@ fn World.respond_to_all(edit self, changes: [Change?]) {
   }
 
   // Only a warm ledge can change, by going cold.
-  claim @ledges.has_letters_of(old @ledges)
+  claim @ledges.has_letters_of(old @ledges) and @ledges.is_no_warmer_than(old @ledges)
   claim every tile: Tile {
     (old @ledges).is_warm(tile) or @ledges.holds(tile) == (old @ledges).holds(tile)
   }
