@@ -88,11 +88,6 @@ pub fn Label.tiles(self) -> List<Tile> {
   claim every tile in result { @top <= tile.y < @top + board.letter_height }
 
   var tiles = List<Tile>()
-  @each_tile(tile => {
-    invariant every found in tiles { @top <= found.y < @top + board.letter_height }
-
-    tiles.push(tile)
-  })
-
+  @each_tile(tile => tiles.push(tile))
   tiles
 }

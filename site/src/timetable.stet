@@ -48,10 +48,6 @@ pub proof fn one_flake_holds(train: Train, snow: Snow, row: Row, tile: Tile) {
       and snow.is_lying(tile) {
     train.stage is :waiting
   }
-
-  if tile.y == board.letter_top(row) - 1 {
-    prove identical(cells_of(snow, row)[7 * columns + tile.x], snow.at(tile))
-  }
 }
 
 // No train stalls on its way in or out, and a row gets a new one exactly when its last has gone.
