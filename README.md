@@ -24,7 +24,7 @@ It needs a browser that has WebGPU.
 - An arriving name and its engine come out from behind the time, as from a tunnel. They only show from the fourth column after it.
 - Ten flakes are a minute, and a time gets earlier again as its snow goes. The board usually waits for a change of 12 minutes, or it would never stop clattering. So the snowier of two rows can show the shorter delay.
 - A clatter can't shift the layer that's frozen to the tops of the letters. That takes a mitten. On a row that's nearly bare, a rare clatter drops nothing.
-- Brushed letters are warm, so they gleam and shed snow, or no row could be cleared in a storm. They stay warm while the press that brushed them lasts, and for ten seconds after. A later press prolongs only those that it brushes. The porter's mitten has the same rule, and neither keeps the other's letters warm.
+- Brushed letters are warm, so they gleam and shed snow, or no row could be cleared in a storm. They stay warm while the press that brushed them lasts, and for ten seconds after. A later press prolongs only those that it brushes. The porter's mitten has the same rule, and neither keeps the other's letters warm. The briefest tap only knocks snow off, and warms nothing.
 - A departure leaves its row cold for the next train, even in the middle of a press. That train's time can be warmed once it shows, and its name once it's in. A figure that changes on a waiting row keeps the warmth of its place.
 - A waiting row shows its count of flakes, and blinks them all, exactly when 25 or fewer lie to the left of the board's last 40 columns. The count is of the whole row, and every flake holds the train.
 - A plume is real snow, which the train takes from the air and from its neighbors' drifts. The gray cloud around it and the stray letters are only flipped tiles, and delay nobody.
@@ -42,7 +42,10 @@ The claims on `World.step` in world.stet are the place to start. They hold for e
 - **A flake can't jump.** It moves to a tile that it touches, or straight down through a drift to an empty one, and makes at most 11 such moves in a flight. A tick has no more flights than there are flakes in the air. The only other way to move is to be pushed from under a mitten, along an unbroken way through that mitten and the snow against it. That a mitten is where the hand is, and has the shape that's drawn, is only tested. (snow.stet, falling.stet)
 - **Snow doesn't vanish from the middle.** If neither mitten is at work, a tick ends with at least as many flakes as it had eight or more tiles in from every edge. A fast stroke really can carry a flake to an edge within a tick. (world.stet, inland.stet)
 - **A train departs exactly when its row is clear.** At the end of each tick, a train that was waiting has begun to leave if no flake lies on its row, and is still waiting if any does. (timetable.stet)
-- **Only a mitten shifts the frozen layer.** If neither mitten is at work, snow that's frozen to the top of a letter is still there after a tick, as long as that letter is. That the letters stay, and so that no buried train gets away unbrushed, is only tested. (world.stet, drifts.stet, falling.stet)
+- **Only a mitten shifts the frozen layer.** If neither mitten is at work, snow that's frozen to the top of a letter is still there after a tick, as long as that letter is. (world.stet, drifts.stet, falling.stet)
+- **A waiting train's lettering holds snow, except where it's warm.** That goes for every tile of its time, name and delay, as they stand when a tick begins. Which tiles make up a letter is only tested. (world.stet, ledges.stet)
+- **No buried train gets away unbrushed.** If neither mitten is at work, a flake that lies directly on the top line of a waiting train's cold lettering is still there after a tick, and the train is still waiting. Snow that lies anywhere else can be shaken off, and so can a flake whose figure changes under it. That the storm keeps each train held in that way is only tested, for five minutes. (world.stet)
+- **Only a mitten warms a letter.** If neither is at work, no cold tile turns warm. A lifted mitten keeps nothing warm, whatever the other is doing, and a press that's over never has more than 300 ticks of warmth left. Which tiles a press warms, that they stay warm while it lasts and go cold just ten seconds later, and that a new train comes in cold are only tested. (world.stet, mitten.stet, ledges.stet)
 - **No train stalls.** One pulls in within 111 ticks and out within 131, and is then replaced, but never before. So if its row stays clear, an arriving train departs within 112 ticks, which is under four seconds. That its name moves across the board is only tested. (train.stet, timetable.stet)
 - **More snow means later.** The true delay is a minute for every ten flakes that lie on the row, or part of ten, however many there are. When a train has waited through a tick and its row is quiet, its posted delay is above 0, and within 11 minutes of the true one. A clatter starts exactly when a train's posted delay changes, and the new delay is the true one. It can be further out during that clatter, which lasts 24 ticks. The text of the time and of the delay both follow the posted delay. Setting that text in tiles is only tested. (train.stet, timetable.stet, lettering.stet)
 - **A clatter shakes snow loose.** It passes every column of its row, and cracks the top flake of each unless the dice spare that column. In the next tick, a cracked flake that's still lying takes to the air, marked to land no higher than the next row, unless it's frozen to a letter. Neither a crack nor a plume shifts a frozen flake. The dice may spare all of a small drift, so no claim says how much falls. Their odds, which flakes are frozen, how a crack spreads and where the powder really lands are only tested. (world.stet, slides.stet, slipstream.stet)
@@ -55,7 +58,9 @@ One more rule is proved of the source, but isn't promised on a browser's GPU, wh
 
 - How snow moves within those limits: its fall, drifts, cornices, slides and plumes, that a clatter or a sweep makes the train below later, and how the mittens plough, fling, carve and pat.
 - That the picture spells out the right times and delays, and shows each flake where it is. Falling snow passes behind the letters, and the mittens, stray letters and announcements are in front of it all.
-- That every flap turns to the picture's face, and that the screen shows it. The page's tests catch a tile halfway over, and compare tiles all over the rows with the picture. They look for lettering, flakes, drifts, clouds, stray letters, both mittens, the engine, the plume and the announcements, and see that the markup puts only the sound button over the board.
+- That every flap turns to the picture's face, and that the screen shows it. The page's tests catch a tile halfway over, and compare tiles all over the rows with the picture. They look for lettering, flakes, drifts, clouds, stray letters, both mittens, the engine, the plume and the announcements, and see that the markup puts only the sound button over the canvas.
+- That a sweep of 18 or 30 seconds frees each row's train, that an arrival keeps off its time, and which rows count and blink their flakes.
+- That the sound button is clear of the tiles, in 64 sizes of window, and that the mitten is under the pointer. Ctrl and the welcome are tested too, though not on a Mac.
 - That the same drag ploughs or flings at 10 to 120 frames a second.
 - That the world outlives a lost GPU, even in a hidden tab, and that what's brushed on the blank screen is ignored.
 - That nothing panics or loops for ever.
