@@ -2,10 +2,12 @@
 
 A storm has got inside a departure board of 26,352 hinged tiles. Snow settles on the lettering, and makes the trains late. Each change of time makes a row clatter, which shakes its drift onto the trains below. An announcer apologises along the bottom, with less and less conviction.
 
+Each evening from Monday to Friday has 18 trains, and more snow than the last. A train costs the highest delay that was posted for it, so it matters whom you bury. Your browser keeps each day's lowest total for you to beat.
+
 - **Drag along a row** to sweep it. Once it's clear from the time to the delay, its train leaves. The last few flakes blink.
 - **Drag slowly** to plough, **quickly** to fling, or **up from underneath** to carve an arch or a cornice.
 - **Tap a drift** to start a slide, or a last flake to knock it off.
-- **Press 1 to 6** to send the porter to a row, unless he's already sweeping. If you leave the board alone, he comes out by himself.
+- **Press 1 to 6** to send the porter to a row's train, unless he's already sweeping. If you leave the board alone, he comes out by himself.
 - The button in the corner turns on the sound.
 
 It needs a browser that has WebGPU.
@@ -15,6 +17,16 @@ It needs a browser that has WebGPU.
     stet prove
 
 ## Its rules
+
+### The week
+
+- Every visit opens on Monday. An evening has 18 trains, due from 17:02, and the destinations carry on in turn from one evening to the next. Once all 18 have come, a row whose train has gone stays blank.
+- A train is charged once, as it departs, with the highest delay that was ever posted for it. That shows in green in place of its time while it pulls out. The header has the evening's total, and counts its trains that haven't departed.
+- When all 18 are off the board, the first five rows give the report. Of equally bad trains it names the first to depart, and then the higher row. On time means a cost of 0. Its letters hold snow and can be warmed, but never clatter or leave.
+- With the report, the 23:59 to the next day pulls in on the sixth row. It isn't one of the 18, and costs nothing. Once it's off the board, the next evening's first six pull in together, cold, under the same snow. Friday's goes to THE WEEKEND, and then it's Friday again.
+- From Tuesday to Friday, about 1.5, 2, 3 and 4 times as much snow comes in as on Monday.
+- The browser keeps each day's lowest finished total, and no tab replaces a better one. Only a day's first total or a strictly lower one is the best yet. If the bests can't be read or saved, they're kept for the visit.
+- The porter comes out by himself only for a waiting train. A key for a row with no train does nothing, and no announcement is started about it. A screen reader gets the header and the report, and nothing for a blank row.
 
 ### What the brief left open
 
