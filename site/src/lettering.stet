@@ -28,6 +28,13 @@ pub fn time(train: Train, row: Row) -> Label {
   Label { text: expected_time(train), font: :tall, left: margin, top: board.letter_top(row) }
 }
 
+// This takes the time's place while a train pulls out.
+pub fn cost(train: Train, row: Row) -> Label {
+  claim result.text == "+{train.cost}"
+
+  Label { ..time(train, row), text: "+{train.cost}" }
+}
+
 pub fn name(train: Train, row: Row) -> Label {
   left = name_left + travel(train)
   Label { text: train.service.destination, font: :tall, left, top: board.letter_top(row) }

@@ -41,7 +41,12 @@ pub fn empty_board(departures: Int) -> Picture {
 pub fn paint_train(edit picture: Picture, train: Train, row: Row, ledges: Ledges) {
   (time, name) = (lettering.time(train, row), lettering.name(train, row))
   if train.stage is not :waiting {
-    picture.write(time, if train.stage is :arriving(_) { palette.amber } else { palette.green })
+    if train.stage is :arriving(_) {
+      picture.write(time, palette.amber)
+    } else {
+      picture.write(lettering.cost(train, row), palette.green)
+    }
+
     write_moving(edit picture, name, palette.amber, time)
     write_moving(edit picture, lettering.engine_for(name), palette.green, time)
     return

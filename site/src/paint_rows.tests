@@ -46,8 +46,12 @@ test "a moving name and its engine show whole, but only from the fourth column a
       label.each_tile(dot => if dot.x > 38 { wanted.set(dot, face.hurried(ink)) })
     }
 
-    time_ink = if passing.stage is :leaving(_) { palette.green } else { palette.amber }
-    wanted.write(lettering.time(passing, row), time_ink)
+    if passing.stage is :leaving(_) {
+      wanted.write(Label { text: "+0", font: :tall, left: 6, top: name.top }, palette.green)
+    } else {
+      wanted.write(lettering.time(passing, row), palette.amber)
+    }
+
     if passing.stage != :waiting {
       expect (passing.stage, picture == wanted) == (passing.stage, true)
     }

@@ -20,14 +20,17 @@ pub type Stage = arriving(ticks: Int) | waiting | leaving(ticks: Int) | gone
 
 pub type Change = later | earlier | departed
 
-// `delay` is the number of minutes that the board shows, and `clatter` is how many more ticks the
-// row will clatter for.
+// `delay` is the number of minutes that the board shows, and `cost` is the most that it has ever
+// shown. `clatter` is how many more ticks the row will clatter for.
 pub type Train {
   pub readonly service: Service,
   pub readonly stage: Stage,
   pub readonly delay: Size = 0,
+  pub readonly cost: Size = 0,
   pub readonly clatter: Size = 0,
 }
+  // Only a train that was never posted late is free.
+  claim @cost >= @delay and (@cost == 0) == (@delay == 0)
   claim @clatter <= 24
   claim if @stage is :arriving(ticks) | :leaving(ticks) { ticks >= 0 }
 
@@ -48,6 +51,8 @@ spec fn true_delay(flakes: Int) -> Int { (flakes + 9) / 10 }
 // How a tick may change the delay of a train that has this many flakes on its row.
 pub spec fn Train.is_timed_by(self, before: Train, flakes: Int) -> Bool {
   is_due_a_look = before.stage is :waiting and flakes > 0 and before.clatter <= 1
+
+  if @cost != max(before.cost, @delay) { return false }
 
   // A change of time is true to the snow, and starts a clatter. Nothing else does.
   if @delay != before.delay {
@@ -116,7 +121,7 @@ fn Train.wait_under(edit self, load: Size) -> Change? {
   delay = delay_for(load)
   if @clatter > 0 or not is_worth_posting(@delay, delay) { return none }
   change: Change = if delay > @delay { :later } else { :earlier }
-  (@delay, @clatter) = (delay, clatter_ticks)
+  (@delay, @cost, @clatter) = (delay, max(@cost, delay), clatter_ticks)
   change
 }
 

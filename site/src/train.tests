@@ -30,3 +30,15 @@ test "a train has to pull in before it can leave" {
   expect changes_under(edit train, 0, arriving_ticks + 1) == [] and train.stage == :waiting
   expect changes_under(edit train, 0, 1) == [:departed] and train.delay == 0
 }
+
+test "a train costs the highest delay that was posted, and not one that never was" {
+  var train = Train.waiting(service), posted = List<Int>()
+  for load in [30, 150, 280, 390, 140, 20, 0] {
+    _ = changes_under(edit train, load, 30)
+    posted.push(train.delay)
+  }
+
+  expect posted == [3, 15, 28, 28, 14, 2, 2]
+  _ = changes_under(edit train, 900, 30)
+  expect train.stage is :leaving(_) and train.cost == 28
+}

@@ -1,4 +1,5 @@
 import shading { Vec2, vec2 }
+import ./face { Face }
 import ./helpers { heap, tile }
 
 fn run(edit world: World, ticks: Int) {
@@ -379,4 +380,33 @@ test "the picture shows each flake where it is, and no others" {
       }
     }
   }
+}
+
+// Whether the tiles of this ink on a label's lines, left of column `end`, are just the label's.
+fn shows(world: World, label: Label, ink: Face, end: Int = board.columns) -> Bool {
+  picture = World { ..world, snow: Snow(), powder: Powder(), strays: [] }.picture()
+  var inked = List<Tile>()
+  for y in label.top..label.top + label.font.height {
+    for x in label.left - 3..end {
+      if picture.at(tile(x, y)) == ink { inked.push(tile(x, y)) }
+    }
+  }
+
+  inked == label.tiles().sorted_by(dot => dot.index())
+}
+
+fn at_margin(text: Str, row: Row) -> Label {
+  Label { text, font: :tall, left: 6, top: board.letter_top(row) }
+}
+
+test "a train pulls out with its cost in green, however quickly it was swept" {
+  set_time_limit(2m)
+  var world = World(1)
+  run(edit world, 8 * ticks_a_second)
+  expect delay(world, 1) == 41
+
+  drag(edit world, on_tops(1, 0), on_tops(1, board.columns - 1), each(1, 4) * ticks_a_second)
+  world.move_hand(:away)
+  run(edit world, 10)
+  expect shows(world, at_margin("+41", 1), palette.green, end: 47)
 }
