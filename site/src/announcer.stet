@@ -11,8 +11,9 @@ const page_ticks = 135
 const welcome_ticks = 240
 const announcements_per_mood = 13
 
-// News only names its row, since the delay may have changed again by the time that it's read out.
-pub data News { topic: Topic, row: Row = 0 }
+// News of a train only names its row, since the delay may have changed again by the time that it's
+// read out. If the train has gone by then, there's small talk instead.
+pub data News { topic: Topic, row: Row? = none }
 
 // `age` is how many ticks the page has been up. `counts` has how often each topic has been spoken
 // of.
@@ -49,16 +50,22 @@ fn Announcer.mood(self) -> Mood {
 }
 
 fn Announcer.announce(edit self, news: News, timetable: Timetable) {
-  (lines, count) = (script.lines(news.topic, @mood()), @counts.get(news.topic) else 0)
-  @counts[news.topic] = count + 1
-  @later_pages = pages_of(lines[count % lines.size], timetable.trains[news.row])
+  train = if news.row is some(row) { timetable.trains[row] } else { none }
+  topic: Topic = if news.row is not none and train is none { :small_talk } else { news.topic }
+  (lines, count) = (script.lines(topic, @mood()), @counts.get(topic) else 0)
+  @counts[topic] = count + 1
+  @later_pages = pages_of(lines[count % lines.size], train)
   (@page, @age) = (@later_pages.remove(0), 0)
-  (@last_topic, @next) = (news.topic, News { topic: :small_talk })
+  (@last_topic, @next) = (topic, News { topic: :small_talk })
 }
 
-fn pages_of(line: Str, train: Train) -> List<Text> {
-  delay = train.delay.with_noun("MINUTE", "MINUTES")
-  filled_in = line.replace("@", train.service.destination).replace("#", delay)
+fn pages_of(line: Str, subject: Train?) -> List<Text> {
+  var filled_in: Text = line
+  if subject is some(train) {
+    delay = train.delay.with_noun("MINUTE", "MINUTES")
+    filled_in = line.replace("@", train.service.destination).replace("#", delay)
+  }
+
   filled_in.split('|').list().map(page => "{page}")
 }
 

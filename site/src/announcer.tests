@@ -1,4 +1,4 @@
-import ./helpers { heap }
+import ./helpers { heap, snow_for }
 import ./services
 import ./snow { Snow }
 
@@ -54,4 +54,16 @@ test "the announcer only ever grows wearier" {
   }
 
   expect moods == [:brisk, :strained, :weary, :resigned]
+}
+
+test "nothing is said about the train of a row that has none" {
+  var announcer = Announcer(), timetable = Timetable()
+  snow = snow_for([0, 0, 5])
+  for _ in 0..1000 { _ = timetable.step(snow) }
+  _ = next_page(edit announcer, timetable)
+
+  topic = each(Topic.delay, :porter, :departure, :miracle)
+  announcer.hear(News { topic, row: 0 }, timetable)
+  if topic == :delay { _ = next_page(edit announcer, timetable) }
+  expect announcer.page == "PLEASE DO NOT TAP THE DRIFTS. THEY MAY SLIDE."
 }

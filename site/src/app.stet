@@ -35,6 +35,7 @@ var keyboard = shortcuts.Listener()
 var row_to_sweep: Row? = none
 
 // These say what the board shows, for a screen reader.
+var header = ""
 var announcement = ""
 var rows_in_words: List<Text> = []
 
@@ -124,8 +125,9 @@ fn pass_input_to(edit world: World, seconds: F64) {
 }
 
 fn describe(world: World) {
+  @header = world.timetable.evening.header()
   @announcement = world.announcer.page
-  @rows_in_words = world.timetable.trains.map(lettering.in_words)
+  @rows_in_words = world.timetable.trains.filter_map(row => row.map(lettering.in_words))
 }
 
 view Page() {
@@ -145,6 +147,7 @@ view Page() {
       on.pointerleave={pointer.leave()}
     ></canvas>
     <SoundButton/>
+    if @header != "" { <h2 class="sr-only">{@header}</h2> }
     <ol class="sr-only">
       for row, words in @rows_in_words key row { <li>{words}</li> }
     </ol>

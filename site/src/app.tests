@@ -69,9 +69,8 @@ test "the board shows its headings, times and names in amber tiles" {
   set_time_limit(5m)
   tab = open_board()
 
-  // These are the tops of the D and E of DEPARTURES, and the feet of 17:02's 1 and NETHER's N and
-  // E.
-  expect scan(tab, :amber, 47, 2, 8) == "##..###."
+  // These are the tops of the M and O of MON, and the feet of 17:02's 1 and NETHER's N and E.
+  expect scan(tab, :amber, 47, 2, 10) == "#...#..##."
   expect scan(tab, :amber, 5, board.row_end(0) - 1, 8) == ".######."
   expect scan(tab, :amber, 47, board.row_end(1) - 1, 14) == "##...##.#####."
 }
@@ -140,8 +139,8 @@ test "there's a dark gap between one tile and the next" {
   tab = open_board()
   draw(tab)
 
-  // The top of the E in DEPARTURES is three tiles wide, and each is four pixels.
-  (middle, down) = in_window(52, 2)
+  // The top of the O in MON is two tiles wide, and each is four pixels.
+  (middle, down) = in_window(54, 2)
   (on_tile, on_gap) =
     (tab.color_at(css("canvas"), middle, down), tab.color_at(css("canvas"), middle + 1.5, down))
   expect Int(on_gap.r) + 10 < Int(on_tile.r)
@@ -154,8 +153,9 @@ test "a tile gets its face by flipping, so the upper half is lit before the lowe
   tab.resize(window_width, window_height)
   tab.visit("/")
 
-  // This tile is in the top of the E in DEPARTURES, and starts blank as they all do.
-  (across, upper) = in_window(52, 2)
+  // This tile is in the top of the O in MON, and starts blank as they all do. Its hinge is one of
+  // the stiffer ones, so it's less than half over after its first frame.
+  (across, upper) = in_window(54, 2)
   var seen = List<(Bool, Bool)>()
   for _ in 0..8 {
     wait(17ms)
@@ -332,7 +332,8 @@ test "a drag that begins with Ctrl held brushes nothing, and the next one does" 
 
   var untouched = World(seed)
   for _ in 0..36 { untouched.step() }
-  expect tab.texts(css("li")) == untouched.timetable.trains.map(lettering.in_words)
+  expect tab.texts(css("li"))
+    == untouched.timetable.trains.filter_map(row => row.map(lettering.in_words))
 
   sweep(tab, 2)
   wait(500ms)
@@ -382,6 +383,7 @@ test "a screen reader gets the trains and the announcements, and a key sends the
   set_time_limit(5m)
   tab = open_board()
   expect tab.texts(css("p.sr-only")) == ["DRAG THE MITTEN ALONG A ROW TO FREE ITS TRAIN"]
+  expect tab.texts(css("h2")) == ["MON: 18 TO GO, 0 MINS LOST"]
   expect tab.count(css("li")) == 6
   expect tab.texts(css("li"))[1] == "17:51 to NETHER MITTENS, 41 minutes late"
 
@@ -393,6 +395,7 @@ test "a screen reader gets the trains and the announcements, and a key sends the
   tab.set_frame_rate(10)
   wait(4s)
   expect tab.texts(css("li"))[1].ends_with("to NETHER MITTENS, departing")
+  expect tab.texts(css("h2")) == ["MON: 17 TO GO, 41 MINS LOST"]
   expect tab.texts(css("p.sr-only")) == ["NETHER MITTENS IS NOW DEPARTING. STAND CLEAR."]
 }
 
@@ -425,7 +428,7 @@ test "the world carries on from where it was when a lost GPU comes back" {
   wait(3s)
   expect tab.texts(css("p.sr-only")) == ["A PORTER WILL NOW DEMONSTRATE THE MITTEN."]
   tab.set_frame_rate(60)
-  expect scan(tab, :amber, 47, 2, 3) == "##."
+  expect scan(tab, :amber, 47, 2, 5) == "#...#"
 }
 
 test "the board carries on if its GPU went and came back while the tab was hidden" {
@@ -438,7 +441,7 @@ test "the board carries on if its GPU went and came back while the tab was hidde
   tab.press("2")
   wait(500ms)
   expect tab.texts(css("p.sr-only")) == ["A PORTER WILL NOW DEMONSTRATE THE MITTEN."]
-  expect scan(tab, :amber, 47, 2, 3) == "##."
+  expect scan(tab, :amber, 47, 2, 5) == "#...#"
 }
 
 test "the same world plays on, whichever part of a GPU's absence the tab is hidden for" {

@@ -4,6 +4,8 @@ import ./drifts
 import ./font { Label }
 import ./ledges { Ledges }
 import ./snow { Cell, Flight, Snow }
+import ./timetable { Timetable }
+import ./train { Train }
 
 pub fn tile(x: Int, y: Int) -> Tile { Tile.at(x, y) else panic("that's off the board") }
 
@@ -28,4 +30,18 @@ pub fn ledges_under(text: Str, left: Int, top: Int) -> Ledges {
   var ledges = Ledges()
   ledges.follow([Label { text, font: :tall, left, top }])
   ledges
+}
+
+pub fn train_on(timetable: Timetable, row: Int) -> Train {
+  timetable.trains[row] else panic("that row has no train")
+}
+
+// Each row has ten flakes for each of its minutes.
+pub fn snow_for(minutes: [Int]) -> Snow {
+  var snow = Snow()
+  for row, width in minutes {
+    heap(edit snow, 50, width, board.row_end(board.Row(row)), 10)
+  }
+
+  snow
 }

@@ -17,21 +17,15 @@ const clatter_length = 55
 // A train stays hidden for this many columns after its time, so that the two don't run together.
 const tunnel_margin = 3
 
-pub fn empty_board(departures: Int) -> Picture {
+pub fn empty_board(header: Str) -> Picture {
   var picture = Picture.filled(palette.blank)
   for row in 0..row_count {
     picture.fill_lines(board.letter_top(row), board.row_end(row), palette.strip)
   }
 
-  so_far = if departures == 0 { "NONE" } else { "{departures}" }
   headings = [
     Label { text: "EXPECTED", font: :small, left: lettering.margin, top: heading_top },
-    Label {
-      text: "DEPARTURES: {so_far} SO FAR",
-      font: :small,
-      left: lettering.name_left,
-      top: heading_top,
-    },
+    Label { text: header, font: :small, left: lettering.name_left, top: heading_top },
     lettering.flush_right("MINS LATE", :small, heading_top),
   ]
   for heading in headings { picture.write(heading, palette.heading) }

@@ -36,8 +36,9 @@ pub fn follow(world: World) {
   has_departed = replace(edit @departures_heard, world.departures) < world.departures
   playing = @mixer else return
   now = playing.context.current_time
-  clattering =
-    world.timetable.trains.count(train => train.clatter > 0 or train.stage is not :waiting)
+  clattering = world.timetable.trains.count(
+    row => row is some(train) and (train.clatter > 0 or train.stage is not :waiting)
+  )
   swell(playing.rattle, 0.04 + 0.35 * F64(clattering).sqrt(), now)
   swell(playing.wind, 0.05 + 0.25 * F64(world.weather().squall), now)
   if has_departed { _ = play(playing.context, noises.whistle(), 0.16) }

@@ -1,20 +1,33 @@
-// The trains on the board, one to a row, each held to the snow that lies on that row.
+// The trains on the board, at most one to a row, each held to the snow that lies on that row.
 import ./board { Row, Tile, columns, row_count }
+import ./evening { Charge, Evening, trains_an_evening }
 import ./services
 import ./snow { Cell, Snow }
 import ./train { Change, Stage, Train }
 
-pub type Timetable { pub readonly trains: List<Train>, next_number: Int = row_count }
-  where trains.size == row_count
+pub type Timetable {
+  pub readonly trains: List<Train?>,
+  pub readonly evening: Evening = Evening {},
+  next_number: Int = row_count,
+} where trains.size == row_count
 
 pub fn Timetable.new() -> Timetable {
-  Timetable { trains: List.filled_by(row_count, row => Train.waiting(services.numbered(row))) }
+  Timetable {
+    trains: List.filled_by(row_count, row => some(Train.waiting(services.numbered(row)))),
+  }
 }
 
-pub fn Timetable.latest_row(self) -> Row {
-  var latest: Row = 0
-  for row in 1..row_count {
-    if @trains[row].delay > @trains[latest].delay { latest = row }
+pub fn Timetable.is_waiting(self, row: Row) -> Bool {
+  @trains[row] is some(train) and train.stage is :waiting
+}
+
+// The row of the latest train that's waiting, if any is.
+pub fn Timetable.latest_row(self) -> Row? {
+  var latest: Row? = none, longest = -1
+  for row in 0..row_count {
+    if @trains[row] is some(train) and train.stage is :waiting and train.delay > longest {
+      (latest, longest) = (row, train.delay)
+    }
   }
 
   latest
@@ -32,29 +45,36 @@ spec fn is_clear(snow: Snow, row: Row) -> Bool {
 
 // A row's delay goes by the flakes that lie on it, and a new train starts on time.
 pub spec fn Timetable.is_timed_by(self, before: Timetable, snow: Snow, row: Row) -> Bool {
-  (was, train) = (before.trains[row], @trains[row])
-  if was.stage is :gone { return train.delay == 0 and train.clatter == 0 }
-  train.is_timed_by(was, cells_of(snow, row).count(cell => cell is :lying(_)))
+  train = @trains[row] else return true
+  if before.trains[row] is some(was) and was.stage is not :gone {
+    return train.is_timed_by(was, cells_of(snow, row).count(cell => cell is :lying(_)))
+  }
+
+  train.delay == 0 and train.cost == 0 and train.clatter == 0
 }
 
-pub spec fn leaves_if_clear(train: Train, snow: Snow, row: Row) -> Bool {
-  train.stage == (if is_clear(snow, row) { Stage.leaving(0) } else { Stage.waiting })
+pub spec fn Timetable.leaves_if_clear(self, snow: Snow, row: Row) -> Bool {
+  @trains[row] is some(train)
+    and train.stage == (if is_clear(snow, row) { Stage.leaving(0) } else { Stage.waiting })
 }
 
 // A flake on top of a row's letters is on its eighth line, so the row isn't clear.
-pub proof fn one_flake_holds(train: Train, snow: Snow, row: Row, tile: Tile) {
-  claim if leaves_if_clear(train, snow, row)
+pub proof fn one_flake_holds(timetable: Timetable, snow: Snow, row: Row, tile: Tile) {
+  claim if timetable.leaves_if_clear(snow, row)
       and tile.y == board.letter_top(row) - 1
       and snow.is_lying(tile) {
-    train.stage is :waiting
+    timetable.is_waiting(row)
   }
 }
 
-// No train stalls on its way in or out, and a row gets a new one exactly when its last has gone.
+// No train stalls on its way in or out, and it keeps its row exactly until it has gone.
 pub spec fn Timetable.keeps_running(self, before: Timetable, row: Row) -> Bool {
-  (was, train) = (before.trains[row], @trains[row])
-  if was.stage is :gone { return train.stage is :arriving(_) }
-  train.has_moved_on(was) and train.service == was.service
+  if before.trains[row] is some(was) and was.stage is not :gone {
+    return @trains[row] is some(train) and train.has_moved_on(was) and train.service == was.service
+  }
+
+  train = @trains[row] else return true
+  train.stage is :arriving(_)
 }
 
 // Nobody is kept waiting on a clear row. Take any 112 ticks that go as World.step claims, with the
@@ -64,22 +84,20 @@ pub proof fn clear_row_is_left(timetables: [Timetable], snows: [Snow], row: Row)
   require every tick in 1..113 {
     (before, now) = (timetables[tick - 1], timetables[tick])
     now.keeps_running(before, row)
-      and if before.trains[row].stage is :waiting {
-        leaves_if_clear(now.trains[row], snows[tick], row)
-      }
+      and if before.is_waiting(row) { now.leaves_if_clear(snows[tick], row) }
   }
 
-  require timetables[0].trains[row].stage is :arriving(_)
+  require timetables[0].trains[row]?.stage is some(:arriving(_))
   require every snow in snows { is_clear(snow, row) }
-  claim any timetable in timetables { timetable.trains[row].stage == :leaving(0) }
+  claim any timetable in timetables { timetable.trains[row]?.stage == :leaving(0) }
 
-  if timetables[0].trains[row].stage is :arriving(ticks) {
+  if timetables[0].trains[row]?.stage is some(:arriving(ticks)) {
     to_go = max(110 - ticks, 0)
     pulls_in(timetables, row, ticks, to_go)
 
     // It waits for one tick, and leaves at the next.
-    prove timetables[to_go + 1].trains[row].stage is :waiting
-      and timetables[to_go + 2].trains[row].stage == :leaving(0)
+    prove timetables[to_go + 1].is_waiting(row)
+      and timetables[to_go + 2].trains[row]?.stage == :leaving(0)
   }
 }
 
@@ -89,8 +107,8 @@ proof fn pulls_in(timetables: [Timetable], row: Row, start: Int, ticks: Int) {
     timetables[tick].keeps_running(timetables[tick - 1], row)
   }
 
-  require timetables[0].trains[row].stage is :arriving(first) and first == start
-  claim timetables[ticks].trains[row].stage is :arriving(now) and now == start + ticks
+  require timetables[0].trains[row]?.stage is some(:arriving(first)) and first == start
+  claim timetables[ticks].trains[row]?.stage is some(:arriving(now)) and now == start + ticks
 
   if ticks > 0 { pulls_in(timetables, row, start, ticks - 1) }
 }
@@ -99,13 +117,13 @@ proof fn pulls_in(timetables: [Timetable], row: Row, start: Int, ticks: Int) {
 pub fn Timetable.step(edit self, snow: Snow) -> List<Change?> {
   claim result.size == row_count
   claim every row in 0..row_count {
-    (result[row] == :departed) == ((old @trains)[row].stage is :waiting and is_clear(snow, row))
+    (result[row] == :departed) == ((old self).is_waiting(row) and is_clear(snow, row))
   }
 
   claim every row in 0..row_count { @keeps_running(old self, row) }
   claim every row in 0..row_count { @is_timed_by(old self, snow, row) }
   claim every row in 0..row_count {
-    if (old @trains)[row].stage is :waiting { leaves_if_clear(@trains[row], snow, row) }
+    if (old self).is_waiting(row) { @leaves_if_clear(snow, row) }
   }
 
   var changes = List<Change?>()
@@ -113,21 +131,33 @@ pub fn Timetable.step(edit self, snow: Snow) -> List<Change?> {
   changes
 }
 
-// Once a row's train has gone, the next one pulls in.
+// Once a row's train has gone, the evening's next one pulls in, if there is one.
 fn Timetable.step_row(edit self, row: Row, snow: Snow) -> Change? {
-  spec was_waiting = old @trains[row].stage is :waiting
+  spec was_waiting = (old self).is_waiting(row)
 
   claim (result == :departed) == (was_waiting and is_clear(snow, row))
-  claim if was_waiting { leaves_if_clear(@trains[row], snow, row) }
+  claim if was_waiting { @leaves_if_clear(snow, row) }
   claim @keeps_running(old self, row)
   claim @is_timed_by(old self, snow, row)
 
   claim every other in 0..row_count { other == row or @trains[other] == (old @trains)[other] }
 
-  if @trains[row].stage is :gone {
-    @trains[row] = Train.arriving(services.numbered(@next_number))
+  var train = try @trains[row]
+  if train.stage is :gone {
+    if @next_number % trains_an_evening == 0 {
+      @trains[row] = none
+      return none
+    }
+
+    train = Train.arriving(services.numbered(@next_number))
     @next_number += 1
   }
 
-  @trains[row].step(snow.load_on(row))
+  change = train.step(snow.load_on(row))
+  if change == :departed {
+    @evening.charges.push(Charge { destination: train.service.destination, minutes: train.cost })
+  }
+
+  @trains[row] = train
+  change
 }

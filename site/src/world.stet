@@ -21,7 +21,7 @@ import ./slipstream
 import ./snow { Snow }
 import ./stragglers
 import ./strays { Stray }
-import ./timetable { Timetable, leaves_if_clear }
+import ./timetable { Timetable }
 import ./train { Change, Train }
 import ./weather { Weather }
 
@@ -66,7 +66,7 @@ pub fn World.weather(self) -> Weather { Weather.at(@tick) }
 pub fn World.move_hand(edit self, hand: Hand, ticks: F32 = 1) { @mitten.move(hand, ticks: ticks) }
 
 pub fn World.send_porter(edit self, row: Row) {
-  if @porter.send_to(row) { @report(:porter, row) }
+  if @timetable.trains[row] is not none and @porter.send_to(row) { @report(:porter, row) }
 }
 
 // Neither the viewer nor the porter is about to touch the snow.
@@ -77,7 +77,8 @@ spec fn World.is_left_alone(self) -> Bool {
 spec fn World.is_in_viewers_hands(self) -> Bool { @porter is :resting(_) and not @mitten.is_idle() }
 
 // A clatter passes nine columns at each tick, and so its whole row in 24.
-spec fn World.is_shaken(self, row: Row, clatter: Int) -> Bool {
+spec fn World.is_shaken(self, row: Row, train: Train?) -> Bool {
+  clatter = train?.clatter else 0
   every tile: Tile {
     if slides.is_in_row(tile, row) and tile.x / 9 == 24 - clatter and @snow.is_lying(tile) {
       @slides.has_crack_over(tile, row) or slides.is_spared(row, tile.x) returned true
@@ -104,7 +105,8 @@ spec fn World.has_frozen_layer_of(self, before: World) -> Bool {
 }
 
 // The labels are listed here, so that the claims share no mistake with the code that gathers them.
-spec fn World.holds_snow_on(self, train: Train, row: Row) -> Bool {
+spec fn World.holds_snow_on(self, waiting: Train?, row: Row) -> Bool {
+  train = waiting else return false
   @ledges.holds_unless_warm(lettering.time(train, row))
     and @ledges.holds_unless_warm(lettering.name(train, row))
     and @ledges.holds_unless_warm(lettering.delay(train, row))
@@ -112,7 +114,8 @@ spec fn World.holds_snow_on(self, train: Train, row: Row) -> Bool {
 
 // The tile is just above a waiting train's lettering, which is cold there.
 spec fn World.is_atop_cold_letter(self, tile: Tile, row: Row) -> Bool {
-  (train, below) = (@timetable.trains[row], Tile { ..tile, y: board.letter_top(row) })
+  train = @timetable.trains[row] else return false
+  below = Tile { ..tile, y: board.letter_top(row) }
   train.stage is :waiting
     and tile.y == below.y - 1
     and not @ledges.is_warm(below)
@@ -124,9 +127,7 @@ spec fn World.is_atop_cold_letter(self, tile: Tile, row: Row) -> Bool {
 pub fn World.step(edit self) {
   // Whatever the storm and the mittens do, a waiting train leaves exactly if its row ends up clear.
   claim every row in 0..row_count {
-    if (old @timetable).trains[row].stage is :waiting {
-      leaves_if_clear(@timetable.trains[row], @snow, row)
-    }
+    if (old @timetable).is_waiting(row) { @timetable.leaves_if_clear(@snow, row) }
   }
 
   // It's the same snow as before. What had come in and what had gone out are still on its account.
@@ -146,9 +147,7 @@ pub fn World.step(edit self) {
 
   // A waiting train's lettering holds snow, except where it's warm.
   claim every row in 0..row_count {
-    if (old @timetable).trains[row].stage is :waiting {
-      @holds_snow_on((old @timetable).trains[row], row)
-    }
+    if (old @timetable).is_waiting(row) { @holds_snow_on((old @timetable).trains[row], row) }
   }
 
   // Only a mitten warms a letter.
@@ -164,13 +163,13 @@ pub fn World.step(edit self) {
       if (old self).is_left_alone()
           and (old self).is_atop_cold_letter(tile, row)
           and (old @snow).is_lying(tile) {
-        @snow.is_lying(tile) and @timetable.trains[row].stage is :waiting
+        @snow.is_lying(tile) and @timetable.is_waiting(row)
       }
     }
   }
 
   // A clatter cracks the snow in each column that it passes, unless the dice spare that one.
-  claim every row in 0..row_count { @is_shaken(row, (old @timetable).trains[row].clatter) }
+  claim every row in 0..row_count { @is_shaken(row, (old @timetable).trains[row]) }
 
   // What cracked in the last tick has come loose.
   claim @has_loosened(old @slides)
@@ -195,14 +194,14 @@ pub fn World.step(edit self) {
 
   prove every row in 0..row_count {
     every tile: Tile {
-      if (old @timetable).trains[row].stage is :waiting
+      if (old @timetable).is_waiting(row)
           and tile.y == board.letter_top(row) - 1
           and @snow.is_lying(tile) {
-        @timetable.trains[row].stage is :waiting
+        @timetable.is_waiting(row)
       }
     }
   } by {
-    timetable.one_flake_holds(@timetable.trains[row], @snow, row, tile)
+    timetable.one_flake_holds(@timetable, @snow, row, tile)
   }
 }
 
@@ -210,7 +209,7 @@ fn World.follow_lettering(edit self) {
   claim identical(self, World { ..old self, ledges: @ledges })
   claim every tile: Tile { @ledges.is_warm(tile) == (old @ledges).is_warm(tile) }
   claim every row in 0..row_count {
-    if @timetable.trains[row].stage is :waiting { @holds_snow_on(@timetable.trains[row], row) }
+    if @timetable.is_waiting(row) { @holds_snow_on(@timetable.trains[row], row) }
   }
 
   claim every row in 0..row_count {
@@ -232,7 +231,7 @@ fn World.move_mittens(edit self) {
   claim if (old self).is_in_viewers_hands() { @porter is :resting(ticks) and ticks > 900 }
 
   if @mitten.is_in_use() { @porter.reassure() }
-  if @porter.is_impatient() { @send_porter(@timetable.latest_row()) }
+  if @porter.is_impatient() and @timetable.latest_row() is some(row) { @send_porter(row) }
   @porters_mitten.move(@porter.step())
 
   @ledges.cool()
@@ -246,8 +245,10 @@ fn World.run_slides(edit self) {
   claim slides.keeps_frozen_layer(old @snow, @snow, @ledges)
 
   for tile in @slides.step(edit @snow, @ledges, edit @dice) {
-    if @dice.chance(0.013) and board.row_at(tile.y) is some(row) {
-      @strays.push(Stray.shaken_from(@timetable.trains[row].service.destination, tile, edit @dice))
+    if @dice.chance(0.013)
+        and board.row_at(tile.y) is some(row)
+        and @timetable.trains[row] is some(train) {
+      @strays.push(Stray.shaken_from(train.service.destination, tile, edit @dice))
     }
   }
 
@@ -258,7 +259,7 @@ fn World.run_slides(edit self) {
 
 fn World.disturb_rows(edit self) {
   claim @is_only_disturbed(old self)
-  claim every row in 0..row_count { @is_shaken(row, @timetable.trains[row].clatter) }
+  claim every row in 0..row_count { @is_shaken(row, @timetable.trains[row]) }
 
   for row in 0..row_count { @disturb_snow(row) }
 }
@@ -277,10 +278,10 @@ spec fn World.is_only_disturbed(self, before: World) -> Bool {
 
 // A train moves snow by clattering, and by leaving once it has got up some speed.
 fn World.disturb_snow(edit self, row: Row) {
-  claim @is_shaken(row, @timetable.trains[row].clatter)
+  claim @is_shaken(row, @timetable.trains[row])
   claim @is_only_disturbed(old self)
 
-  train = @timetable.trains[row]
+  train = @timetable.trains[row] else return
   if train.stage is :leaving(ticks) and ticks > 15 {
     slipstream.blow(edit @snow, @ledges, lettering.name(train, row), edit @dice)
   }
@@ -317,7 +318,7 @@ fn World.respond_to_all(edit self, changes: [Change?]) {
 }
 
 fn World.respond_to(edit self, change: Change, row: Row) {
-  delay = @timetable.trains[row].delay
+  delay = @timetable.trains[row]?.delay else panic("only a train has changes")
   match change {
     :earlier => {}
     :later => if delay > 1 { @report(:delay, row) }
@@ -346,8 +347,7 @@ fn World.move_snow(edit self, weather: Weather) {
 
 fn World.standing_labels(self) -> List<Label> {
   claim every row in 0..row_count {
-    train = @timetable.trains[row]
-    if train.stage is :waiting {
+    if @timetable.trains[row] is some(train) and train.stage is :waiting {
       result.has(lettering.time(train, row))
         and result.has(lettering.name(train, row))
         and result.has(lettering.delay(train, row))
@@ -359,17 +359,24 @@ fn World.standing_labels(self) -> List<Label> {
   }
 
   var labels = List<Label>()
-  for row, train in @timetable.trains { labels.append(lettering.standing(train, row)) }
+  for row in 0..row_count {
+    if @timetable.trains[row] is some(train) { labels.append(lettering.standing(train, row)) }
+  }
+
   labels
 }
 
 pub fn World.picture(self) -> Picture {
-  var picture = paint_rows.empty_board(@departures)
-  for row, train in @timetable.trains { paint_rows.paint_train(edit picture, train, row, @ledges) }
+  var picture = paint_rows.empty_board(@timetable.evening.header())
+  for row in 0..row_count {
+    train = @timetable.trains[row] else continue
+    paint_rows.paint_train(edit picture, train, row, @ledges)
+  }
+
   paint_snow.paint(edit picture, @snow)
   @powder.paint(edit picture, @tick)
-  for row, train in @timetable.trains {
-    if train.stage is :waiting { stragglers.point_out(edit picture, @snow, row, @tick) }
+  for row in 0..row_count {
+    if @timetable.is_waiting(row) { stragglers.point_out(edit picture, @snow, row, @tick) }
   }
 
   for stray in @strays { stray.paint(edit picture) }

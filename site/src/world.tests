@@ -1,12 +1,12 @@
 import shading { Vec2, vec2 }
 import ./face { Face }
-import ./helpers { heap, tile }
+import ./helpers { heap, snow_for, tile, train_on }
 
 fn run(edit world: World, ticks: Int) {
   for _ in 0..ticks { world.step() }
 }
 
-fn delay(world: World, row: Int) -> Int { world.timetable.trains[row].delay }
+fn delay(world: World, row: Int) -> Int { train_on(world.timetable, row).delay }
 
 // Each train is held by a little snow, and there's none in the air.
 fn dusted_world() -> World {
@@ -62,9 +62,7 @@ test "one sweep frees a train in the thick of the storm, and no other" {
   ] {
     var world = copy stormy
     sweep(edit world, row, tiles_a_tick, lower: lower)
-    for other, train in world.timetable.trains {
-      expect (train.stage is not :waiting) == (other == row)
-    }
+    for other in 0..row_count { expect world.timetable.is_waiting(other) == (other != row) }
   }
 }
 
@@ -86,7 +84,7 @@ test "a slow sweep frees its train, and no other" {
   drag(edit world, on_tops(row, 0), on_tops(row, board.columns - 1), seconds * ticks_a_second)
   world.move_hand(:away)
   run(edit world, 10)
-  expect world.timetable.trains[row].stage is :leaving(_) and world.departures == 1
+  expect train_on(world.timetable, row).stage is :leaving(_) and world.departures == 1
 }
 
 // Whether each of a label's tiles is warm.
@@ -102,7 +100,7 @@ test "a time stays warm through a long press and ten seconds more, whatever happ
   set_time_limit(5m)
   afterward = each(Afterward.all)
   var world = World(1)
-  time = lettering.time(world.timetable.trains[0], 0)
+  time = lettering.time(train_on(world.timetable, 0), 0)
   drag(edit world, on_tops(0, 0), on_tops(0, 36), 10)
   world.move_hand(:pressing(vec2(36, 0)))
   for _ in 0..20 * ticks_a_second {
@@ -134,9 +132,9 @@ test "what's swept off one row makes the next one later" {
 test "a departing name trails a plume of real snow" {
   var world = World(1)
   sweep(edit world, 2, 4)
-  while world.timetable.trains[2].stage is :leaving(ticks) and ticks < 90 { world.step() }
+  while train_on(world.timetable, 2).stage is :leaving(ticks) and ticks < 90 { world.step() }
 
-  tail = lettering.name(world.timetable.trains[2], 2).left
+  tail = lettering.name(train_on(world.timetable, 2), 2).left
   powder = world.snow.tiles_where(cell => cell is :flying(flight) and flight.is_powder)
   expect tail == 150
   expect powder.count(flake => tail - 45 < flake.x < tail and board.row_at(flake.y) == 2) > 60
@@ -153,12 +151,14 @@ test "left alone, the porter frees the latest train" {
   set_time_limit(2m)
   var world = World(1)
   while not world.porter.is_impatient() { world.step() }
-  row = world.timetable.latest_row()
-  expect world.timetable.trains.all(train => train.delay <= delay(world, row))
+  row = world.timetable.latest_row() else panic("six trains are waiting")
+  expect world.timetable.trains.all(
+    other => other is some(train) and train.delay <= delay(world, row)
+  )
   expect world.departures == 0
 
   run(edit world, 130)
-  expect world.timetable.trains[row].stage is :leaving(_) and world.departures == 1
+  expect train_on(world.timetable, row).stage is :leaving(_) and world.departures == 1
 }
 
 test "the porter stays away while the viewer is at work" {
@@ -182,9 +182,9 @@ test "a tap on a row's last flake frees its train, however brief it is" {
   var world = World { dice: Dice(1) }
   heap(edit world.snow, 49, 1, board.letter_top(5), 1)
   world.step()
-  expect world.timetable.trains[5].stage == :waiting
+  expect train_on(world.timetable, 5).stage == :waiting
   tap(edit world, tile(49, board.letter_top(5) - 1), each(0, 1, 2, 5))
-  expect world.timetable.trains[5].stage is :leaving(_)
+  expect train_on(world.timetable, 5).stage is :leaving(_)
 }
 
 test "the porter stays away from a viewer who only taps" {
@@ -202,7 +202,7 @@ test "the porter and the viewer can sweep at the same time" {
   world.send_porter(0)
   sweep(edit world, 3, 2)
   run(edit world, 15)
-  expect world.timetable.trains.map(train => train.stage is :leaving(_))
+  expect world.timetable.trains.map(train => train?.stage is some(:leaving(_)))
     == [false, false, false, true, true, false]
 }
 
@@ -210,12 +210,12 @@ test "the next train comes in cold, and is caught by the snow in its turn" {
   var world = World(1)
   sweep(edit world, 0, 27)
   run(edit world, 260)
-  expect world.timetable.trains[0].service.destination == "CHILBLAIN CROSS"
-  expect world.timetable.trains[0].stage == :waiting and delay(world, 0) > 0
+  expect train_on(world.timetable, 0).service.destination == "CHILBLAIN CROSS"
+  expect train_on(world.timetable, 0).stage == :waiting and delay(world, 0) > 0
 }
 
 fn is_cold(world: World, row: Row) -> Bool {
-  labels = lettering.standing(world.timetable.trains[row], row)
+  labels = lettering.standing(train_on(world.timetable, row), row)
   labels.size == 3 and labels.all(label => not warmth_of(world, label).has(true))
 }
 
@@ -225,7 +225,7 @@ test "the next train comes in cold even in the middle of a press" {
   drag(edit world, on_tops(1, 0), on_tops(1, 230), each(1, 10, 100))
   run(edit world, 10)
   expect world.departures == 1
-  while world.timetable.trains[1].stage != :waiting { world.step() }
+  while train_on(world.timetable, 1).stage != :waiting { world.step() }
   expect is_cold(world, 1)
 }
 
@@ -236,13 +236,13 @@ test "brushing an empty row doesn't warm the letters that haven't come in yet" {
   // The mitten scrubs to and fro from the departure on, but keeps off the new time once that shows.
   drag(edit world, on_tops(1, 0), on_tops(1, 230), 1)
   expect world.departures == 1
-  while world.timetable.trains[1].stage != :arriving(100) {
-    left = if world.timetable.trains[1].stage is :arriving(_) { 45 } else { 0 }
+  while train_on(world.timetable, 1).stage != :arriving(100) {
+    left = if train_on(world.timetable, 1).stage is :arriving(_) { 45 } else { 0 }
     for x in [left, 230] { world.move_hand(:pressing(on_tops(1, x))) }
     world.step()
   }
 
-  while world.timetable.trains[1].stage != :waiting { world.step() }
+  while train_on(world.timetable, 1).stage != :waiting { world.step() }
   expect is_cold(world, 1)
 }
 
@@ -259,7 +259,7 @@ test "after wild brushing, the storm keeps going and snow keeps leaving" {
   spilled = world.snow.spilled
   run(edit world, 900)
   expect world.snow.spilled > spilled + 1000
-  expect world.timetable.trains.all(train => train.delay > 0)
+  expect world.timetable.trains.all(row => row is some(train) and train.delay > 0)
 }
 
 test "a storm works its way down an empty board from the top" {
@@ -291,7 +291,7 @@ test "on every row, and however late in the day, a clatter brings down both ends
     world.snow.tiles_where(cell => cell.is_lying()).filter(flake => board.row_at(flake.y) == row)
   expect lying.count(flake => flake.x < 41) < 35 * 4
   expect lying.count(flake => 76 <= flake.x < 111) < 35 * 4
-  expect world.timetable.trains[row].stage == :waiting
+  expect train_on(world.timetable, row).stage == :waiting
 }
 
 // Whether a label's tiles are lit, and the others around them aren't. Tiles with snow don't count.
@@ -330,10 +330,10 @@ test "the picture spells out the time and the delay that a row's flakes come to"
 test "the time can be read all the while that the next train pulls in" {
   var world = World(1)
   sweep(edit world, 1, 27)
-  while world.timetable.trains[1].stage is not :arriving(_) { world.step() }
+  while train_on(world.timetable, 1).stage is not :arriving(_) { world.step() }
   loop {
     bare = World { ..world, snow: Snow(), powder: Powder(), strays: [] }
-    (picture, train) = (bare.picture(), world.timetable.trains[1])
+    (picture, train) = (bare.picture(), train_on(world.timetable, 1))
     expect reads(bare, picture, lettering.time(train, 1))
     if train.stage == :waiting {
       name = Label { text: "CHILBLAIN CROSS", font: :tall, left: 47, top: board.letter_top(1) }
@@ -352,7 +352,7 @@ test "a row that looks swept counts the flakes on its delay too, and they hold i
   heap(edit world.snow, 50, on_name, top, 1)
   heap(edit world.snow, 204, 6, top, on_delay / 6)
   for _ in 0..30 { _ = world.timetable.step(world.snow) }
-  expect world.timetable.trains[2].stage == :waiting
+  expect train_on(world.timetable, 2).stage == :waiting
 
   var wanted = Picture.filled(palette.blank)
   if count != "" {
@@ -399,9 +399,14 @@ fn at_margin(text: Str, row: Row) -> Label {
   Label { text, font: :tall, left: 6, top: board.letter_top(row) }
 }
 
+fn has_header(world: World, text: Str) -> Bool {
+  shows(world, Label { text, font: :small, left: 47, top: 2 }, palette.heading, end: 172)
+}
+
 test "a train pulls out with its cost in green, however quickly it was swept" {
   set_time_limit(2m)
   var world = World(1)
+  expect has_header(world, "MON: 18 TO GO, 0 MINS LOST")
   run(edit world, 8 * ticks_a_second)
   expect delay(world, 1) == 41
 
@@ -409,4 +414,35 @@ test "a train pulls out with its cost in green, however quickly it was swept" {
   world.move_hand(:away)
   run(edit world, 10)
   expect shows(world, at_margin("+41", 1), palette.green, end: 47)
+  expect has_header(world, "MON: 17 TO GO, 41 MINS LOST")
+}
+
+// The evening's other 17 trains have gone.
+fn down_to_last_train() -> World {
+  var world = World { dice: Dice(1) }
+  heap(edit world.snow, 49, 10, board.letter_top(3), 1)
+  for _ in 0..1000 { _ = world.timetable.step(world.snow) }
+  world
+}
+
+test "a row stays blank once all 18 trains have come" {
+  world = down_to_last_train()
+  expect has_header(world, "MON: 1 TO GO, 0 MINS LOST")
+
+  picture = world.picture()
+  for row in 0..row_count {
+    faces = picture.faces[board.row_top(row) * board.columns..board.row_end(row) * board.columns]
+    expect faces.all(palette.is_background) == (row != 3)
+  }
+}
+
+test "a key for a blank row does nothing, and left alone the porter goes to the one train" {
+  set_time_limit(2m)
+  var world = down_to_last_train()
+  before = copy world
+  for row in [0, 1, 2, 4, 5] { world.send_porter(Row(row)) }
+  expect world == before
+
+  while world.porter is :resting(_) { world.step() }
+  expect world.porter is :sweeping(3, _)
 }
