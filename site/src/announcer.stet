@@ -31,7 +31,7 @@ pub fn Announcer.new() -> Announcer { Announcer {} }
 // Topics are declared from the dullest to the most pressing, and what can be seen happening right
 // now interrupts. Delays and avalanches never stop, so they have to take turns with small talk.
 pub fn Announcer.hear(edit self, news: News, timetable: Timetable) {
-  if news.topic is :porter | :departure | :miracle {
+  if news.topic is not :small_talk | :delay | :avalanche {
     @announce(news, timetable)
   } else if @last_topic is not :delay | :avalanche and Int(news.topic) >= Int(@next.topic) {
     @next = news
@@ -52,7 +52,8 @@ fn Announcer.mood(self) -> Mood {
 fn Announcer.announce(edit self, news: News, timetable: Timetable) {
   train = if news.row is some(row) { timetable.trains[row] } else { none }
   topic: Topic = if news.row is not none and train is none { :small_talk } else { news.topic }
-  (lines, count) = (script.lines(topic, @mood()), @counts.get(topic) else 0)
+  lines = script.lines(topic, @mood(), timetable.evening.day)
+  count = @counts.get(topic) else 0
   @counts[topic] = count + 1
   @later_pages = pages_of(lines[count % lines.size], train)
   (@page, @age) = (@later_pages.remove(0), 0)

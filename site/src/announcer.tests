@@ -1,6 +1,6 @@
-import ./helpers { heap, snow_for }
-import ./services
+import ./helpers { all_services, heap, snow_for }
 import ./snow { Snow }
+import ./week { Day }
 
 // The second train has ten flakes on it for each of these minutes.
 fn late_by(minutes: Int) -> Timetable {
@@ -17,9 +17,10 @@ fn next_page(edit announcer: Announcer, timetable: Timetable) -> Text {
 }
 
 test "every page fits the board, in characters that the font has" {
-  var buried = Train.waiting(services.numbered(each(0..services.destinations.size)))
+  var buried = Train.waiting(each(all_services()))
   _ = buried.step(columns * board.row_height)
-  for line in script.welcome + script.lines(each(Topic.all), each(Mood.all)) {
+  (topic, mood) = (each(Topic.all), each(Mood.all))
+  for line in script.welcome + Day.all.flat_map(day => script.lines(topic, mood, day)) {
     for page in pages_of(line, buried) {
       expect (page, Font.small.width_of(page) <= columns - 2) == (page, true)
       expect page.replace(" ", "").bytes.all(character => Font.small.glyph(character).dots.size > 0)

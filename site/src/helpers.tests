@@ -3,9 +3,11 @@ import ./board { Tile }
 import ./drifts
 import ./font { Label }
 import ./ledges { Ledges }
+import ./services
 import ./snow { Cell, Flight, Snow }
 import ./timetable { Timetable }
-import ./train { Train }
+import ./train { Service, Train }
+import ./week { Day }
 
 pub fn tile(x: Int, y: Int) -> Tile { Tile.at(x, y) else panic("that's off the board") }
 
@@ -44,4 +46,9 @@ pub fn snow_for(minutes: [Int]) -> Snow {
   }
 
   snow
+}
+
+// There's one for each destination.
+pub fn all_services() -> List<Service> {
+  List.filled_by(services.destinations.size, services.numbered) + Day.all.map(services.night_train)
 }

@@ -1,4 +1,4 @@
-import ./services
+import ./helpers { all_services }
 import ./train { Service }
 
 test "the time that's shown includes the delay, and runs past midnight" {
@@ -8,14 +8,14 @@ test "the time that's shown includes the delay, and runs past midnight" {
 }
 
 test "every name fits between its time and the longest delay" {
-  var buried = Train.waiting(services.numbered(each(0..services.destinations.size)))
+  var buried = Train.waiting(each(all_services()))
   _ = buried.step(columns * board.row_height)
   expect time(buried, 0).right() + 2 < name(buried, 0).left
   expect name(buried, 0).right() + 2 < delay(buried, 0).left
 }
 
 test "a name comes in from beyond the left edge, and goes out beyond the right" {
-  var passing = Train.arriving(services.numbered(each(0..services.destinations.size)))
+  var passing = Train.arriving(each(all_services()))
   expect engine_for(name(passing, 0)).right() <= 0
   while passing.stage != :leaving(leaving_ticks) {
     before = name(passing, 0).left

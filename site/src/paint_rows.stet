@@ -37,6 +37,8 @@ pub fn paint_train(edit picture: Picture, train: Train, row: Row, ledges: Ledges
   if train.stage is not :waiting {
     if train.stage is :arriving(_) {
       picture.write(time, palette.amber)
+    } else if train.service.is_night_train {
+      picture.write(time, palette.green)
     } else {
       picture.write(lettering.cost(train, row), palette.green)
     }

@@ -59,3 +59,13 @@ test "a moving name and its engine show whole, but only from the fourth column a
     _ = passing.step(0)
   }
 }
+
+test "the night train pulls out with its time in green, since it has no cost" {
+  var night_train = Train.waiting(services.night_train(:monday))
+  for load in [200, 0] { _ = night_train.step(load) }
+
+  var picture = Picture.filled(palette.blank)
+  paint_train(edit picture, night_train, 0, Ledges())
+  time = Label { text: "00:19", font: :tall, left: 6, top }
+  expect time.tiles().all(dot => picture.at(dot) == palette.green)
+}

@@ -1,16 +1,26 @@
 // All that the announcer can say. In a line, @ stands for a destination and # for its delay, as in
 // "12 MINUTES", and | starts a new page.
+import ./week { Day }
 
 pub type Mood = brisk | strained | weary | resigned
 
-pub type Topic = small_talk | delay | avalanche | porter | departure | miracle
+pub type Topic =
+  | small_talk
+  | delay
+  | avalanche
+  | porter
+  | departure
+  | miracle
+  | night_train
+  | greeting
+  | no_weekend
 
 pub const welcome: List<Text> = [
   "DRAG THE MITTEN ALONG A ROW TO FREE ITS TRAIN",
   "OR PRESS 1 TO 6 TO SEND THE PORTER",
 ]
 
-pub fn lines(topic: Topic, mood: Mood) -> List<Text> {
+pub fn lines(topic: Topic, mood: Mood, day: Day) -> List<Text> {
   match topic {
     :small_talk => small_talk(mood)
     :delay => delays(mood)
@@ -18,7 +28,18 @@ pub fn lines(topic: Topic, mood: Mood) -> List<Text> {
     :porter => porters(mood)
     :departure => departures(mood)
     :miracle => ["@ HAS LEFT ON TIME.|THERE WILL BE AN INQUIRY."]
+    :night_train => ["PLEASE SWEEP THE NIGHT TRAIN TO @."]
+    :greeting => [greeting(day)]
+    :no_weekend => ["THE WEEKEND HAS LEFT WITHOUT US."]
   }
+}
+
+table greeting(day: Day) -> Text {
+  :monday    => welcome.join("|")
+  :tuesday   => "WELCOME TO TUESDAY. A FRESH START FOR US ALL!"
+  :wednesday => "GOOD EVENING. IT IS, SOMEHOW, ONLY WEDNESDAY."
+  :thursday  => "THURSDAY. I SLEPT IN LOST PROPERTY AGAIN."
+  :friday    => "FRIDAY. SNOW. TRAINS. YOU KNOW THE REST."
 }
 
 fn small_talk(mood: Mood) -> List<Text> {

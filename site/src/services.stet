@@ -1,5 +1,7 @@
 // The endless list of trains that the station would like to run.
+import ./evening { trains_an_evening }
 import ./train { Service }
+import ./week { Day }
 
 pub const destinations: List<Text> = [
   "GREAT SHIVERING",
@@ -43,10 +45,17 @@ pub const destinations: List<Text> = [
 
 const first_due = 17 * 60 + 2
 
-// Trains are due about seven minutes apart, and the destinations come round in turn.
+// An evening's trains are due about seven minutes apart. The destinations come round in turn, from
+// one evening to the next.
 pub fn numbered(number: Int) -> Service {
+  place = number.floor_mod(trains_an_evening)
   Service {
     destination: destinations[number.floor_mod(destinations.size)],
-    due: (first_due + number * 7 + number % 3).floor_mod(24 * 60),
+    due: first_due + place * 7 + place % 3,
   }
+}
+
+pub fn night_train(day: Day) -> Service {
+  destination = if day == :friday { "THE WEEKEND" } else { day.next().title }
+  Service { destination, due: 23 * 60 + 59, is_night_train: true }
 }

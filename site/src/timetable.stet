@@ -5,9 +5,11 @@ import ./services
 import ./snow { Cell, Snow }
 import ./train { Change, Stage, Train }
 
+pub const night_row: Row = row_count - 1
+
 pub type Timetable {
   pub readonly trains: List<Train?>,
-  pub readonly evening: Evening = Evening {},
+  pub readonly evening: Evening = Evening { day: :monday },
   next_number: Int = row_count,
 } where trains.size == row_count
 
@@ -19,6 +21,11 @@ pub fn Timetable.new() -> Timetable {
 
 pub fn Timetable.is_waiting(self, row: Row) -> Bool {
   @trains[row] is some(train) and train.stage is :waiting
+}
+
+// The evening is over, and its night train is still on the board.
+pub fn Timetable.is_night(self) -> Bool {
+  @trains[night_row] is some(train) and train.service.is_night_train
 }
 
 // The row of the latest train that's waiting, if any is.
@@ -126,9 +133,27 @@ pub fn Timetable.step(edit self, snow: Snow) -> List<Change?> {
     if (old self).is_waiting(row) { @leaves_if_clear(snow, row) }
   }
 
+  was_night = @is_night()
   var changes = List<Change?>()
   for row in 0..row_count { changes.push(@step_row(row, snow)) }
+  if @trains.all(train => train is none) {
+    if was_night { @begin_evening() } else { @begin_night() }
+  }
+
   changes
+}
+
+fn Timetable.begin_night(edit self) {
+  @trains[night_row] = Train.arriving(services.night_train(@evening.day))
+}
+
+fn Timetable.begin_evening(edit self) {
+  @evening = Evening { day: @evening.day.next() }
+  for row in 0..row_count {
+    @trains[row] = Train.arriving(services.numbered(@next_number + row))
+  }
+
+  @next_number += row_count
 }
 
 // Once a row's train has gone, the evening's next one pulls in, if there is one.
@@ -154,7 +179,7 @@ fn Timetable.step_row(edit self, row: Row, snow: Snow) -> Change? {
   }
 
   change = train.step(snow.load_on(row))
-  if change == :departed {
+  if change == :departed and not train.service.is_night_train {
     @evening.charges.push(Charge { destination: train.service.destination, minutes: train.cost })
   }
 

@@ -1,4 +1,5 @@
 import ./helpers { heap, snow_for, train_on }
+import ./lettering
 
 test "a clear row's train is replaced, while a buried one waits" {
   var timetable = Timetable(), snow = Snow()
@@ -34,4 +35,40 @@ test "the latest train is one that's waiting" {
   expect timetable.latest_row() == 2
   run(edit timetable, [], each(1, 200))
   expect timetable.latest_row() is none
+}
+
+fn in_words(timetable: Timetable) -> List<Text> {
+  timetable.trains.map(row => row.map(lettering.in_words) else "")
+}
+
+test "the night train waits for all 18 to be off the board, whichever is last" {
+  last = each(0..row_count)
+  var timetable = Timetable()
+  run(edit timetable, List.filled_by(row_count, row => if row == last { 9 } else { 0 }), 2000)
+  expect timetable.evening.header() == "MON: 1 TO GO, 0 MINS LOST"
+  expect in_words(timetable).count(words => words == "") == 5
+
+  run(edit timetable, [], 132)
+  expect train_on(timetable, last).stage == :gone and not timetable.is_night()
+  run(edit timetable, [], 1)
+  expect in_words(timetable) == ["", "", "", "", "", "23:59 to TUESDAY, arriving"]
+}
+
+test "the night train costs nothing, and the next evening begins once it's off the board" {
+  var timetable = Timetable()
+  run(edit timetable, [1, 2, 3, 4, 5, 6], 1)
+  run(edit timetable, [], 400)
+  expect in_words(timetable)[5] == "19:03 to SLEETHORPE, arriving"
+
+  while not timetable.is_night() { run(edit timetable, [], 1) }
+  run(edit timetable, [0, 0, 0, 0, 0, 90], 500)
+  expect in_words(timetable)[5] == "01:29 to TUESDAY, 90 minutes late"
+  run(edit timetable, [], 132)
+  expect timetable.evening.header() == "MON: 0 TO GO, 21 MINS LOST"
+
+  run(edit timetable, [], 1)
+  expect timetable.evening.header() == "TUE: 18 TO GO, 0 MINS LOST"
+  expect timetable.trains.all(train => train?.stage == :arriving(0))
+  expect in_words(timetable)[0] == "17:02 to WOOLLY BOTTOM, arriving"
+  expect in_words(timetable)[5] == "17:39 to KIRKBY TOBOGGAN, arriving"
 }

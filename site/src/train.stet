@@ -13,7 +13,8 @@ pub const clatter_ticks = 24
 
 pub type MinuteOfDay = Int where 0 <= it < 24 * 60
 
-pub data Service { destination: Text, due: MinuteOfDay }
+// The night train runs between two evenings, and is charged to neither.
+pub data Service { destination: Text, due: MinuteOfDay, is_night_train: Bool = false }
 
 // `ticks` counts up from the start of the stage.
 pub type Stage = arriving(ticks: Int) | waiting | leaving(ticks: Int) | gone

@@ -21,9 +21,10 @@ import ./slipstream
 import ./snow { Snow }
 import ./stragglers
 import ./strays { Stray }
-import ./timetable { Timetable }
+import ./timetable { Timetable, night_row }
 import ./train { Change, Train }
 import ./weather { Weather }
+import ./week { Day }
 
 pub const ticks_a_second = 30
 
@@ -189,7 +190,10 @@ pub fn World.step(edit self) {
   @move_snow(@weather())
   @run_slides()
   @disturb_rows()
+  (day, was_night) = (@timetable.evening.day, @timetable.is_night())
   @respond_to_all(@timetable.step(@snow))
+  if @timetable.is_night() and not was_night { @close_evening() }
+  if was_night and not @timetable.is_night() { @open_evening_after(day) }
   @announcer.step(@timetable)
 
   prove every row in 0..row_count {
@@ -329,6 +333,13 @@ fn World.respond_to(edit self, change: Change, row: Row) {
       @report(if delay == 0 { :miracle } else { :departure }, row)
     }
   }
+}
+
+fn World.close_evening(edit self) { @report(:night_train, night_row) }
+
+fn World.open_evening_after(edit self, yesterday: Day) {
+  topic: Topic = if yesterday == :friday { :no_weekend } else { :greeting }
+  @announcer.hear(News { topic }, @timetable)
 }
 
 fn World.report(edit self, topic: Topic, row: Row) {

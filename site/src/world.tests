@@ -446,3 +446,45 @@ test "a key for a blank row does nothing, and left alone the porter goes to the 
   while world.porter is :resting(_) { world.step() }
   expect world.porter is :sweeping(3, _)
 }
+
+// Runs the trains as if there were no snow, and steps the whole world only for the tick at which
+// the night begins or ends.
+fn skip_ahead(edit world: World) {
+  bare = Snow()
+  loop {
+    var ahead = world.timetable
+    _ = ahead.step(bare)
+    if ahead.is_night() != world.timetable.is_night() { return world.step() }
+    world.timetable = ahead
+  }
+}
+
+test "the announcer sees each night in and out, and after Friday it's always Friday" {
+  var world = World { dice: Dice(1) }
+  for (destination, day, greeting) in [
+    ("TUESDAY", "TUE", "WELCOME TO TUESDAY. A FRESH START FOR US ALL!"),
+    ("WEDNESDAY", "WED", "GOOD EVENING. IT IS, SOMEHOW, ONLY WEDNESDAY."),
+    ("THURSDAY", "THU", "THURSDAY. I SLEPT IN LOST PROPERTY AGAIN."),
+    ("FRIDAY", "FRI", "FRIDAY. SNOW. TRAINS. YOU KNOW THE REST."),
+    ("THE WEEKEND", "FRI", "THE WEEKEND HAS LEFT WITHOUT US."),
+    ("THE WEEKEND", "FRI", "THE WEEKEND HAS LEFT WITHOUT US."),
+  ] {
+    skip_ahead(edit world)
+    expect world.announcer.page == "PLEASE SWEEP THE NIGHT TRAIN TO {destination}."
+    skip_ahead(edit world)
+    expect world.announcer.page == greeting and has_header(world, "{day}: 18 TO GO, 0 MINS LOST")
+  }
+}
+
+test "the porter waits for the night train to pull in, and then comes out for it" {
+  var world = World { dice: Dice(1) }
+  skip_ahead(edit world)
+  world.porter = :resting(0)
+  while not world.timetable.is_waiting(5) {
+    world.step()
+    expect world.porter.is_impatient()
+  }
+
+  world.step()
+  expect world.porter is :sweeping(5, _)
+}
