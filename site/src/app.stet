@@ -127,7 +127,7 @@ fn pass_input_to(edit world: World, seconds: F64) {
 fn describe(world: World) {
   @header = world.timetable.evening.header()
   @announcement = world.announcer.page
-  @rows_in_words = world.timetable.trains.filter_map(row => row.map(lettering.in_words))
+  @rows_in_words = world.rows_in_words()
 }
 
 view Page() {

@@ -332,8 +332,7 @@ test "a drag that begins with Ctrl held brushes nothing, and the next one does" 
 
   var untouched = World(seed)
   for _ in 0..36 { untouched.step() }
-  expect tab.texts(css("li"))
-    == untouched.timetable.trains.filter_map(row => row.map(lettering.in_words))
+  expect tab.texts(css("li")) == untouched.rows_in_words()
 
   sweep(tab, 2)
   wait(500ms)

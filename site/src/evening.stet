@@ -15,3 +15,19 @@ pub fn Evening.minutes_lost(self) -> Int { @charges.sum(charge => Int(charge.min
 pub fn Evening.header(self) -> Text {
   "{@day.title.first_bytes(3)}: {@to_go()} TO GO, {@minutes_lost()} MINS LOST"
 }
+
+// Of equally bad trains, this is the one that was charged first.
+fn Evening.worst(self) -> Charge {
+  @charges.max_by(charge => charge.minutes) else panic("no train has departed")
+}
+
+// There's a line for each row but the night train's.
+pub fn Evening.report(self) -> List<Text> {
+  worst = @worst()
+  [
+    "{@day.title} IS OVER",
+    "{@minutes_lost()} MINS LOST",
+    "WORST: +{worst.minutes} {worst.destination}",
+    "{@charges.count(charge => charge.minutes == 0)} LEFT ON TIME",
+  ]
+}

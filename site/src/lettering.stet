@@ -62,6 +62,10 @@ pub fn delay(train: Train, row: Row) -> Label {
   flush_right(if train.delay == 0 { "" } else { "+{train.delay}" }, :tall, board.letter_top(row))
 }
 
+pub fn report_line(text: Str, row: Row) -> Label {
+  Label { text, font: :tall, left: margin, top: board.letter_top(row) }
+}
+
 pub fn flush_right(text: Str, font: Font, top: Int) -> Label {
   Label { text, font, left: columns - margin - font.width_of(text), top }
 }

@@ -1,5 +1,8 @@
+import ./evening { Charge, Evening }
 import ./helpers { all_services }
+import ./services
 import ./train { Service }
+import ./week { Day }
 
 test "the time that's shown includes the delay, and runs past midnight" {
   var late = Train.waiting(Service { destination: "EVENTUALLY", due: 23 * 60 + 50 })
@@ -24,4 +27,17 @@ test "a name comes in from beyond the left edge, and goes out beyond the right" 
   }
 
   expect name(passing, 0).left >= columns
+}
+
+test "the header and the report of the worst possible evening fit, in characters that the fonts have" {
+  minutes = train.delay_for(columns * board.row_height)
+  charge = Charge { destination: each(services.destinations), minutes }
+  worst = Evening { day: each(Day.all), charges: List.filled(18, charge) }
+  header = Label { text: worst.header(), font: :small, left: name_left, top: 2 }
+  expect header.right() + 8 < flush_right("MINS LATE", :small, 2).left
+
+  for label in worst.report().map(line => report_line(line, 0)) + [header] {
+    expect label.right() <= columns - margin
+    expect label.letters().all(letter => label.font.glyph(letter.character).dots.size > 0)
+  }
 }

@@ -1,4 +1,4 @@
-// Paints the board's headings and its trains.
+// Paints the board's headings, its trains and an evening's report.
 import shading
 import ./board { Row, row_count }
 import ./face { Face }
@@ -52,6 +52,13 @@ pub fn paint_train(edit picture: Picture, train: Train, row: Row, ledges: Ledges
   write_clattering(edit picture, time, palette.amber, front, ledges)
   write_clattering(edit picture, name, palette.amber, front, ledges)
   write_clattering(edit picture, lettering.delay(train, row), delay_ink(train.delay), front, ledges)
+}
+
+pub fn paint_report(edit picture: Picture, lines: [Text], ledges: Ledges) {
+  for row, line in lines {
+    label = lettering.report_line(line, Row(row))
+    write_clattering(edit picture, label, palette.amber, none, ledges)
+  }
 }
 
 // A train comes out from behind its time, as from a tunnel.

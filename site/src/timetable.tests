@@ -72,3 +72,15 @@ test "the night train costs nothing, and the next evening begins once it's off t
   expect in_words(timetable)[0] == "17:02 to WOOLLY BOTTOM, arriving"
   expect in_words(timetable)[5] == "17:39 to KIRKBY TOBOGGAN, arriving"
 }
+
+test "of equally bad trains, the report names the first to depart, and then the higher row" {
+  (first_to_go, worst) = each(
+    ([9, 40, 9, 0, 9, 9], "WORST: +40 LITTLE HOPE HALT"),
+    ([9, 0, 9, 0, 9, 9], "WORST: +40 NETHER MITTENS"),
+  )
+  var timetable = Timetable()
+  run(edit timetable, [9, 40, 9, 40, 9, 9], 1)
+  run(edit timetable, first_to_go, 1)
+  while not timetable.is_night() { run(edit timetable, [], 1) }
+  expect timetable.evening.report()[1..4] == ["116 MINS LOST", worst, "12 LEFT ON TIME"]
+}

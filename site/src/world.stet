@@ -28,11 +28,13 @@ import ./week { Day }
 
 pub const ticks_a_second = 30
 
+// `report` has the lines that stand on the top rows at night, and is empty until then.
 pub type World {
   pub readonly timetable: Timetable = Timetable(),
   pub readonly snow: Snow = Snow(),
   pub readonly announcer: Announcer = Announcer(),
   pub readonly departures: Int = 0,
+  pub readonly report: List<Text> = [],
   ledges: Ledges = Ledges(),
   slides: Slides = Slides(),
   powder: Powder = Powder(),
@@ -67,7 +69,7 @@ pub fn World.weather(self) -> Weather { Weather.at(@tick) }
 pub fn World.move_hand(edit self, hand: Hand, ticks: F32 = 1) { @mitten.move(hand, ticks: ticks) }
 
 pub fn World.send_porter(edit self, row: Row) {
-  if @timetable.trains[row] is not none and @porter.send_to(row) { @report(:porter, row) }
+  if @timetable.trains[row] is not none and @porter.send_to(row) { @tell_announcer(:porter, row) }
 }
 
 // Neither the viewer nor the porter is about to touch the snow.
@@ -249,16 +251,19 @@ fn World.run_slides(edit self) {
   claim slides.keeps_frozen_layer(old @snow, @snow, @ledges)
 
   for tile in @slides.step(edit @snow, @ledges, edit @dice) {
-    if @dice.chance(0.013)
-        and board.row_at(tile.y) is some(row)
-        and @timetable.trains[row] is some(train) {
-      @strays.push(Stray.shaken_from(train.service.destination, tile, edit @dice))
+    if @dice.chance(0.013) and board.row_at(tile.y) is some(row) and @words_on(row) is some(words) {
+      @strays.push(Stray.shaken_from(words, tile, edit @dice))
     }
   }
 
   if @strays.size >= 10 { @announcer.hear(News { topic: :avalanche }, @timetable) }
   strays.tumble(edit @strays)
   @powder.step(@snow)
+}
+
+// A blank row has no letters to lose.
+fn World.words_on(self, row: Row) -> Text? {
+  if @timetable.trains[row] is some(train) { train.service.destination } else { @report.get(row) }
 }
 
 fn World.disturb_rows(edit self) {
@@ -325,24 +330,31 @@ fn World.respond_to(edit self, change: Change, row: Row) {
   delay = @timetable.trains[row]?.delay else panic("only a train has changes")
   match change {
     :earlier => {}
-    :later => if delay > 1 { @report(:delay, row) }
+    :later => if delay > 1 { @tell_announcer(:delay, row) }
     :departed => {
       // A train takes its row's warmth with it, so the next one comes in cold.
       @ledges.chill_row(row)
       @departures += 1
-      @report(if delay == 0 { :miracle } else { :departure }, row)
+      @tell_announcer(if delay == 0 { :miracle } else { :departure }, row)
     }
   }
 }
 
-fn World.close_evening(edit self) { @report(:night_train, night_row) }
+fn World.close_evening(edit self) {
+  @report = @timetable.evening.report()
+  @tell_announcer(:night_train, night_row)
+}
 
 fn World.open_evening_after(edit self, yesterday: Day) {
+  // The report takes its warmth with it, as a train does.
+  @report = []
+  for row in 0..row_count { @ledges.chill_row(row) }
+
   topic: Topic = if yesterday == :friday { :no_weekend } else { :greeting }
   @announcer.hear(News { topic }, @timetable)
 }
 
-fn World.report(edit self, topic: Topic, row: Row) {
+fn World.tell_announcer(edit self, topic: Topic, row: Row) {
   @announcer.hear(News { topic, row }, @timetable)
 }
 
@@ -372,9 +384,15 @@ fn World.standing_labels(self) -> List<Label> {
   var labels = List<Label>()
   for row in 0..row_count {
     if @timetable.trains[row] is some(train) { labels.append(lettering.standing(train, row)) }
+    if @report.get(row) is some(line) { labels.push(lettering.report_line(line, row)) }
   }
 
   labels
+}
+
+// A blank row is left out.
+pub fn World.rows_in_words(self) -> List<Text> {
+  @report + @timetable.trains.filter_map(train => train.map(lettering.in_words))
 }
 
 pub fn World.picture(self) -> Picture {
@@ -384,6 +402,7 @@ pub fn World.picture(self) -> Picture {
     paint_rows.paint_train(edit picture, train, row, @ledges)
   }
 
+  paint_rows.paint_report(edit picture, @report, @ledges)
   paint_snow.paint(edit picture, @snow)
   @powder.paint(edit picture, @tick)
   for row in 0..row_count {

@@ -428,6 +428,7 @@ fn down_to_last_train() -> World {
 test "a row stays blank once all 18 trains have come" {
   world = down_to_last_train()
   expect has_header(world, "MON: 1 TO GO, 0 MINS LOST")
+  expect world.rows_in_words() == ["17:24 to LITTLE HOPE HALT, 1 minute late"]
 
   picture = world.picture()
   for row in 0..row_count {
@@ -487,4 +488,59 @@ test "the porter waits for the night train to pull in, and then comes out for it
 
   world.step()
   expect world.porter is :sweeping(5, _)
+}
+
+// Monday's trains all left on time, and it has been snowing on the report for ten seconds.
+fn monday_night() -> World {
+  var world = World(1)
+  skip_ahead(edit world)
+  run(edit world, 10 * ticks_a_second)
+  world
+}
+
+test "the report holds snow, and its words stay when that's swept off" {
+  set_time_limit(2m)
+  var world = monday_night()
+  lines = ["MONDAY IS OVER", "0 MINS LOST", "WORST: +0 GREAT SHIVERING", "18 LEFT ON TIME"]
+  for row in 0..lines.size { expect world.snow.load_on(Row(row)) > 50 }
+
+  // Past the end of its words, the drift on the longer line below reaches up into the row.
+  sweep(edit world, 1, 4)
+  lying = world.snow.tiles_where(cell => cell.is_lying())
+  expect not lying.any(flake => board.row_at(flake.y) == 1 and flake.x < 100)
+  for _ in 0..15 {
+    run(edit world, 10)
+    expect has_header(world, "MON: 0 TO GO, 0 MINS LOST")
+    expect not world.picture().faces.has(palette.ice)
+    for row, line in lines {
+      ink = if row == 1 { palette.gleam } else { palette.amber }
+      expect shows(world, at_margin(line, Row(row)), ink)
+    }
+  }
+}
+
+test "the next evening's trains come in cold in the middle of a press, under last night's snow" {
+  set_time_limit(2m)
+  var world = monday_night()
+  drag(edit world, on_tops(0, 230), on_tops(0, -15), 30)
+  drag(edit world, on_tops(5, -15), on_tops(5, 230), 30)
+  expect not warmth_of(world, at_margin("MONDAY IS OVER", 0)).has(false)
+
+  while not world.timetable.is_waiting(0) {
+    (entered, spilled) = (world.snow.entered, world.snow.spilled)
+    world.step()
+    expect entered <= world.snow.entered and spilled <= world.snow.spilled
+    expect world.snow.cells.count(cell => cell.has_flake())
+      == world.snow.entered - world.snow.spilled
+  }
+
+  expect has_header(world, "TUE: 18 TO GO, 0 MINS LOST") and world.report.is_empty()
+  for row in 0..row_count { expect is_cold(world, row) }
+}
+
+test "a slide shakes stray letters from the report, and none from a blank row" {
+  var world = down_to_last_train()
+  expect world.words_on(0) is none and world.words_on(3) == "LITTLE HOPE HALT"
+  skip_ahead(edit world)
+  expect world.words_on(0) == "MONDAY IS OVER" and world.words_on(5) == "TUESDAY"
 }
