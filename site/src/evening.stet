@@ -10,7 +10,7 @@ pub data Evening { day: Day, charges: List<Charge> = [] }
 
 pub fn Evening.to_go(self) -> Int { trains_an_evening - @charges.size }
 
-pub fn Evening.minutes_lost(self) -> Int { @charges.sum(charge => Int(charge.minutes)) }
+pub fn Evening.minutes_lost(self) -> Size { @charges.sum(charge => Int(charge.minutes)) }
 
 pub fn Evening.header(self) -> Text {
   "{@day.title.first_bytes(3)}: {@to_go()} TO GO, {@minutes_lost()} MINS LOST"
@@ -21,13 +21,18 @@ fn Evening.worst(self) -> Charge {
   @charges.max_by(charge => charge.minutes) else panic("no train has departed")
 }
 
-// There's a line for each row but the night train's.
-pub fn Evening.report(self) -> List<Text> {
+// There's a line for each row but the night train's. `to_beat` is the day's best before tonight.
+pub fn Evening.report(self, to_beat: Size?) -> List<Text> {
   worst = @worst()
   [
     "{@day.title} IS OVER",
     "{@minutes_lost()} MINS LOST",
     "WORST: +{worst.minutes} {worst.destination}",
     "{@charges.count(charge => charge.minutes == 0)} LEFT ON TIME",
+    if to_beat is some(best) and best <= @minutes_lost() {
+      "BEST {@day.title}: {best}"
+    } else {
+      "YOUR BEST {@day.title} YET"
+    },
   ]
 }

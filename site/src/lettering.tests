@@ -36,7 +36,8 @@ test "the header and the report of the worst possible evening fit, in characters
   header = Label { text: worst.header(), font: :small, left: name_left, top: 2 }
   expect header.right() + 8 < flush_right("MINS LATE", :small, 2).left
 
-  for label in worst.report().map(line => report_line(line, 0)) + [header] {
+  lines = worst.report(none) + worst.report(worst.minutes_lost())
+  for label in lines.map(line => report_line(line, 0)) + [header] {
     expect label.right() <= columns - margin
     expect label.letters().all(letter => label.font.glyph(letter.character).dots.size > 0)
   }

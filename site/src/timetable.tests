@@ -82,5 +82,5 @@ test "of equally bad trains, the report names the first to depart, and then the 
   run(edit timetable, [9, 40, 9, 40, 9, 9], 1)
   run(edit timetable, first_to_go, 1)
   while not timetable.is_night() { run(edit timetable, [], 1) }
-  expect timetable.evening.report()[1..4] == ["116 MINS LOST", worst, "12 LEFT ON TIME"]
+  expect timetable.evening.report(none)[1..4] == ["116 MINS LOST", worst, "12 LEFT ON TIME"]
 }

@@ -1,5 +1,6 @@
 // Everything that happens inside the board, tick by tick, and the picture that it makes.
 import ./announcer { Announcer, News }
+import ./bests { Bests }
 import ./board { Row, Tile, row_count }
 import ./dice { Dice }
 import ./drifts
@@ -35,6 +36,7 @@ pub type World {
   pub readonly announcer: Announcer = Announcer(),
   pub readonly departures: Int = 0,
   pub readonly report: List<Text> = [],
+  pub readonly bests: Bests = Bests(),
   ledges: Ledges = Ledges(),
   slides: Slides = Slides(),
   powder: Powder = Powder(),
@@ -341,7 +343,9 @@ fn World.respond_to(edit self, change: Change, row: Row) {
 }
 
 fn World.close_evening(edit self) {
-  @report = @timetable.evening.report()
+  evening = @timetable.evening
+  @report = evening.report(@bests.on(evening.day))
+  @bests.record(evening.day, evening.minutes_lost())
   @tell_announcer(:night_train, night_row)
 }
 

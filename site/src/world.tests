@@ -501,7 +501,13 @@ fn monday_night() -> World {
 test "the report holds snow, and its words stay when that's swept off" {
   set_time_limit(2m)
   var world = monday_night()
-  lines = ["MONDAY IS OVER", "0 MINS LOST", "WORST: +0 GREAT SHIVERING", "18 LEFT ON TIME"]
+  lines = [
+    "MONDAY IS OVER",
+    "0 MINS LOST",
+    "WORST: +0 GREAT SHIVERING",
+    "18 LEFT ON TIME",
+    "YOUR BEST MONDAY YET",
+  ]
   for row in 0..lines.size { expect world.snow.load_on(Row(row)) > 50 }
 
   // Past the end of its words, the drift on the longer line below reaches up into the row.
@@ -543,4 +549,36 @@ test "a slide shakes stray letters from the report, and none from a blank row" {
   expect world.words_on(0) is none and world.words_on(3) == "LITTLE HOPE HALT"
   skip_ahead(edit world)
   expect world.words_on(0) == "MONDAY IS OVER" and world.words_on(5) == "TUESDAY"
+}
+
+// Four of the evening's first trains lose these minutes between them, and the rest leave on time.
+fn finish_evening(edit world: World, minutes: Int) {
+  snow = snow_for([100, 100, 150, minutes - 350])
+  for _ in 0..120 { _ = world.timetable.step(snow) }
+  skip_ahead(edit world)
+}
+
+test "each day keeps its own lowest total" {
+  var world = World { dice: Dice(1) }
+  for (minutes, verdict) in [
+    (412, "YOUR BEST MONDAY YET"),
+    (398, "YOUR BEST MONDAY YET"),
+    (398, "BEST MONDAY: 398"),
+    (450, "BEST MONDAY: 398"),
+  ] {
+    world = World { dice: Dice(1), bests: world.bests }
+    finish_evening(edit world, minutes)
+    expect world.report[1] == "{minutes} MINS LOST" and world.report[4] == verdict
+  }
+
+  skip_ahead(edit world)
+  finish_evening(edit world, 500)
+  expect world.report[4] == "YOUR BEST TUESDAY YET"
+  expect Day.all.map(day => world.bests.on(day)) == [398, 500, none, none, none]
+}
+
+test "an unfinished evening records nothing" {
+  var world = down_to_last_train()
+  run(edit world, 200)
+  expect world.report.is_empty() and world.bests == Bests()
 }

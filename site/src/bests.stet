@@ -1,0 +1,13 @@
+// The fewest minutes that a finished evening has lost, for each day of the week.
+import ./week { Day }
+
+pub type Bests { totals: Map<Day, Size> = Map() }
+
+pub fn Bests.new() -> Bests { Bests {} }
+
+// This is none until one of that day's evenings has been finished.
+pub fn Bests.on(self, day: Day) -> Size? { @totals.get(day) }
+
+pub fn Bests.record(edit self, day: Day, total: Size) {
+  @totals[day] = min(total, @on(day) else total)
+}
