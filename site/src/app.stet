@@ -7,6 +7,7 @@ import ./board { Row, row_count }
 import ./display { Display }
 import ./lettering
 import ./pointer
+import ./scorebook
 import ./speaker { SoundButton }
 import ./world { World, ticks_a_second }
 
@@ -99,7 +100,7 @@ fn animate(edit world: World, canvas: HTMLCanvasElement) {
       pass_input_to(edit world, (now - last_input) / 1000.0)
       last_input = now
       while unspent >= tick_seconds {
-        world.step()
+        step(edit world)
         unspent -= tick_seconds
       }
 
@@ -112,6 +113,14 @@ fn animate(edit world: World, canvas: HTMLCanvasElement) {
     graphics.resize_to_display(canvas)
     display.draw(canvas)
   }
+}
+
+// The bests are read right up to the report, since another tab may just have lowered one.
+fn step(edit world: World) {
+  is_report_due = world.timetable.evening.to_go() == 0 and not world.timetable.is_night()
+  if is_report_due { world.learn_bests(scorebook.load()) }
+  world.step()
+  if is_report_due and world.timetable.is_night() { scorebook.save(world.bests) }
 }
 
 // The moves are taken to be spread evenly over the seconds since the last were passed on.

@@ -527,3 +527,79 @@ test "a browser with no GPU gets an apology" {
   tab = open_tab("/")
   expect tab.is_visible("We regret that this board needs WebGPU.")
 }
+
+fn header_of(tab: BrowserTab) -> Text { tab.texts(css("h2"))[0] }
+
+// Sweeps the trains as they come, until the report is up. Returns the minutes lost.
+fn finish_monday(tab: BrowserTab) -> Int {
+  tab.set_frame_rate(10)
+  while tab.texts(css("li"))[0] != "MONDAY IS OVER" {
+    for row in 0..row_count { sweep(tab, row) }
+    wait(3s)
+  }
+
+  tab.texts(css("li"))[1].cut(' ').0.to_int() else panic("the second line has no total")
+}
+
+fn mondays_best(minutes: Int) -> Text { `{"totals":[["monday",#]]}`.replace("#", "{minutes}") }
+
+test "Monday ends in a report, whose total is there to beat on the next visit" {
+  set_time_limit(15m)
+  tab = open_board()
+  tab.store(:local, "bests", "nonsense")
+  tab.reload()
+  tab.set_gpu_drawing(false)
+  wait(200ms)
+  total = finish_monday(tab)
+  expect header_of(tab) == "MON: 0 TO GO, {total} MINS LOST"
+  expect tab.texts(css("li"))[4] == "YOUR BEST MONDAY YET"
+  expect tab.texts(css("li"))[5].contains(" to TUESDAY, ")
+  expect tab.stored(:local, "bests") == mondays_best(total)
+
+  // The second visit is played just as the first was, and the third is left unfinished.
+  tab.reload()
+  tab.set_gpu_drawing(false)
+  tab.set_frame_rate(60)
+  wait(200ms)
+  expect finish_monday(tab) == total
+  expect tab.texts(css("li"))[4] == "BEST MONDAY: {total}"
+
+  tab.reload()
+  tab.set_gpu_drawing(false)
+  wait(500ms)
+  sweep(tab, 1)
+  wait(1s)
+  expect header_of(tab) == "MON: 17 TO GO, 41 MINS LOST"
+  tab.reload()
+  expect tab.stored(:local, "bests") == mondays_best(total)
+}
+
+test "another tab's better total is shown and kept, even if this one never heard of it" {
+  set_time_limit(15m)
+  tab = open_board()
+  theirs = `{"totals":[["monday",150],["friday",900]]}`
+  tab.store(:local, "bests", theirs, is_heard: false)
+  expect finish_monday(tab) > 150
+  expect tab.texts(css("li"))[4] == "BEST MONDAY: 150"
+  expect tab.stored(:local, "bests") == theirs
+
+  // A third tab saves at the same moment, without having seen it.
+  tab.store(:local, "bests", mondays_best(380))
+  wait(200ms)
+  expect tab.stored(:local, "bests") == theirs
+}
+
+test "the board plays on into Tuesday if the bests can't be saved" {
+  set_time_limit(15m)
+  tab = open_board()
+  tab.set_storage_full(true)
+  _ = finish_monday(tab)
+  expect tab.texts(css("li"))[4] == "YOUR BEST MONDAY YET"
+  expect tab.stored(:local, "bests") is none
+
+  wait(4s)
+  sweep(tab, 5)
+  wait(5s)
+  expect header_of(tab) == "TUE: 18 TO GO, 0 MINS LOST"
+  expect tab.texts(css("li"))[0] == "17:02 to WOOLLY BOTTOM, arriving"
+}

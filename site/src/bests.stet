@@ -1,7 +1,9 @@
 // The fewest minutes that a finished evening has lost, for each day of the week.
+import json { Json }
 import ./week { Day }
 
 pub type Bests { totals: Map<Day, Size> = Map() }
+pub Bests is Json
 
 pub fn Bests.new() -> Bests { Bests {} }
 
@@ -10,4 +12,10 @@ pub fn Bests.on(self, day: Day) -> Size? { @totals.get(day) }
 
 pub fn Bests.record(edit self, day: Day, total: Size) {
   @totals[day] = min(total, @on(day) else total)
+}
+
+pub fn Bests.merge(edit self, other: Bests) {
+  for day in Day.all {
+    if other.on(day) is some(total) { @record(day, total) }
+  }
 }

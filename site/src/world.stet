@@ -74,6 +74,9 @@ pub fn World.send_porter(edit self, row: Row) {
   if @timetable.trains[row] is not none and @porter.send_to(row) { @tell_announcer(:porter, row) }
 }
 
+// These are from earlier visits, or other tabs.
+pub fn World.learn_bests(edit self, saved: Bests) { @bests.merge(saved) }
+
 // Neither the viewer nor the porter is about to touch the snow.
 spec fn World.is_left_alone(self) -> Bool {
   @mitten.is_idle() and @porters_mitten.is_idle() and @porter is :resting(ticks) and ticks > 0
