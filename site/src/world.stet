@@ -65,7 +65,7 @@ pub fn World.new(seed: u32) -> World {
   world
 }
 
-pub fn World.weather(self) -> Weather { Weather.at(@tick) }
+pub fn World.weather(self) -> Weather { Weather.at(@tick, @timetable.evening.day) }
 
 // `ticks` is how long the move took, which sets the mitten's speed.
 pub fn World.move_hand(edit self, hand: Hand, ticks: F32 = 1) { @mitten.move(hand, ticks: ticks) }

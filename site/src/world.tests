@@ -582,3 +582,68 @@ test "an unfinished evening records nothing" {
   run(edit world, 200)
   expect world.report.is_empty() and world.bests == Bests()
 }
+
+// The day's first trains are about to pull in, and the porter is kept away.
+fn evening_of(day: Day) -> World {
+  var world = World { ..World(1), porter: :resting(1_000_000) }
+  while world.timetable.evening.day != day { skip_ahead(edit world) }
+  world
+}
+
+fn snowfall_on(day: Day) -> Int {
+  var world = evening_of(day)
+  before = world.snow.entered
+  run(edit world, 5 * 60 * ticks_a_second)
+  world.snow.entered - before
+}
+
+// This many flakes came in over the first five minutes before there were any other days.
+const mondays_snowfall = 44_983
+
+test "Monday's storm is as it always was" {
+  set_time_limit(5m)
+  expect snowfall_on(:monday) == mondays_snowfall
+}
+
+test "the later evenings get 1.5, 2, 3 and 4 times Monday's snow, to within a fifth" {
+  set_time_limit(10m)
+  (day, halves) = each((Day.tuesday, 3), (:wednesday, 4), (:thursday, 6), (:friday, 8))
+  wanted = mondays_snowfall * halves / 2
+  expect (snowfall_on(day) - wanted).abs() < wanted / 5
+}
+
+// Monday's share is 89%. The rest is riffling, or behind snow, powder or a stray letter.
+test "through a squall and a lull, over 82% of Friday's lettering shows in its own ink" {
+  set_time_limit(5m)
+  inks = [palette.amber, palette.orange, palette.red]
+  var world = evening_of(:friday), is_inked = List<Bool>()
+  for _ in 0..100 {
+    run(edit world, 25)
+    picture = world.picture()
+    for label in world.standing_labels() {
+      label.each_tile(dot => is_inked.push(inks.has(picture.at(dot))))
+    }
+  }
+
+  expect is_inked.count(it => it) * 100 / is_inked.size > 82
+}
+
+test "on Friday, a four-second sweep frees a train, or leaves few enough flakes to be counted" {
+  set_time_limit(10m)
+  var stormy = evening_of(:friday)
+  for _ in 0..5 {
+    run(edit stormy, 400)
+    for row in 0..row_count {
+      expect stormy.timetable.is_waiting(row)
+      var world = copy stormy
+      drag(edit world, on_tops(row, 0), on_tops(row, board.columns - 1), 4 * ticks_a_second)
+      world.move_hand(:away)
+      run(edit world, 10)
+
+      picture = World { ..world, strays: [] }.picture()
+      word = Label { text: "FLAKE", font: :small, left: 165, top: board.letter_top(row) + 4 }
+      is_counted = word.tiles().all(dot => picture.at(dot) == palette.ice)
+      expect train_on(world.timetable, row).stage is :leaving(_) or is_counted
+    }
+  }
+}
