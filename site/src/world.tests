@@ -647,3 +647,33 @@ test "on Friday, a four-second sweep frees a train, or leaves few enough flakes 
     }
   }
 }
+
+// This is an hour of the board's time. The costs are worked out afresh, from what's posted.
+test "left alone, the porter gets through the week, and every report adds up" {
+  set_time_limit(30m)
+  var world = World(1)
+  for (day, tomorrow) in [
+    ("MONDAY", "TUESDAY"),
+    ("TUESDAY", "WEDNESDAY"),
+    ("WEDNESDAY", "THURSDAY"),
+    ("THURSDAY", "FRIDAY"),
+    ("FRIDAY", "THE WEEKEND"),
+  ] {
+    var highest = [0; row_count], costs = List<Int>()
+    while world.report.is_empty() {
+      world.step()
+      for row in 0..row_count {
+        train = world.timetable.trains[row] else continue
+        if train.stage is :waiting { highest[row] = max(highest[row], train.delay) }
+        if train.stage == :leaving(0) { costs.push(replace(edit highest[row], 0)) }
+      }
+    }
+
+    expect costs.size == 18 and world.report[..2] == ["{day} IS OVER", "{costs.sum()} MINS LOST"]
+    expect world.rows_in_words()[5..] == ["23:59 to {tomorrow}, arriving"]
+    while not world.report.is_empty() { world.step() }
+  }
+
+  expect has_header(world, "FRI: 18 TO GO, 0 MINS LOST") and world.departures == 5 * 19
+  expect world.announcer.page == "THE WEEKEND HAS LEFT WITHOUT US."
+}
