@@ -29,14 +29,14 @@ import ./week { Day }
 
 pub const ticks_a_second = 30
 
-// `report` has the lines that stand on the top rows at night, and is empty until then.
+// `to_beat` is the best that the last finished evening was up against.
 pub type World {
   pub readonly timetable: Timetable = Timetable(),
   pub readonly snow: Snow = Snow(),
   pub readonly announcer: Announcer = Announcer(),
   pub readonly departures: Int = 0,
-  pub readonly report: List<Text> = [],
   pub readonly bests: Bests = Bests(),
+  to_beat: Size? = none,
   ledges: Ledges = Ledges(),
   slides: Slides = Slides(),
   powder: Powder = Powder(),
@@ -66,6 +66,11 @@ pub fn World.new(seed: u32) -> World {
 }
 
 pub fn World.weather(self) -> Weather { Weather.at(@tick, @timetable.evening.day) }
+
+// The lines that stand on the top rows for as long as the night train is on the board.
+fn World.report(self) -> List<Text> {
+  if @timetable.is_night() { @timetable.evening.report(@to_beat) } else { [] }
+}
 
 // `ticks` is how long the move took, which sets the mitten's speed.
 pub fn World.move_hand(edit self, hand: Hand, ticks: F32 = 1) { @mitten.move(hand, ticks: ticks) }
@@ -268,7 +273,7 @@ fn World.run_slides(edit self) {
 
 // A blank row has no letters to lose.
 fn World.words_on(self, row: Row) -> Text? {
-  if @timetable.trains[row] is some(train) { train.service.destination } else { @report.get(row) }
+  if @timetable.trains[row] is some(train) { train.service.destination } else { @report().get(row) }
 }
 
 fn World.disturb_rows(edit self) {
@@ -347,14 +352,13 @@ fn World.respond_to(edit self, change: Change, row: Row) {
 
 fn World.close_evening(edit self) {
   evening = @timetable.evening
-  @report = evening.report(@bests.on(evening.day))
+  @to_beat = @bests.on(evening.day)
   @bests.record(evening.day, evening.minutes_lost())
   @tell_announcer(:night_train, night_row)
 }
 
 fn World.open_evening_after(edit self, yesterday: Day) {
   // The report takes its warmth with it, as a train does.
-  @report = []
   for row in 0..row_count { @ledges.chill_row(row) }
 
   topic: Topic = if yesterday == :friday { :no_weekend } else { :greeting }
@@ -388,10 +392,11 @@ fn World.standing_labels(self) -> List<Label> {
     any row in 0..row_count { label.top == board.letter_top(row) }
   }
 
+  report = @report()
   var labels = List<Label>()
   for row in 0..row_count {
     if @timetable.trains[row] is some(train) { labels.append(lettering.standing(train, row)) }
-    if @report.get(row) is some(line) { labels.push(lettering.report_line(line, row)) }
+    if report.get(row) is some(line) { labels.push(lettering.report_line(line, row)) }
   }
 
   labels
@@ -399,7 +404,7 @@ fn World.standing_labels(self) -> List<Label> {
 
 // A blank row is left out.
 pub fn World.rows_in_words(self) -> List<Text> {
-  @report + @timetable.trains.filter_map(train => train.map(lettering.in_words))
+  @report() + @timetable.trains.filter_map(train => train.map(lettering.in_words))
 }
 
 pub fn World.picture(self) -> Picture {
@@ -409,7 +414,7 @@ pub fn World.picture(self) -> Picture {
     paint_rows.paint_train(edit picture, train, row, @ledges)
   }
 
-  paint_rows.paint_report(edit picture, @report, @ledges)
+  paint_rows.paint_report(edit picture, @report(), @ledges)
   paint_snow.paint(edit picture, @snow)
   @powder.paint(edit picture, @tick)
   for row in 0..row_count {

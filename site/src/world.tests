@@ -540,7 +540,7 @@ test "the next evening's trains come in cold in the middle of a press, under las
       == world.snow.entered - world.snow.spilled
   }
 
-  expect has_header(world, "TUE: 18 TO GO, 0 MINS LOST") and world.report.is_empty()
+  expect has_header(world, "TUE: 18 TO GO, 0 MINS LOST") and world.report().is_empty()
   for row in 0..row_count { expect is_cold(world, row) }
 }
 
@@ -568,19 +568,19 @@ test "each day keeps its own lowest total" {
   ] {
     world = World { dice: Dice(1), bests: world.bests }
     finish_evening(edit world, minutes)
-    expect world.report[1] == "{minutes} MINS LOST" and world.report[4] == verdict
+    expect world.report()[1] == "{minutes} MINS LOST" and world.report()[4] == verdict
   }
 
   skip_ahead(edit world)
   finish_evening(edit world, 500)
-  expect world.report[4] == "YOUR BEST TUESDAY YET"
+  expect world.report()[4] == "YOUR BEST TUESDAY YET"
   expect Day.all.map(day => world.bests.on(day)) == [398, 500, none, none, none]
 }
 
 test "an unfinished evening records nothing" {
   var world = down_to_last_train()
   run(edit world, 200)
-  expect world.report.is_empty() and world.bests == Bests()
+  expect world.report().is_empty() and world.bests == Bests()
 }
 
 // The day's first trains are about to pull in, and the porter is kept away.
@@ -660,7 +660,7 @@ test "left alone, the porter gets through the week, and every report adds up" {
     ("FRIDAY", "THE WEEKEND"),
   ] {
     var highest = [0; row_count], costs = List<Int>()
-    while world.report.is_empty() {
+    while world.report().is_empty() {
       world.step()
       for row in 0..row_count {
         train = world.timetable.trains[row] else continue
@@ -669,9 +669,9 @@ test "left alone, the porter gets through the week, and every report adds up" {
       }
     }
 
-    expect costs.size == 18 and world.report[..2] == ["{day} IS OVER", "{costs.sum()} MINS LOST"]
+    expect costs.size == 18 and world.report()[..2] == ["{day} IS OVER", "{costs.sum()} MINS LOST"]
     expect world.rows_in_words()[5..] == ["23:59 to {tomorrow}, arriving"]
-    while not world.report.is_empty() { world.step() }
+    while not world.report().is_empty() { world.step() }
   }
 
   expect has_header(world, "FRI: 18 TO GO, 0 MINS LOST") and world.departures == 5 * 19
