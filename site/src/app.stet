@@ -118,7 +118,7 @@ fn animate(edit world: World, canvas: HTMLCanvasElement) {
 // The bests are read right up to the report, since another tab may just have lowered one.
 fn step(edit world: World) {
   is_report_due = world.timetable.evening.to_go() == 0 and not world.timetable.is_night()
-  if is_report_due { world.learn_bests(scorebook.load()) }
+  if is_report_due and scorebook.load() is some(saved) { world.learn_bests(saved) }
   world.step()
   if is_report_due and world.timetable.is_night() { scorebook.save(world.bests) }
 }

@@ -3,7 +3,7 @@ import json { Json }
 import ./week { Day }
 
 pub type Bests { totals: Map<Day, Size> = Map() }
-pub Bests is Json
+pub Bests is Json { is_saved = true }
 
 pub fn Bests.new() -> Bests { Bests {} }
 

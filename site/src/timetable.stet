@@ -12,6 +12,30 @@ pub type Timetable {
   pub readonly evening: Evening = Evening { day: :monday },
   next_number: Int = row_count,
 } where trains.size == row_count
+  claim @next_number >= 1
+  // Each of the evening's trains so far has either been charged once, or has yet to depart.
+  claim @evening.charges.size + @trains.count(is_yet_to_pay) == @have_come()
+  // Until all 18 have come, every row has one of them.
+  claim @have_come() == 18 or every train in @trains { is_evening_train(train) }
+  // The night train has the board to itself.
+  claim every row in 0..night_row {
+    @trains[row] is none or (is_evening_train(@trains[row]) and not @is_night())
+  }
+
+spec fn Timetable.have_come(self) -> Int { (@next_number - 1) % 18 + 1 }
+
+spec fn is_evening_train(row: Train?) -> Bool {
+  row is some(train) and not train.service.is_night_train
+}
+
+spec fn is_yet_to_pay(row: Train?) -> Bool {
+  is_evening_train(row) and row is some(train) and train.stage is :arriving(_) | :waiting
+}
+
+// All 18 have been charged, and are off the board.
+pub spec fn Timetable.is_finished(self) -> Bool {
+  @evening.charges.size == 18 and every train in @trains { not is_evening_train(train) }
+}
 
 pub fn Timetable.new() -> Timetable {
   Timetable {
@@ -30,6 +54,12 @@ pub fn Timetable.is_night(self) -> Bool {
 
 // The row of the latest train that's waiting, if any is.
 pub fn Timetable.latest_row(self) -> Row? {
+  claim if result is some(row) {
+    @is_waiting(row)
+  } else {
+    every row in 0..row_count { not @is_waiting(row) }
+  }
+
   var latest: Row? = none, longest = -1
   for row in 0..row_count {
     if @trains[row] is some(train) and train.stage is :waiting and train.delay > longest {
@@ -84,6 +114,38 @@ pub spec fn Timetable.keeps_running(self, before: Timetable, row: Row) -> Bool {
   train.stage is :arriving(_)
 }
 
+// What a row owes: its train's cost, if that's one of the 18 and is about to depart.
+spec fn Timetable.due_on(self, snow: Snow, row: Row) -> [Charge] {
+  train = @trains[row] else return []
+  if train.service.is_night_train or train.stage is not :waiting or not is_clear(snow, row) {
+    return []
+  }
+
+  [Charge { destination: train.service.destination, minutes: train.cost }]
+}
+
+spec fn Timetable.due_above(self, snow: Snow, end: Int) -> [Charge] {
+  require 0 <= end <= row_count
+
+  if end == 0 { [] } else { @due_above(snow, end - 1) + @due_on(snow, end - 1) }
+}
+
+pub spec fn Timetable.has_night_train_gone(self) -> Bool {
+  @is_night() and @trains[night_row]?.stage == :gone
+}
+
+// The account gains just the trains that depart, and is only wiped once the night train has gone.
+pub spec fn Timetable.is_charged_by(self, before: Timetable, snow: Snow) -> Bool {
+  if before.has_night_train_gone() {
+    return @evening.charges.is_empty()
+      and Int(@evening.day) == min(Int(before.evening.day) + 1, 4)
+      and every train in @trains { is_evening_train(train) and train?.stage == :arriving(0) }
+  }
+
+  @evening.day == before.evening.day
+    and @evening.charges == before.evening.charges + before.due_above(snow, row_count)
+}
+
 // Nobody is kept waiting on a clear row. Take any 112 ticks that go as World.step claims, with the
 // timetable and the snow after each. If a row stays clear, a train that was pulling in has left.
 pub proof fn clear_row_is_left(timetables: [Timetable], snows: [Snow], row: Row) {
@@ -133,9 +195,17 @@ pub fn Timetable.step(edit self, snow: Snow) -> List<Change?> {
     if (old self).is_waiting(row) { @leaves_if_clear(snow, row) }
   }
 
+  claim @is_charged_by(old self, snow)
+  claim any train in @trains { train is not none }
+
   was_night = @is_night()
   var changes = List<Change?>()
-  for row in 0..row_count { changes.push(@step_row(row, snow)) }
+  for row in 0..row_count {
+    invariant @evening.charges == (old @evening).charges + (old self).due_above(snow, row)
+
+    changes.push(@step_row(row, snow))
+  }
+
   if @trains.all(train => train is none) {
     if was_night { @begin_evening() } else { @begin_night() }
   }
@@ -144,10 +214,14 @@ pub fn Timetable.step(edit self, snow: Snow) -> List<Change?> {
 }
 
 fn Timetable.begin_night(edit self) {
+  proved require every train in @trains { train is none }
+
   @trains[night_row] = Train.arriving(services.night_train(@evening.day))
 }
 
 fn Timetable.begin_evening(edit self) {
+  proved require @have_come() == 18
+
   @evening = Evening { day: @evening.day.next() }
   for row in 0..row_count {
     @trains[row] = Train.arriving(services.numbered(@next_number + row))
@@ -164,6 +238,12 @@ fn Timetable.step_row(edit self, row: Row, snow: Snow) -> Change? {
   claim if was_waiting { @leaves_if_clear(snow, row) }
   claim @keeps_running(old self, row)
   claim @is_timed_by(old self, snow, row)
+
+  claim @evening.charges == (old @evening).charges + (old self).due_on(snow, row)
+  claim @evening.day == (old @evening).day
+  claim if (old @trains)[row]?.stage == :gone and (old self).have_come() == 18 {
+    @trains[row] is none
+  }
 
   claim every other in 0..row_count { other == row or @trains[other] == (old @trains)[other] }
 

@@ -8,16 +8,16 @@ import ./snow { Flight, Snow }
 import ./week { Day }
 
 // `wind` is in tiles a tick, toward the right. `squall` runs from 0 in a lull to 1 in a whiteout.
-// `swirl` is an angle that keeps the eddies moving. `strength` is how many times as much snow comes in
-// as on Monday.
+// `swirl` is an angle that keeps the eddies moving. `strength` is how many times as much snow comes
+// in as on Monday.
 pub data Weather { wind: F32 = 0, squall: F32 = 0, swirl: F32 = 0, strength: F32 = 1 }
 
 table strength_on(day: Day) -> F32 {
-  :monday => 1
-  :tuesday => 1.5
+  :monday    => 1
+  :tuesday   => 1.5
   :wednesday => 2
-  :thursday => 3
-  :friday => 4
+  :thursday  => 3
+  :friday    => 4
 }
 
 pub fn Weather.at(tick: Int, day: Day) -> Weather {

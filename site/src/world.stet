@@ -69,6 +69,8 @@ pub fn World.weather(self) -> Weather { Weather.at(@tick, @timetable.evening.day
 
 // The lines that stand on the top rows for as long as the night train is on the board.
 fn World.report(self) -> List<Text> {
+  claim result.is_empty() or @timetable.is_finished()
+
   if @timetable.is_night() { @timetable.evening.report(@to_beat) } else { [] }
 }
 
@@ -99,10 +101,15 @@ spec fn World.is_shaken(self, row: Row, train: Train?) -> Bool {
   }
 }
 
-// No snow is left lying on these cracks, unless it's frozen to a letter.
-spec fn World.has_loosened(self, cracks: Slides) -> Bool {
+// No snow is left lying on these cracks, unless it's frozen to a letter. If the report has just
+// gone cold, a flake that was frozen to a letter may now be on its face, though it still rests on
+// it.
+spec fn World.has_loosened(self, cracks: Slides, is_just_chilled: Bool) -> Bool {
   every tile: Tile {
-    if cracks.has_crack_at(tile) and @snow.is_lying(tile) { slides.is_frozen_on(@ledges, tile) }
+    if cracks.has_crack_at(tile) and @snow.is_lying(tile) {
+      slides.is_frozen_on(@ledges, tile)
+        or (is_just_chilled and tile.shifted(0, 1) is some(below) and @ledges.holds(below))
+    }
   }
 }
 
@@ -185,7 +192,7 @@ pub fn World.step(edit self) {
   claim every row in 0..row_count { @is_shaken(row, (old @timetable).trains[row]) }
 
   // What cracked in the last tick has come loose.
-  claim @has_loosened(old @slides)
+  claim @has_loosened(old @slides, (old @timetable).has_night_train_gone())
 
   // Any press of the viewer's puts the porter off for over half a minute.
   claim if (old self).is_in_viewers_hands() { @porter is :resting(ticks) and ticks > 900 }
@@ -195,6 +202,12 @@ pub fn World.step(edit self) {
 
   // Each posted delay goes by the flakes that end up on that row.
   claim every row in 0..row_count { @timetable.is_timed_by(old @timetable, @snow, row) }
+
+  // Each of the evening's trains is charged its cost as it departs, and nothing else is.
+  claim @timetable.is_charged_by(old @timetable, @snow)
+
+  // The board is never left with no train to sweep.
+  claim any train in @timetable.trains { train is not none }
 
   @tick += 1
   @follow_lettering()
@@ -257,7 +270,7 @@ fn World.move_mittens(edit self) {
 
 fn World.run_slides(edit self) {
   claim identical(@timetable, old @timetable) and @snow.has_flakes_of(old @snow)
-  claim @has_loosened(old @slides)
+  claim @has_loosened(old @slides, false)
   claim slides.keeps_frozen_layer(old @snow, @snow, @ledges)
 
   for tile in @slides.step(edit @snow, @ledges, edit @dice) {
