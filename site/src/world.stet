@@ -1,6 +1,6 @@
 // Everything that happens inside the board, tick by tick, and the picture that it makes.
 import ./announcer { Announcer, News }
-import ./bests { Bests }
+import ./bests { Bests, is_lower_of }
 import ./board { Row, Tile, row_count }
 import ./dice { Dice }
 import ./drifts
@@ -82,7 +82,13 @@ pub fn World.send_porter(edit self, row: Row) {
 }
 
 // These are from earlier visits, or other tabs.
-pub fn World.learn_bests(edit self, saved: Bests) { @bests.merge(saved) }
+pub fn World.learn_bests(edit self, saved: Bests) {
+  claim every day: Day {
+    is_lower_of(@bests.on(day), (old @bests).on(day), saved.on(day))
+  }
+
+  @bests.merge(saved)
+}
 
 // Neither the viewer nor the porter is about to touch the snow.
 spec fn World.is_left_alone(self) -> Bool {
@@ -142,6 +148,14 @@ spec fn World.is_atop_cold_letter(self, tile: Tile, row: Row) -> Bool {
     and (lettering.time(train, row).tiles().has(below)
       or lettering.name(train, row).tiles().has(below)
       or lettering.delay(train, row).tiles().has(below))
+}
+
+spec fn World.has_recorded_evening(self, before: Bests) -> Bool {
+  today = @timetable.evening.day
+  @timetable.is_finished()
+    and @to_beat == before.on(today)
+    and is_lower_of(@bests.on(today), before.on(today), @timetable.evening.minutes_lost())
+    and every day: Day { day == today or @bests.on(day) == before.on(day) }
 }
 
 pub fn World.step(edit self) {
@@ -208,6 +222,13 @@ pub fn World.step(edit self) {
 
   // The board is never left with no train to sweep.
   claim any train in @timetable.trains { train is not none }
+
+  // A total is only recorded as its report goes up, and is compared with the best before it.
+  claim if @timetable.is_night() and not (old @timetable).is_night() {
+    @has_recorded_evening(old @bests)
+  } else {
+    identical(@bests, old @bests) and @to_beat == old @to_beat
+  }
 
   @tick += 1
   @follow_lettering()
