@@ -70,6 +70,7 @@ pub fn World.weather(self) -> Weather { Weather.at(@tick, @timetable.evening.day
 // The lines that stand on the top rows for as long as the night train is on the board.
 fn World.report(self) -> List<Text> {
   claim result.is_empty() or @timetable.is_finished()
+  claim result.size == (if @timetable.is_night() { 5 } else { 0 })
 
   if @timetable.is_night() { @timetable.evening.report(@to_beat) } else { [] }
 }
@@ -78,6 +79,8 @@ fn World.report(self) -> List<Text> {
 pub fn World.move_hand(edit self, hand: Hand, ticks: F32 = 1) { @mitten.move(hand, ticks: ticks) }
 
 pub fn World.send_porter(edit self, row: Row) {
+  claim if (old @timetable).trains[row] is none { identical(self, old self) }
+
   if @timetable.trains[row] is not none and @porter.send_to(row) { @tell_announcer(:porter, row) }
 }
 
@@ -92,7 +95,10 @@ pub fn World.learn_bests(edit self, saved: Bests) {
 
 // Neither the viewer nor the porter is about to touch the snow.
 spec fn World.is_left_alone(self) -> Bool {
-  @mitten.is_idle() and @porters_mitten.is_idle() and @porter is :resting(ticks) and ticks > 0
+  @mitten.is_idle()
+    and @porters_mitten.is_idle()
+    and @porter is :resting(ticks)
+    and (ticks > 0 or every row in 0..row_count { not @timetable.is_waiting(row) })
 }
 
 spec fn World.is_in_viewers_hands(self) -> Bool { @porter is :resting(_) and not @mitten.is_idle() }
@@ -136,6 +142,16 @@ spec fn World.holds_snow_on(self, waiting: Train?, row: Row) -> Bool {
   @ledges.holds_unless_warm(lettering.time(train, row))
     and @ledges.holds_unless_warm(lettering.name(train, row))
     and @ledges.holds_unless_warm(lettering.delay(train, row))
+}
+
+spec fn World.holds_snow_on_lines(self, lines: [Text]) -> Bool {
+  every row in 0..row_count {
+    if lines.get(row) is some(line) { @ledges.holds_unless_warm(lettering.report_line(line, row)) }
+  }
+}
+
+spec fn World.has_cold_rows(self) -> Bool {
+  every tile: Tile { board.row_at(tile.y) is none or not @ledges.is_warm(tile) }
 }
 
 // The tile is just above a waiting train's lettering, which is cold there.
@@ -184,6 +200,10 @@ pub fn World.step(edit self) {
     if (old @timetable).is_waiting(row) { @holds_snow_on((old @timetable).trains[row], row) }
   }
 
+  // So does the report's, and once that has gone, every row is cold.
+  claim @holds_snow_on_lines((old self).report())
+  claim if (old @timetable).has_night_train_gone() { @has_cold_rows() }
+
   // Only a mitten warms a letter.
   claim never uses Ledges.warm except [mitten.press]
   claim if (old self).is_left_alone() { @ledges.is_no_warmer_than(old @ledges) }
@@ -210,6 +230,11 @@ pub fn World.step(edit self) {
 
   // Any press of the viewer's puts the porter off for over half a minute.
   claim if (old self).is_in_viewers_hands() { @porter is :resting(ticks) and ticks > 900 }
+
+  // He only comes out by himself for a waiting train.
+  claim if old @porter is :resting(_) and @porter is :sweeping(row, _) {
+    (old @timetable).is_waiting(row)
+  }
 
   // Trains keep coming and going.
   claim every row in 0..row_count { @timetable.keeps_running(old @timetable, row) }
@@ -258,6 +283,7 @@ pub fn World.step(edit self) {
 fn World.follow_lettering(edit self) {
   claim identical(self, World { ..old self, ledges: @ledges })
   claim every tile: Tile { @ledges.is_warm(tile) == (old @ledges).is_warm(tile) }
+  claim @holds_snow_on_lines((old self).report())
   claim every row in 0..row_count {
     if @timetable.is_waiting(row) { @holds_snow_on(@timetable.trains[row], row) }
   }
@@ -279,6 +305,9 @@ fn World.move_mittens(edit self) {
   claim if (old self).is_left_alone() { identical(@snow, old @snow) and Snow.shove never called }
   claim if (old self).is_left_alone() { @ledges.is_no_warmer_than(old @ledges) }
   claim if (old self).is_in_viewers_hands() { @porter is :resting(ticks) and ticks > 900 }
+  claim if old @porter is :resting(_) and @porter is :sweeping(row, _) {
+    @timetable.is_waiting(row)
+  }
 
   if @mitten.is_in_use() { @porter.reassure() }
   if @porter.is_impatient() and @timetable.latest_row() is some(row) { @send_porter(row) }
@@ -420,6 +449,10 @@ fn World.standing_labels(self) -> List<Label> {
         and result.has(lettering.name(train, row))
         and result.has(lettering.delay(train, row))
     }
+  }
+
+  claim every row in 0..row_count {
+    if @report().get(row) is some(line) { result.has(lettering.report_line(line, row)) }
   }
 
   claim every label in result {
