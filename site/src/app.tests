@@ -574,6 +574,20 @@ test "Monday ends in a report, whose total is there to beat on the next visit" {
   expect tab.stored(:local, "bests") == mondays_best(total)
 }
 
+test "of two tabs that play at once, the slower shows the quicker one's total" {
+  set_time_limit(20m)
+  (quick, slow) = (open_board(), open_tab("/"))
+  slow.resize(window_width, window_height)
+  slow.set_gpu_drawing(false)
+  slow.set_frame_rate(4)
+
+  best = finish_monday(quick)
+  quick.set_frame_rate(1)
+  expect finish_monday(slow) > best
+  expect slow.texts(css("li"))[4] == "BEST MONDAY: {best}"
+  expect slow.stored(:local, "bests") == mondays_best(best)
+}
+
 test "another tab's better total is shown and kept, even if this one never heard of it" {
   set_time_limit(15m)
   tab = open_board()
