@@ -28,6 +28,15 @@ It needs a browser that has WebGPU.
 - The browser keeps each day's lowest finished total, and no tab replaces a better one. Only a day's first total or a strictly lower one is the best yet. If the bests can't be read or saved, they're kept for the visit.
 - The porter comes out by himself only for a waiting train. A key for a row with no train does nothing, and no announcement is started about it. A screen reader gets the header and the report, and nothing for a blank row.
 
+### What the week's ticket left open
+
+- The night train has no cost to show, so it pulls out with its time in green. Like any train, it leaves unswept if nothing has settled by the time it's in.
+- An evening is finished when its report goes up, which is about four seconds after its last departure. Every Friday competes for the same best.
+- A stronger storm falls faster, and more of it passes behind all the rows, which keeps the lettering readable. So Friday's rows catch about 2.3 times Monday's snow.
+- The report never clatters, so its drifts keep growing, and its words glow through them. A slide there shakes stray letters out of it, and one on a blank row shakes out none.
+- A key still sends the porter to a train that's pulling in or out.
+- It's always "MINS LOST", even for one. A screen reader gets the header and the report in the board's own words.
+
 ### What the brief left open
 
 - A row is its lettering and the eight lines above that. Snow that's flying through it doesn't count. The top of a deeper drift counts against the row that it reaches, or against nobody in the header.
@@ -54,14 +63,17 @@ The claims on `World.step` in world.stet are the place to start. They hold for e
 - **A flake can't jump.** It moves to a tile that it touches, or straight down through a drift to an empty one, and makes at most 11 such moves in a flight. A tick has no more flights than there are flakes in the air. The only other way to move is to be pushed from under a mitten, along an unbroken way through that mitten and the snow against it. That a mitten is where the hand is, and has the shape that's drawn, is only tested. (snow.stet, falling.stet)
 - **Snow doesn't vanish from the middle.** If neither mitten is at work, a tick ends with at least as many flakes as it had eight or more tiles in from every edge. A fast stroke really can carry a flake to an edge within a tick. (world.stet, inland.stet)
 - **A train departs exactly when its row is clear.** At the end of each tick, a train that was waiting has begun to leave if no flake lies on its row, and is still waiting if any does. (timetable.stet)
+- **Each of an evening's 18 trains is charged exactly once, as it departs.** A train's cost starts at 0, and is always the highest delay posted for it so far. A tick adds just the trains that depart in it to the evening's account, from the top row down, and never the night train. Every train that has come is either on that account or has yet to depart. The account is wiped, and the day moves on, exactly when the night train has gone, and six trains then start pulling in. Their names and times are only tested. (train.stet, timetable.stet)
+- **The report never comes before all 18 have gone.** It has five lines exactly while the night train is on the board, and then all 18 have been charged and none is left. The total in its text and in the header's is the sum of the account. The worst train is the first on the account with the highest cost, and the fifth line gives the best unless the total is lower or there's none. The other wording, the number on time, and setting it all in tiles are only tested. (world.stet, evening.stet)
+- **A best only gets better.** A tick changes one only as that day's report goes up, to the lower of the best and the total, and the report goes by the best from before that. Merging in saved bests keeps the lower for each day. Reading and saving them is only tested. (world.stet, bests.stet)
 - **Only a mitten shifts the frozen layer.** If neither mitten is at work, snow that's frozen to the top of a letter is still there after a tick, as long as that letter is. (world.stet, drifts.stet, falling.stet)
-- **A waiting train's lettering holds snow, except where it's warm.** That goes for every tile of its time, name and delay, as they stand when a tick begins. Which tiles make up a letter is only tested. (world.stet, ledges.stet)
+- **A waiting train's lettering holds snow, except where it's warm.** That goes for every tile of its time, name and delay, as they stand when a tick begins, and for the report. Which tiles make up a letter is only tested. (world.stet, ledges.stet)
 - **No buried train gets away unbrushed.** If neither mitten is at work, a flake that lies directly on the top line of a waiting train's cold lettering is still there after a tick, and the train is still waiting. Snow that lies anywhere else can be shaken off, and so can a flake whose figure changes under it. That the storm keeps each train held in that way is only tested, for five minutes. (world.stet)
-- **Only a mitten warms a letter.** If neither is at work, no cold tile turns warm. A lifted mitten keeps nothing warm, whatever the other is doing, and a press that's over never has more than 300 ticks of warmth left. Which tiles a press warms, that they stay warm while it lasts and go cold just ten seconds later, and that a new train comes in cold are only tested. (world.stet, mitten.stet, ledges.stet)
-- **No train stalls.** One pulls in within 111 ticks and out within 131, and is then replaced, but never before. So if its row stays clear, an arriving train departs within 112 ticks, which is under four seconds. That its name moves across the board is only tested. (train.stet, timetable.stet)
+- **Only a mitten warms a letter.** If neither is at work, no cold tile turns warm. A lifted mitten keeps nothing warm, whatever the other is doing, and a press that's over never has more than 300 ticks of warmth left. Every row is cold as an evening after Monday begins. Which tiles a press warms, that they stay warm while it lasts and go cold just ten seconds later, and that a train comes in cold during an evening are only tested. (world.stet, mitten.stet, ledges.stet)
+- **No train stalls.** One pulls in within 111 ticks and out within 131, and keeps its row until then. A row is only left blank once all 18 have come, and the board always has a train. So if its row stays clear, an arriving train departs within 112 ticks, which is under four seconds. That its name moves across the board is only tested. (train.stet, timetable.stet)
 - **More snow means later.** The true delay is a minute for every ten flakes that lie on the row, or part of ten, however many there are. When a train has waited through a tick and its row is quiet, its posted delay is above 0, and within 11 minutes of the true one. A clatter starts exactly when a train's posted delay changes, and the new delay is the true one. It can be further out during that clatter, which lasts 24 ticks. The text of the time and of the delay both follow the posted delay. Setting that text in tiles is only tested. (train.stet, timetable.stet, lettering.stet)
-- **A clatter shakes snow loose.** It passes every column of its row, and cracks the top flake of each unless the dice spare that column. In the next tick, a cracked flake that's still lying takes to the air, marked to land no higher than the next row, unless it's frozen to a letter. Neither a crack nor a plume shifts a frozen flake. The dice may spare all of a small drift, so no claim says how much falls. Their odds, which flakes are frozen, how a crack spreads and where the powder really lands are only tested. (world.stet, slides.stet, slipstream.stet)
-- **A press keeps the porter away.** If he's resting, even the briefest one sets his wait to over half a minute. That he then waits is only tested. (world.stet)
+- **A clatter shakes snow loose.** It passes every column of its row, and cracks the top flake of each unless the dice spare that column. In the next tick, a cracked flake that's still lying takes to the air, marked to land no higher than the next row, unless it's frozen to a letter. At the tick when the report goes cold, one that stays is only proved to rest on a cold letter. Neither a crack nor a plume shifts a frozen flake. The dice may spare all of a small drift, so no claim says how much falls. Their odds, which flakes are frozen, how a crack spreads and where the powder really lands are only tested. (world.stet, slides.stet, slipstream.stet)
+- **A press keeps the porter away.** If he's resting, even the briefest one sets his wait to over half a minute. That he then waits is only tested. He comes out by himself only for a waiting train, and sending him to a row with no train changes nothing. That he does come out is only tested. (world.stet)
 - **Everything on the canvas is drawn from the flaps.** One function does all the drawing, and it's given only the flaps and the canvas. At each tick that's shown, the display gets the world's picture, with one face to a tile, and only `turn_flaps` changes a flap. The proof stops at the shaders, and doesn't cover the page's markup or styles. (app.stet, display.stet)
 
 One more rule is proved of the source, but isn't promised on a browser's GPU, which may round differently. **A flap gets a new face only by turning from its last one,** and at 60 frames a second no turn is over within its first frame. On a slower screen one can be. (flap.stet)
@@ -72,16 +84,20 @@ One more rule is proved of the source, but isn't promised on a browser's GPU, wh
 - That the picture spells out the right times and delays, and shows each flake where it is. Falling snow passes behind the letters, and the mittens, stray letters and announcements are in front of it all.
 - That every flap turns to the picture's face, and that the screen shows it. The page's tests catch a tile halfway over, and compare tiles all over the rows with the picture. They look for lettering, flakes, drifts, clouds, stray letters, both mittens, the engine, the plume and the announcements, and see that the markup puts only the sound button over the canvas.
 - That a sweep of 18 or 30 seconds frees each row's train, that an arrival keeps off its time, and which rows count and blink their flakes.
+- That the porter gets an unattended board through the week, with every report adding up, and that the header, the costs and the report are spelled out in tiles.
+- How much snow comes in on each day, that over 82% of Friday's lettering shows on average, and that a four-second sweep on Friday frees a train or gets its flakes counted.
+- That the bests outlast a visit and a second tab, and that the board plays on if they're nonsense or can't be saved. A browser has no lock on its storage, so if two tabs save within a few milliseconds, the one with the better total puts it back.
+- What the announcer says at night, in greeting and about a blank row, and what a screen reader gets.
 - That the sound button is clear of the tiles, in 64 sizes of window, and that the mitten is under the pointer. Ctrl and the welcome are tested too, though not on a Mac.
 - That the same drag ploughs or flings at 10 to 120 frames a second.
 - That the world outlives a lost GPU, even in a hidden tab, and that what's brushed on the blank screen is ignored.
 - That nothing panics or loops for ever.
 
-The sounds are tested for their levels, but nobody has listened to them, and the shaders have only run on a software GPU.
+The sounds are tested for their levels, but nobody has listened to them, no test checks that a blank row is silent, and the shaders have only run on a software GPU.
 
 ### Checked as it runs
 
-None of the rules above is left to a check at run time. About 70 sums, indexes and ranges keep Stet's guards, which `stet check -v` lists.
+None of the rules above is left to a check at run time. About 75 sums, indexes and ranges keep Stet's guards, which `stet check -v` lists.
 
 ## The code
 
@@ -89,11 +105,11 @@ It's all in site/src. Start with world.stet, which steps everything 30 times a s
 
 | | |
 |-|-|
-| The rules | board, snow, inland, train, timetable |
+| The rules | board, snow, inland, train, timetable, evening, week, bests |
 | How snow moves | weather, falling, ledges, drifts, slides, slipstream |
 | Who's there | mitten, wool, porter, announcer, script, services |
 | What each tile should show | picture, face, palette, font, lettering, paint_rows, paint_snow, powder, strays, stragglers |
 | The GPU's flaps and glow | flap, display, framing |
-| The page | app, pointer, speaker, noises |
+| The page | app, pointer, scorebook, speaker, noises |
 
-The page uses Stet's look, icons and widgets/shortcuts. It has no table in its markup, only a hidden list of the trains for a screen reader.
+The page uses Stet's look, icons and widgets/shortcuts. It has no table in its markup, only a hidden header and list of the rows for a screen reader. The bests go straight to `Storage` and not in a `storage.slot`, whose handlers would keep the claims in app.stet from being proved.
