@@ -8,6 +8,7 @@ Each evening from Monday to Friday has 18 trains, and more snow than the last. A
 - **Drag slowly** to plough, **quickly** to fling, or **up from underneath** to carve an arch or a cornice.
 - **Tap a drift** to start a slide, or a last flake to knock it off.
 - **Press 1 to 6** to send the porter to a row's train, unless he's already sweeping. If you leave the board alone, he comes out by himself.
+- **Press R or tap the header** while a report is up, to try that evening again. For Monday, reload.
 - The button in the corner turns on the sound.
 
 It needs a browser that has WebGPU.
@@ -23,10 +24,25 @@ It needs a browser that has WebGPU.
 - Every visit opens on Monday. An evening has 18 trains, due from 17:02, and the destinations carry on in turn from one evening to the next. Once all 18 have come, a row whose train has gone stays blank.
 - A train is charged once, as it departs, with the highest delay that was ever posted for it. That shows in green in place of its time while it pulls out. The header has the evening's total, and counts its trains that haven't departed.
 - When all 18 are off the board, the first five rows give the report. Of equally bad trains it names the first to depart, and then the higher row. On time means a cost of 0. Its letters hold snow and can be warmed, but never clatter or leave.
-- With the report, the 23:59 to the next day pulls in on the sixth row. It isn't one of the 18, and costs nothing. Once it's off the board, the next evening's first six pull in together, cold, under the same snow. Friday's goes to THE WEEKEND, and then it's Friday again.
+- With the report, the 23:59 to the next day pulls in on the sixth row. It isn't one of the 18, and costs nothing. Once it's off the board, the next evening's first six pull in together, cold, under the same snow. Friday's goes to THE WEEKEND, and then it's Friday again. A booking changes what follows, as below.
 - From Tuesday to Friday, about 1.5, 2, 3 and 4 times as much snow comes in as on Monday.
 - The browser keeps each day's lowest finished total, and no tab replaces a better one. Only a day's first total or a strictly lower one is the best yet. If the bests can't be read or saved, they're kept for the visit.
 - The porter comes out by himself only for a waiting train. A key for a row with no train does nothing, and no announcement is started about it. A screen reader gets the header and the report, and nothing for a blank row.
+
+### Trying an evening again
+
+- While a report other than Monday's is up, R or a tap on the header books that evening again, and the announcer says so once. A drag books nothing, and Ctrl+R and Command+R are the browser's. From Tuesday on, the night train's announcement has a second page that says how to book.
+- The night train keeps its name. Once it's off the board, the booked evening begins again, with the same 18 trains, that day's storm and a total of 0. In place of the greeting, the announcer says that the night train's destination has left without us.
+- The report's snow is gone by the time that a second try's first six trains are in, and none of it lands on them.
+- Only a finished evening can be tried again, and a booking is good for one try. Each try charges each of its trains exactly once, and competes for that day's best, which it never loses or raises.
+
+### What the ticket for trying again left open
+
+- Snow still leaves only over the edges, so the report's isn't wiped away. It pours down past every row and off the board, and no mitten can catch it. So does any that had been knocked off and was still in the air. Fresh snow from the storm falls as ever, and can settle on the new trains.
+- The header is the board's top nine lines, from edge to edge. A tap is a press that moves three tiles at most, and it counts as it's lifted. It still pats the snow there. A press that the browser cancels, or that a lost GPU cuts off, books nothing.
+- R works with Shift or Caps Lock too. A booking can't be taken back.
+- As with any announcement, a departure or the porter cuts the night train's short, so a quick sweep skips its second page.
+- The storm carries on from where it was, so a second try gets other squalls and lulls.
 
 ### What the week's ticket left open
 
