@@ -5,8 +5,9 @@ pub const trains_an_evening = 18
 
 pub data Charge { destination: Text, minutes: Size }
 
-// The charges are in order of departure, and from the top row down within a tick.
-pub data Evening { day: Day, charges: List<Charge> = [] }
+// The charges are in order of departure, and from the top row down within a tick. A retry has the
+// same trains as the evening before it.
+pub data Evening { day: Day, is_retry: Bool = false, charges: List<Charge> = [] }
 
 pub fn Evening.to_go(self) -> Int { trains_an_evening - @charges.size }
 

@@ -135,10 +135,12 @@ pub spec fn Timetable.has_night_train_gone(self) -> Bool {
 }
 
 // The account gains just the trains that depart, and is only wiped once the night train has gone.
-pub spec fn Timetable.is_charged_by(self, before: Timetable, snow: Snow) -> Bool {
+// The day then moves on, unless it was booked again.
+pub spec fn Timetable.is_charged_by(self, before: Timetable, snow: Snow, is_booked: Bool) -> Bool {
   if before.has_night_train_gone() {
     return @evening.charges.is_empty()
-      and Int(@evening.day) == min(Int(before.evening.day) + 1, 4)
+      and @evening.is_retry == is_booked
+      and Int(@evening.day) == min(Int(before.evening.day) + (if is_booked { 0 } else { 1 }), 4)
       and every train in @trains { is_evening_train(train) and train?.stage == :arriving(0) }
   }
 
@@ -182,8 +184,9 @@ proof fn pulls_in(timetables: [Timetable], row: Row, start: Int, ticks: Int) {
   if ticks > 0 { pulls_in(timetables, row, start, ticks - 1) }
 }
 
-// Moves every train on by a tick, and returns what happened on each row.
-pub fn Timetable.step(edit self, snow: Snow) -> List<Change?> {
+// Moves every train on by a tick, and returns what happened on each row. If the night train has
+// gone, `is_booked` says whether its evening is run again.
+pub fn Timetable.step(edit self, snow: Snow, is_booked: Bool = false) -> List<Change?> {
   claim result.size == row_count
   claim every row in 0..row_count {
     (result[row] == :departed) == ((old self).is_waiting(row) and is_clear(snow, row))
@@ -195,7 +198,7 @@ pub fn Timetable.step(edit self, snow: Snow) -> List<Change?> {
     if (old self).is_waiting(row) { @leaves_if_clear(snow, row) }
   }
 
-  claim @is_charged_by(old self, snow)
+  claim @is_charged_by(old self, snow, is_booked)
   claim any train in @trains { train is not none }
 
   was_night = @is_night()
@@ -207,7 +210,7 @@ pub fn Timetable.step(edit self, snow: Snow) -> List<Change?> {
   }
 
   if @trains.all(train => train is none) {
-    if was_night { @begin_evening() } else { @begin_night() }
+    if was_night { @begin_evening(is_booked) } else { @begin_night() }
   }
 
   changes
@@ -219,10 +222,11 @@ fn Timetable.begin_night(edit self) {
   @trains[night_row] = Train.arriving(services.night_train(@evening.day))
 }
 
-fn Timetable.begin_evening(edit self) {
+fn Timetable.begin_evening(edit self, is_retry: Bool) {
   proved require @have_come() == 18
 
-  @evening = Evening { day: @evening.day.next() }
+  @evening = Evening { day: if is_retry { @evening.day } else { @evening.day.next() }, is_retry }
+  if is_retry { @next_number -= trains_an_evening }
   for row in 0..row_count {
     @trains[row] = Train.arriving(services.numbered(@next_number + row))
   }

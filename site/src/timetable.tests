@@ -84,3 +84,42 @@ test "of equally bad trains, the report names the first to depart, and then the 
   while not timetable.is_night() { run(edit timetable, [], 1) }
   expect timetable.evening.report(none)[1..4] == ["116 MINS LOST", worst, "12 LEFT ON TIME"]
 }
+
+// Runs an evening and its night, and returns its trains in the order that they came. Until the
+// others have gone, a train is held on each of the rows that have minutes.
+fn play_evening(edit timetable: Timetable, minutes: [Int], is_booked: Bool) -> List<Text> {
+  (snow, bare) = (snow_for(minutes), Snow())
+  var came = List<Text>(), ticks = 0
+  while not timetable.is_night() {
+    for row in timetable.trains {
+      train = row else continue
+      name = "{lettering.time(train, 0).text} {train.service.destination}"
+      if train.delay == 0 and not came.has(name) { came.push(name) }
+    }
+
+    _ = timetable.step(if ticks < 1000 { snow } else { bare })
+    ticks += 1
+  }
+
+  charged = timetable.evening.charges.map(charge => charge.destination)
+  expect charged.sorted() == came.map(name => "{name[6..]}").sorted()
+  while timetable.is_night() { _ = timetable.step(bare, is_booked: is_booked) }
+  came
+}
+
+test "each try at an evening has the same 18 trains, whichever rows they come in on" {
+  var timetable = Timetable()
+  _ = play_evening(edit timetable, [], false)
+  first_try = play_evening(edit timetable, [], true)
+  expect first_try.size == 18 and first_try[0] == "17:02 WOOLLY BOTTOM"
+  expect first_try[5] == "17:39 KIRKBY TOBOGGAN" and first_try[17] == "19:03 HAILSTONE HEATH"
+
+  for (minutes, is_booked) in [([9, 0, 9, 9, 0, 9], true), ([0, 5, 0, 0, 0, 0], false)] {
+    expect timetable.evening.header() == "TUE: 18 TO GO, 0 MINS LOST"
+    expect play_evening(edit timetable, minutes, is_booked) == first_try
+  }
+
+  expect timetable.evening.header() == "WED: 18 TO GO, 0 MINS LOST"
+  expect in_words(timetable)[0] == "17:02 to TARRY-BY-THE-WAY, arriving"
+  expect in_words(timetable)[5] == "17:39 to SLUSH-ON-SEA, arriving"
+}

@@ -243,7 +243,7 @@ pub fn World.step(edit self) {
   claim every row in 0..row_count { @timetable.is_timed_by(old @timetable, @snow, row) }
 
   // Each of the evening's trains is charged its cost as it departs, and nothing else is.
-  claim @timetable.is_charged_by(old @timetable, @snow)
+  claim @timetable.is_charged_by(old @timetable, @snow, false)
 
   // The board is never left with no train to sweep.
   claim any train in @timetable.trains { train is not none }
