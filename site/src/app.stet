@@ -21,11 +21,19 @@ const tick_seconds = 1.0 / F64(ticks_a_second)
 // A hidden tab gets no frames, and the world doesn't try to make up for them.
 const longest_frame_seconds = 0.11
 
+type Order = sweep(Row) | retry
+
 const porter_keys = List.filled_by(row_count, row => shortcuts.Command {
-  id: Row(row),
+  id: Order.sweep(Row(row)),
   label: "Sweep row {row + 1}",
   keys: "{row + 1}",
 })
+
+// The announcer can only ask for a capital R, so that works too.
+const commands = porter_keys + [
+  shortcuts.Command { id: Order.retry, label: "Try again", keys: "r" },
+  shortcuts.Command { id: Order.retry, label: "Try again", keys: "shift+r" },
+]
 
 // Each GPU that's found has a new number, since what was made on one is no use on the next.
 type GpuState = looking | missing | found(number: Int)
@@ -34,6 +42,7 @@ var screen: HTMLCanvasElement? = none
 var gpu_state = GpuState.looking
 var keyboard = shortcuts.Listener()
 var row_to_sweep: Row? = none
+var wants_retry = false
 
 // These say what the board shows, for a screen reader.
 var header = ""
@@ -131,6 +140,14 @@ fn pass_input_to(edit world: World, seconds: F64) {
   }
 
   if @row_to_sweep.take() is some(row) { world.send_porter(row) }
+  if replace(edit @wants_retry, false) { world.book_retry() }
+}
+
+fn take_order(order: Order) {
+  match order {
+    :sweep(row) => @row_to_sweep = row
+    :retry => @wants_retry = true
+  }
 }
 
 fn describe(world: World) {
@@ -142,7 +159,7 @@ fn describe(world: World) {
 view Page() {
   <main
     class="dark"
-    on.keydown={if @keyboard.press(event, porter_keys) is some(row) { @row_to_sweep = row }}
+    on.keydown={if @keyboard.press(event, commands) is some(order) { take_order(order) }}
   >
     <h1 class="sr-only">"Delayed by Its Own Snow"</h1>
     <canvas

@@ -531,9 +531,9 @@ test "a browser with no GPU gets an apology" {
 fn header_of(tab: BrowserTab) -> Text { tab.texts(css("h2"))[0] }
 
 // Sweeps the trains as they come, until the report is up. Returns the minutes lost.
-fn finish_monday(tab: BrowserTab) -> Int {
+fn finish_evening(tab: BrowserTab) -> Int {
   tab.set_frame_rate(10)
-  while tab.texts(css("li"))[0] != "MONDAY IS OVER" {
+  while not tab.texts(css("li"))[0].ends_with(" IS OVER") {
     for row in 0..row_count { sweep(tab, row) }
     wait(3s)
   }
@@ -550,7 +550,7 @@ test "Monday ends in a report, whose total is there to beat on the next visit" {
   tab.reload()
   tab.set_gpu_drawing(false)
   wait(200ms)
-  total = finish_monday(tab)
+  total = finish_evening(tab)
   expect header_of(tab) == "MON: 0 TO GO, {total} MINS LOST"
   expect tab.texts(css("li"))[4] == "YOUR BEST MONDAY YET"
   expect tab.texts(css("li"))[5].contains(" to TUESDAY, ")
@@ -561,7 +561,7 @@ test "Monday ends in a report, whose total is there to beat on the next visit" {
   tab.set_gpu_drawing(false)
   tab.set_frame_rate(60)
   wait(200ms)
-  expect finish_monday(tab) == total
+  expect finish_evening(tab) == total
   expect tab.texts(css("li"))[4] == "BEST MONDAY: {total}"
 
   tab.reload()
@@ -581,9 +581,9 @@ test "of two tabs that play at once, the slower shows the quicker one's total" {
   slow.set_gpu_drawing(false)
   slow.set_frame_rate(4)
 
-  best = finish_monday(quick)
+  best = finish_evening(quick)
   quick.set_frame_rate(1)
-  expect finish_monday(slow) > best
+  expect finish_evening(slow) > best
   expect slow.texts(css("li"))[4] == "BEST MONDAY: {best}"
   expect slow.stored(:local, "bests") == mondays_best(best)
 }
@@ -593,7 +593,7 @@ test "another tab's better total is shown and kept, even if this one never heard
   tab = open_board()
   theirs = `{"totals":[["monday",150],["friday",900]]}`
   tab.store(:local, "bests", theirs, is_heard: false)
-  expect finish_monday(tab) > 150
+  expect finish_evening(tab) > 150
   expect tab.texts(css("li"))[4] == "BEST MONDAY: 150"
   expect tab.stored(:local, "bests") == theirs
 
@@ -607,7 +607,7 @@ test "the board plays on into Tuesday if the bests can't be saved" {
   set_time_limit(15m)
   tab = open_board()
   tab.set_storage_full(true)
-  _ = finish_monday(tab)
+  _ = finish_evening(tab)
   expect tab.texts(css("li"))[4] == "YOUR BEST MONDAY YET"
   expect tab.stored(:local, "bests") is none
 
@@ -616,4 +616,47 @@ test "the board plays on into Tuesday if the bests can't be saved" {
   wait(5s)
   expect header_of(tab) == "TUE: 18 TO GO, 0 MINS LOST"
   expect tab.texts(css("li"))[0] == "17:02 to WOOLLY BOTTOM, arriving"
+}
+
+fn announcement_of(tab: BrowserTab) -> Text { tab.texts(css("p.sr-only"))[0] }
+
+// Sweeps the night train, and waits for the next evening to begin.
+fn finish_night(tab: BrowserTab) {
+  while header_of(tab).contains(": 0 TO GO") {
+    if tab.texts(css("li"))[5].ends_with(" late") { sweep(tab, 5) }
+    wait(500ms)
+  }
+}
+
+test "R books Tuesday again, but not Monday, nor too early, nor with Ctrl or Command" {
+  set_time_limit(30m)
+  tab = open_board()
+  monday = finish_evening(tab)
+  tab.press("r")
+  finish_night(tab)
+  expect header_of(tab) == "TUE: 18 TO GO, 0 MINS LOST"
+
+  tab.press("r")
+  first_try = finish_evening(tab)
+  for key in ["ctrl+r", "meta+r", "ctrl+shift+r"] { tab.press(key) }
+  wait(200ms)
+  expect announcement_of(tab) == "PLEASE SWEEP THE NIGHT TRAIN TO WEDNESDAY."
+  while announcement_of(tab).starts_with("PLEASE SWEEP") { wait(500ms) }
+  expect announcement_of(tab) == "TO TRY AGAIN, PRESS R OR TAP THE TOP LINE."
+  tab.press("r")
+  wait(200ms)
+  expect announcement_of(tab) == "TUESDAY AGAIN, THEN."
+  expect tab.texts(css("li"))[5].contains(" to WEDNESDAY, ")
+
+  finish_night(tab)
+  expect header_of(tab) == "TUE: 18 TO GO, 0 MINS LOST"
+  expect announcement_of(tab) == "WEDNESDAY HAS LEFT WITHOUT US."
+  expect tab.texts(css("li"))[0] == "17:02 to WOOLLY BOTTOM, arriving"
+  expect tab.texts(css("li"))[5] == "17:39 to KIRKBY TOBOGGAN, arriving"
+
+  best = min(first_try, finish_evening(tab))
+  expect tab.stored(:local, "bests") == "\{\"totals\":[[\"monday\",{monday}],[\"tuesday\",{best}]]}"
+  tab.press("shift+r")
+  wait(200ms)
+  expect announcement_of(tab) == "TUESDAY AGAIN, THEN."
 }

@@ -1,5 +1,6 @@
 // All that the announcer can say. In a line, @ stands for a destination and # for its delay, as in
 // "12 MINUTES", and | starts a new page.
+import ./services
 import ./week { Day }
 
 pub type Mood = brisk | strained | weary | resigned
@@ -12,8 +13,9 @@ pub type Topic =
   | departure
   | miracle
   | night_train
+  | booking
   | greeting
-  | no_weekend
+  | left_behind
 
 pub const welcome: List<Text> = [
   "DRAG THE MITTEN ALONG A ROW TO FREE ITS TRAIN",
@@ -28,9 +30,13 @@ pub fn lines(topic: Topic, mood: Mood, day: Day) -> List<Text> {
     :porter => porters(mood)
     :departure => departures(mood)
     :miracle => ["@ HAS LEFT ON TIME.|THERE WILL BE AN INQUIRY."]
-    :night_train => ["PLEASE SWEEP THE NIGHT TRAIN TO @."]
+    :night_train if day == :monday => ["PLEASE SWEEP THE NIGHT TRAIN TO @."]
+    :night_train => [
+      "PLEASE SWEEP THE NIGHT TRAIN TO @.|TO TRY AGAIN, PRESS R OR TAP THE TOP LINE.",
+    ]
+    :booking => ["{day.title} AGAIN, THEN."]
     :greeting => [greeting(day)]
-    :no_weekend => ["THE WEEKEND HAS LEFT WITHOUT US."]
+    :left_behind => ["{services.night_train(day).destination} HAS LEFT WITHOUT US."]
   }
 }
 

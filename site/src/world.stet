@@ -29,7 +29,8 @@ import ./week { Day }
 
 pub const ticks_a_second = 30
 
-// `to_beat` is the best that the last finished evening was up against.
+// `to_beat` is the best that the last finished evening was up against. `is_booked` says that
+// the evening whose report is up will be tried again.
 pub type World {
   pub readonly timetable: Timetable = Timetable(),
   pub readonly snow: Snow = Snow(),
@@ -37,6 +38,7 @@ pub type World {
   pub readonly departures: Int = 0,
   pub readonly bests: Bests = Bests(),
   to_beat: Size? = none,
+  is_booked: Bool = false,
   ledges: Ledges = Ledges(),
   slides: Slides = Slides(),
   powder: Powder = Powder(),
@@ -82,6 +84,13 @@ pub fn World.send_porter(edit self, row: Row) {
   claim if (old @timetable).trains[row] is none { identical(self, old self) }
 
   if @timetable.trains[row] is not none and @porter.send_to(row) { @tell_announcer(:porter, row) }
+}
+
+// Monday can be had again by reloading.
+pub fn World.book_retry(edit self) {
+  if @is_booked or not @timetable.is_night() or @timetable.evening.day == :monday { return }
+  @is_booked = true
+  @announcer.hear(News { topic: :booking }, @timetable)
 }
 
 // These are from earlier visits, or other tabs.
@@ -243,7 +252,7 @@ pub fn World.step(edit self) {
   claim every row in 0..row_count { @timetable.is_timed_by(old @timetable, @snow, row) }
 
   // Each of the evening's trains is charged its cost as it departs, and nothing else is.
-  claim @timetable.is_charged_by(old @timetable, @snow, false)
+  claim @timetable.is_charged_by(old @timetable, @snow, old @is_booked)
 
   // The board is never left with no train to sweep.
   claim any train in @timetable.trains { train is not none }
@@ -262,7 +271,11 @@ pub fn World.step(edit self) {
   @run_slides()
   @disturb_rows()
   (day, was_night) = (@timetable.evening.day, @timetable.is_night())
-  @respond_to_all(@timetable.step(@snow))
+  changes = @timetable.step(@snow, is_booked: @is_booked)
+
+  // A booking goes with its report.
+  if not @timetable.is_night() { @is_booked = false }
+  @respond_to_all(changes)
   if @timetable.is_night() and not was_night { @close_evening() }
   if was_night and not @timetable.is_night() { @open_evening_after(day) }
   @announcer.step(@timetable)
@@ -424,7 +437,7 @@ fn World.open_evening_after(edit self, yesterday: Day) {
   // The report takes its warmth with it, as a train does.
   for row in 0..row_count { @ledges.chill_row(row) }
 
-  topic: Topic = if yesterday == :friday { :no_weekend } else { :greeting }
+  topic: Topic = if @timetable.evening.day == yesterday { :left_behind } else { :greeting }
   @announcer.hear(News { topic }, @timetable)
 }
 

@@ -454,7 +454,7 @@ fn skip_ahead(edit world: World) {
   bare = Snow()
   loop {
     var ahead = world.timetable
-    _ = ahead.step(bare)
+    _ = ahead.step(bare, is_booked: world.is_booked)
     if ahead.is_night() != world.timetable.is_night() { return world.step() }
     world.timetable = ahead
   }
@@ -553,7 +553,7 @@ test "a slide shakes stray letters from the report, and none from a blank row" {
 
 // Four of the evening's first trains lose these minutes between them, and the rest leave on time.
 fn finish_evening(edit world: World, minutes: Int) {
-  snow = snow_for([100, 100, 150, minutes - 350])
+  snow = snow_for([minutes / 4, minutes / 4, minutes / 4, minutes - minutes / 4 * 3])
   for _ in 0..120 { _ = world.timetable.step(snow) }
   skip_ahead(edit world)
 }
@@ -676,4 +676,100 @@ test "left alone, the porter gets through the week, and every report adds up" {
 
   expect has_header(world, "FRI: 18 TO GO, 0 MINS LOST") and world.departures == 5 * 19
   expect world.announcer.page == "THE WEEKEND HAS LEFT WITHOUT US."
+}
+
+// The day's report has just gone up, over a bare board.
+fn report_of(day: Day) -> World {
+  var world = World { dice: Dice(1), porter: :resting(1_000_000) }
+  while world.timetable.evening.day != day or not world.timetable.is_night() {
+    skip_ahead(edit world)
+  }
+
+  world
+}
+
+test "from Tuesday on, the night train's announcement goes on to offer another try" {
+  set_time_limit(2m)
+  day = each(Day.all)
+  var world = report_of(day)
+  heap(edit world.snow, 6, 30, board.letter_top(5), 1)
+  run(edit world, 130)
+  expect world.announcer.page.starts_with("PLEASE SWEEP THE NIGHT TRAIN TO ")
+  run(edit world, 5)
+  expect (world.announcer.page == "TO TRY AGAIN, PRESS R OR TAP THE TOP LINE.") == (day != :monday)
+}
+
+test "a booking brings the same evening back once, and then the week goes on" {
+  set_time_limit(2m)
+  (day, night_train, again, following) = each(
+    (Day.tuesday, "WEDNESDAY", "WOOLLY BOTTOM", "TARRY-BY-THE-WAY"),
+    (:wednesday, "THURSDAY", "TARRY-BY-THE-WAY", "SLEETHORPE"),
+    (:thursday, "FRIDAY", "SLEETHORPE", "HAILSTONE HEATH"),
+    (:friday, "THE WEEKEND", "HAILSTONE HEATH", "DITHERING MAGNA"),
+  )
+  var world = report_of(day), unbooked = report_of(day)
+  world.book_retry()
+  expect world.announcer.page == "{day.title} AGAIN, THEN."
+  expect world.rows_in_words()[5] == "23:59 to {night_train}, arriving"
+
+  skip_ahead(edit world)
+  expect has_header(world, "{day.title.first_bytes(3)}: 18 TO GO, 0 MINS LOST")
+  expect world.announcer.page == "{night_train} HAS LEFT WITHOUT US."
+  expect world.rows_in_words()[0] == "17:02 to {again}, arriving"
+  expect world.weather().strength == unbooked.weather().strength
+
+  for _ in 0..2 { skip_ahead(edit world) }
+  skip_ahead(edit unbooked)
+  expect world.timetable == unbooked.timetable and world.announcer.page == unbooked.announcer.page
+  expect world.rows_in_words()[0] == "17:02 to {following}, arriving"
+}
+
+test "booking twice changes nothing more" {
+  var world = report_of(:wednesday)
+  world.book_retry()
+  run(edit world, 20)
+  once = copy world
+  world.book_retry()
+  expect world == once
+}
+
+test "nothing can be booked on Monday, or at any tick of Tuesday before its report" {
+  set_time_limit(2m)
+  var world = World { dice: Dice(1) }
+  (dusting, bare) = (snow_for([0, 0, 1]), Snow())
+  var ticks = 0
+  while world.timetable.evening.day == :monday or not world.timetable.is_night() {
+    announcer = copy world.announcer
+    world.book_retry()
+    expect not world.is_booked and world.announcer == announcer
+
+    // The third row lags, so that the trains don't all leave together.
+    _ = world.timetable.step(if ticks % 500 < 400 { dusting } else { bare })
+    ticks += 1
+  }
+}
+
+test "an evening can still be booked at its report's last tick" {
+  var world = report_of(:tuesday)
+  while train_on(world.timetable, 5).stage != :gone { _ = world.timetable.step(Snow()) }
+  world.book_retry()
+  world.step()
+  expect has_header(world, "TUE: 18 TO GO, 0 MINS LOST")
+}
+
+test "every try competes for its day's best" {
+  var world = report_of(:monday)
+  mondays = world.bests.on(:monday)
+  for (minutes, verdict) in [
+    (300, "YOUR BEST TUESDAY YET"),
+    (240, "YOUR BEST TUESDAY YET"),
+    (260, "BEST TUESDAY: 240"),
+  ] {
+    world.book_retry()
+    skip_ahead(edit world)
+    finish_evening(edit world, minutes)
+    expect world.report()[1] == "{minutes} MINS LOST" and world.report()[4] == verdict
+  }
+
+  expect Day.all.map(day => world.bests.on(day)) == [mondays, 240, none, none, none]
 }
