@@ -169,7 +169,7 @@ view Page() {
       on.pointerdown={pointer.press(event)}
       on.pointermove={pointer.follow(event)}
       on.pointerup={pointer.release(event)}
-      on.pointercancel={pointer.release(event)}
+      on.pointercancel={pointer.cancel(event)}
       on.pointerleave={pointer.leave()}
     ></canvas>
     <SoundButton/>

@@ -620,6 +620,12 @@ test "the board plays on into Tuesday if the bests can't be saved" {
 
 fn announcement_of(tab: BrowserTab) -> Text { tab.texts(css("p.sr-only"))[0] }
 
+fn next_page_of(tab: BrowserTab) -> Text {
+  page = announcement_of(tab)
+  while announcement_of(tab) == page { wait(500ms) }
+  announcement_of(tab)
+}
+
 // Sweeps the night train, and waits for the next evening to begin.
 fn finish_night(tab: BrowserTab) {
   while header_of(tab).contains(": 0 TO GO") {
@@ -628,7 +634,14 @@ fn finish_night(tab: BrowserTab) {
   }
 }
 
-test "R books Tuesday again, but not Monday, nor too early, nor with Ctrl or Command" {
+fn touch_header(tab: BrowserTab) {
+  (across, down) = in_window(108, 4)
+  tab.finger_down(css("canvas"), across, down)
+  wait(200ms)
+}
+
+// Each report takes a whole evening to reach, so one visit tries all the ways to book.
+test "R or a tap on the header books Tuesday again, and nothing else does" {
   set_time_limit(30m)
   tab = open_board()
   monday = finish_evening(tab)
@@ -641,8 +654,7 @@ test "R books Tuesday again, but not Monday, nor too early, nor with Ctrl or Com
   for key in ["ctrl+r", "meta+r", "ctrl+shift+r"] { tab.press(key) }
   wait(200ms)
   expect announcement_of(tab) == "PLEASE SWEEP THE NIGHT TRAIN TO WEDNESDAY."
-  while announcement_of(tab).starts_with("PLEASE SWEEP") { wait(500ms) }
-  expect announcement_of(tab) == "TO TRY AGAIN, PRESS R OR TAP THE TOP LINE."
+  expect next_page_of(tab) == "TO TRY AGAIN, PRESS R OR TAP THE TOP LINE."
   tab.press("r")
   wait(200ms)
   expect announcement_of(tab) == "TUESDAY AGAIN, THEN."
@@ -656,7 +668,26 @@ test "R books Tuesday again, but not Monday, nor too early, nor with Ctrl or Com
 
   best = min(first_try, finish_evening(tab))
   expect tab.stored(:local, "bests") == "\{\"totals\":[[\"monday\",{monday}],[\"tuesday\",{best}]]}"
-  tab.press("shift+r")
+
+  touch_header(tab)
+  tab.finger_move(css("canvas"), in_window(158, 4).0, in_window(158, 4).1)
+  tab.finger_up()
+  touch_header(tab)
+  tab.cancel_touch()
+  touch_header(tab)
+  tab.lose_gpu(missing_for: 0s)
+  tab.finger_up()
+  expect next_page_of(tab) == "TO TRY AGAIN, PRESS R OR TAP THE TOP LINE."
+  touch_header(tab)
+  tab.finger_up()
   wait(200ms)
   expect announcement_of(tab) == "TUESDAY AGAIN, THEN."
+}
+
+test "R is the same with Shift or Caps Lock, and is left to the browser with Ctrl or Command" {
+  (key, shift, ctrl, meta) =
+    (each("r", "R"), each(false, true), each(false, true), each(false, true))
+  var listener = shortcuts.Listener()
+  order = listener.press(KeyEvent { key, shift, ctrl, meta }, commands)
+  expect order == (if ctrl or meta { none } else { some(Order.retry) })
 }

@@ -54,6 +54,10 @@ pub proof fn indexes_match_tiles(tile: Tile, index: TileIndex) {
 
 pub fn Tile.is_on_edge(self) -> Bool { @x == 0 or @x == columns - 1 or @y == 0 or @y == lines - 1 }
 
+pub fn is_in_header(place: Vec2) -> Bool {
+  Tile.nearest(place) is some(tile) and tile.y < header_height
+}
+
 // The tiles of the board that are within so many columns and lines of a place.
 pub fn tiles_around(center: Vec2, across: Int, down: Int) -> List<Tile> {
   var tiles = List<Tile>()

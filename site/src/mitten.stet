@@ -11,11 +11,13 @@ import ./slides { Slides }
 import ./snow { Flight, Snow }
 import ./wool
 
-// Places are in tiles, and may be off the board.
-pub type Hand = away | over(Vec2) | pressing(Vec2)
+// Places are in tiles, and may be off the board. A hand is `cut_off` if its press ended without
+// the viewer lifting it.
+pub type Hand = away | over(Vec2) | pressing(Vec2) | cut_off
 
-// The hand took this many ticks to get here from its last place.
-data Move { hand: Hand, ticks: F32 }
+// The hand took this many ticks to get here from its last place. If it was pressing there,
+// `was_patting` says that the press had barely moved.
+data Move { hand: Hand, ticks: F32, was_patting: Bool }
 
 // These are in tiles a tick.
 const flinging_speed: F32 = 2
@@ -35,7 +37,22 @@ pub type Mitten {
 
 pub fn Mitten.new(wearer: Wearer) -> Mitten { Mitten { wearer } }
 
-pub fn Mitten.move(edit self, hand: Hand, ticks: F32 = 1) { @moves.push(Move { hand, ticks }) }
+pub fn Mitten.move(edit self, hand: Hand, ticks: F32 = 1) {
+  was_patting = @patting_at() is not none
+  @stroke = match (@latest_hand(), hand) {
+    (:pressing(from), :pressing(to)) => @stroke + (to - from).length()
+    else => 0
+  }
+
+  @moves.push(Move { hand, ticks, was_patting })
+}
+
+fn Mitten.latest_hand(self) -> Hand { @moves.last()?.hand else @hand }
+
+// Where the hand is pressing, if that would be a pat were it lifted now.
+pub fn Mitten.patting_at(self) -> Vec2? {
+  if @latest_hand() is :pressing(place) and @stroke <= longest_pat { place } else { none }
+}
 
 // A tap counts, even if it was over before this tick.
 pub fn Mitten.is_in_use(self) -> Bool {
@@ -75,16 +92,15 @@ pub fn Mitten.step(
 
     match (@hand, move.hand) {
       (:pressing(from), :pressing(to)) => {
-        @stroke += (to - from).length()
         velocity = (to - from) / move.ticks
         for center in places_between(from, to) {
           press(edit snow, edit ledges, @wearer, center, velocity, edit dice)
         }
       }
-      (:pressing(center), _) if @stroke <= longest_pat => {
+      (:pressing(center), _) if move.was_patting => {
         pat(edit snow, edit cracks, center, edit dice)
       }
-      else => @stroke = 0
+      else => {}
     }
 
     if @hand is :pressing(_) and move.hand is not :pressing(_) { ledges.release(@wearer) }
@@ -164,7 +180,7 @@ fn launch(edit snow: Snow, tile: Tile, velocity: Vec2, edit dice: Dice) {
 // `yarns` has a face for each kind of stitch. A mitten that only hovers is dim.
 pub fn Mitten.paint(self, edit picture: Picture, yarns: [Face]) {
   (center, strength) = match @hand {
-    :away => return
+    :away | :cut_off => return
     :over(place) => (place, F32(0.4))
     :pressing(place) => (place, F32(1))
   }

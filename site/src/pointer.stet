@@ -12,7 +12,7 @@ var pressing_id: Int? = none
 pub fn take_moves() -> List<Hand> { replace(edit @moves, []) }
 
 // The hand is lifted in their place, or its next press would join up with its last.
-pub fn forget_moves() { @moves = [:away] }
+pub fn forget_moves() { @moves = [:cut_off] }
 
 // On a Mac, Ctrl-click opens a menu, and its release may never be heard.
 pub fn press(event: PointerEvent) {
@@ -23,6 +23,12 @@ pub fn press(event: PointerEvent) {
 pub fn release(event: PointerEvent) {
   if @pressing_id == event.id { @pressing_id = none }
   follow(event)
+}
+
+// The browser has taken the pointer over, as it does for an incoming call.
+pub fn cancel(event: PointerEvent) {
+  if @pressing_id == event.id { @moves.push(:cut_off) }
+  release(event)
 }
 
 pub fn follow(event: PointerEvent) {

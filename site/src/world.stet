@@ -78,7 +78,13 @@ fn World.report(self) -> List<Text> {
 }
 
 // `ticks` is how long the move took, which sets the mitten's speed.
-pub fn World.move_hand(edit self, hand: Hand, ticks: F32 = 1) { @mitten.move(hand, ticks: ticks) }
+pub fn World.move_hand(edit self, hand: Hand, ticks: F32 = 1) {
+  if hand is :away | :over(_) and @mitten.patting_at() is some(place) and board.is_in_header(place) {
+    @book_retry()
+  }
+
+  @mitten.move(hand, ticks: ticks)
+}
 
 pub fn World.send_porter(edit self, row: Row) {
   claim if (old @timetable).trains[row] is none { identical(self, old self) }

@@ -773,3 +773,76 @@ test "every try competes for its day's best" {
 
   expect Day.all.map(day => world.bests.on(day)) == [mondays, 240, none, none, none]
 }
+
+test "a tap anywhere on the header books the evening, however brief it is" {
+  set_time_limit(2m)
+  var world = report_of(:tuesday)
+  tap(edit world, each(tile(0, 0), tile(108, 4), tile(215, 8)), each(0, 5))
+  expect world.announcer.page == "TUESDAY AGAIN, THEN." and world.is_booked
+}
+
+test "a tap may wobble by three tiles, and books nothing until it's lifted" {
+  var world = report_of(:tuesday)
+  drag(edit world, vec2(20, 4), vec2(70, 4), 1)
+  world.move_hand(:over(vec2(70, 4)))
+  drag(edit world, vec2(100, 4), vec2(103, 4), 1)
+  expect not world.is_booked
+  world.move_hand(:over(vec2(103, 4)))
+  expect world.is_booked
+}
+
+test "a tap elsewhere, a drag, a hover and a press that's cut off book nothing" {
+  set_time_limit(2m)
+  tuesday = report_of(:tuesday)
+  middle = Hand.pressing(vec2(108, 4))
+  gestures: List<List<Hand>> = [
+    [:pressing(on_tops(1, 108)), :away],
+    [:pressing(vec2(108, 9)), :away],
+    [:pressing(vec2(108, -1)), :away],
+    [:pressing(vec2(216, 4)), :away],
+    [:pressing(vec2(58, 4)), middle, :away],
+    [:pressing(vec2(104, 4)), middle, :over(vec2(108, 4))],
+    [middle, :pressing(vec2(158, 4)), middle, :away],
+    [:over(vec2(108, 4)), :away],
+    [middle, :cut_off, :away],
+  ]
+  ticks_apart = each(0, 1)
+  for gesture in gestures {
+    var world = copy tuesday
+    for hand in gesture {
+      world.move_hand(hand)
+      run(edit world, ticks_apart)
+    }
+
+    world.step()
+    expect (gesture, world.is_booked) == (gesture, false)
+  }
+}
+
+test "a tap on the header books nothing at Monday's report, or while the 18th train pulls out" {
+  var world = report_of(:monday)
+  tap(edit world, tile(108, 4), 1)
+  skip_ahead(edit world)
+  while world.timetable.evening.to_go() > 0 { _ = world.timetable.step(Snow()) }
+  tap(edit world, tile(108, 4), 1)
+  expect has_header(world, "TUE: 0 TO GO, 0 MINS LOST") and world.report().is_empty()
+
+  for _ in 0..2 { skip_ahead(edit world) }
+  expect has_header(world, "WED: 18 TO GO, 0 MINS LOST")
+}
+
+test "a tap as the night train pulls out and two presses of R are one booking" {
+  var world = report_of(:wednesday)
+  while train_on(world.timetable, 5).stage != :leaving(60) { _ = world.timetable.step(Snow()) }
+  tap(edit world, tile(108, 4), 3)
+  expect world.announcer.page == "WEDNESDAY AGAIN, THEN."
+  announcer = copy world.announcer
+  for _ in 0..2 { world.book_retry() }
+  expect world.announcer == announcer
+
+  skip_ahead(edit world)
+  expect world.rows_in_words()[0] == "17:02 to TARRY-BY-THE-WAY, arriving"
+  for _ in 0..2 { skip_ahead(edit world) }
+  expect has_header(world, "THU: 18 TO GO, 0 MINS LOST")
+  expect world.rows_in_words()[0] == "17:02 to SLEETHORPE, arriving"
+}
