@@ -5,7 +5,7 @@ import ./dice { Dice }
 import ./drifts
 import ./inland { flakes_in, flakes_inland }
 import ./ledges { Ledges }
-import ./snow { Flight, Snow }
+import ./snow { Cell, Flight, Snow }
 import ./weather { Weather }
 
 // At each tick, a flake's velocity goes this share of the way to that of the air.
@@ -70,7 +70,8 @@ fn fly(edit snow: Snow, ledges: Ledges, start: Tile, take flight: Flight, edit d
     if can_land and drifts.try_to_land(edit snow, ledges, tile, flight, edit dice) { return }
 
     next = if down > 0 and not can_land { past_drift(snow, ahead) } else { ahead }
-    if snow.has_flake(next) {
+    if snow.has_flake(next)
+        and not (down > 0 and next == ahead and overtakes(flight, snow.at(next))) {
       // Flakes that meet glance off each other, which is what makes a fall billow.
       flight.velocity.x += dice.between(-0.3, 0.3)
     } else {
@@ -80,6 +81,11 @@ fn fly(edit snow: Snow, ledges: Ledges, start: Tile, take flight: Flight, edit d
   }
 
   snow.change(tile, :flying(flight))
+}
+
+// Outbound snow has a train to beat, so it changes places with any other that's falling in its way.
+fn overtakes(flight: Flight, ahead: Cell) -> Bool {
+  flight.is_outbound and ahead is :flying(other) and not other.is_outbound
 }
 
 // A flake that's passing a drift is lost against it, and comes out underneath. There are no drifts

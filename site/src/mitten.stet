@@ -138,7 +138,8 @@ fn press(
     ledges.warm(tile, wearer)
 
     // Most powder slips past, or a fast stroke would carry a whole drift off the side of the board.
-    slips_past = snow.at(tile) is :flying(flight) and flight.is_powder and dice.chance(0.9)
+    slips_past = snow.at(tile) is :flying(flight)
+      and (flight.is_outbound or (flight.is_powder and dice.chance(0.9)))
     if snow.has_flake(tile) and not slips_past {
       way = way_out(snow, center, tile, velocity, edit dice) else [tile]
       snow.shove(way, mitten)

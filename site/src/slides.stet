@@ -145,3 +145,18 @@ pub fn throw(edit snow: Snow, tile: Tile, velocity: Vec2, edit dice: Dice) {
   weight = dice.between(0.45, 1)
   snow.change(tile, :flying(Flight { velocity, weight, lands_from, is_powder: true }))
 }
+
+// Sends all but the fresh snow past every row and off the board. It's heavy enough to get there
+// while a train pulls in.
+pub fn pour_away(edit snow: Snow, edit dice: Dice) {
+  for tile in snow.tiles_where(cell => cell.has_flake()) {
+    if snow.at(tile) is :flying(flight) and flight.is_fresh { continue }
+    snow.change(tile, :flying(Flight {
+      velocity: vec2(dice.between(-0.6, 0.6), 0),
+      weight: 3,
+      lands_from: 2 * board.lines,
+      is_powder: true,
+      is_outbound: true,
+    }))
+  }
+}

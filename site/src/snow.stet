@@ -6,12 +6,15 @@ import ./wool
 
 // A flake in the air. `velocity` is in tiles a tick, and `progress` is how far it has got toward
 // the next tile. `weight` is the speed at which it would sink through still air. It passes by
-// whatever is above the line `lands_from`. Powder is snow that has been knocked off a drift.
+// whatever is above the line `lands_from`. Powder is snow that has been knocked off a drift. A
+// fresh flake has only fallen since the storm let it in, and nothing can catch an outbound one.
 pub data Flight {
   velocity: Vec2,
   weight: F32 = 0.7,
   lands_from: Int = 0,
   is_powder: Bool = false,
+  is_fresh: Bool = false,
+  is_outbound: Bool = false,
   progress: Vec2 = Vec2.zero(),
 }
 

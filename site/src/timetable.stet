@@ -52,6 +52,11 @@ pub fn Timetable.is_night(self) -> Bool {
   @trains[night_row] is some(train) and train.service.is_night_train
 }
 
+// A retry's first six trains are just about to pull in.
+pub fn Timetable.is_starting_over(self) -> Bool {
+  @evening.is_retry and @trains.all(train => train?.stage == :arriving(0))
+}
+
 // The row of the latest train that's waiting, if any is.
 pub fn Timetable.latest_row(self) -> Row? {
   claim if result is some(row) {

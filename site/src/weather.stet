@@ -56,5 +56,5 @@ fn Weather.new_flight(self, edit dice: Dice) -> Flight {
   weight = dice.between(0.22, 0.42) * (1 + 0.7 * @squall) * @strength.sqrt()
   row = Row.of(dice.below(row_count + (2 * @strength).to_int_clamped()))
   lands_from = if row is some(catcher) { Int(board.row_top(catcher)) } else { 2 * board.lines }
-  Flight { velocity: vec2(@wind, weight), weight, lands_from }
+  Flight { velocity: vec2(@wind, weight), weight, lands_from, is_fresh: true }
 }

@@ -79,7 +79,9 @@ fn World.report(self) -> List<Text> {
 
 // `ticks` is how long the move took, which sets the mitten's speed.
 pub fn World.move_hand(edit self, hand: Hand, ticks: F32 = 1) {
-  if hand is :away | :over(_) and @mitten.patting_at() is some(place) and board.is_in_header(place) {
+  if hand is :away | :over(_)
+      and @mitten.patting_at() is some(place)
+      and board.is_in_header(place) {
     @book_retry()
   }
 
@@ -276,6 +278,7 @@ pub fn World.step(edit self) {
   @move_snow(@weather())
   @run_slides()
   @disturb_rows()
+  if @timetable.is_starting_over() { slides.pour_away(edit @snow, edit @dice) }
   (day, was_night) = (@timetable.evening.day, @timetable.is_night())
   changes = @timetable.step(@snow, is_booked: @is_booked)
 
@@ -477,6 +480,9 @@ fn World.standing_labels(self) -> List<Label> {
   claim every label in result {
     any row in 0..row_count { label.top == board.letter_top(row) }
   }
+
+  // The new times stand where the report did, so for a tick they let go of what was frozen to it.
+  if @timetable.is_starting_over() { return [] }
 
   report = @report()
   var labels = List<Label>()

@@ -846,3 +846,89 @@ test "a tap as the night train pulls out and two presses of R are one booking" {
   expect has_header(world, "THU: 18 TO GO, 0 MINS LOST")
   expect world.rows_in_words()[0] == "17:02 to SLEETHORPE, arriving"
 }
+
+// The booked day's night train has gone, and its report is under snow of this depth.
+fn leaving_report(day: Day, depth: Int) -> World {
+  var world = report_of(day)
+  world.book_retry()
+  while train_on(world.timetable, 5).stage != :gone { _ = world.timetable.step(Snow()) }
+  for row in 0..5 {
+    heap(edit world.snow, 6, 120, board.letter_top(Row(row)), depth)
+  }
+
+  world
+}
+
+// Snow that has lain on something, or been moved by something.
+fn stale_flakes(world: World) -> List<Tile> {
+  world.snow.tiles_where(
+    cell => cell is :lying(_) or (cell is :flying(flight) and not flight.is_fresh)
+  )
+}
+
+fn outbound_flakes(world: World) -> List<Tile> {
+  world.snow.tiles_where(cell => cell is :flying(flight) and flight.is_outbound)
+}
+
+type Burial = frozen_layer | fridays_squall | every_tile
+type Meddling = nobody | porter | still_hand | wild_hand
+
+test "a retry pours the report's snow over the edges before its trains are in, whoever meddles" {
+  set_time_limit(10m)
+  (burial, meddling) = (each(Burial.all), each(Meddling.all))
+  var world = World { ..leaving_report(:friday, 1), tick: 1400 }, dice = Dice(5)
+  world.follow_lettering()
+  match burial {
+    :frozen_layer => {}
+    :fridays_squall => for _ in 0..600 { world.move_snow(world.weather()) }
+    :every_tile => heap(edit world.snow, 0, board.columns, board.footer_top, board.footer_top)
+  }
+
+  world.step()
+  gathered = stale_flakes(world).size
+  expect gathered > 400
+
+  world.step()
+  expect outbound_flakes(world) == stale_flakes(world)
+  if meddling == :porter { world.send_porter(4) }
+
+  // The trains are in after 111 ticks, and other dice may need a few more than these.
+  for _ in 0..90 {
+    if meddling == :still_hand { world.move_hand(:pressing(on_tops(5, 20))) }
+    if meddling == :wild_hand {
+      world.move_hand(:pressing(vec2(dice.between(0, 215), dice.between(0, 121))))
+    }
+
+    // A flake that landed or was caught would no longer be outbound.
+    inland = outbound_flakes(world).count(flake => 8 <= flake.x < 208 and flake.y < 114)
+    world.step()
+    expect outbound_flakes(world).size >= inland
+  }
+
+  expect outbound_flakes(world).is_empty() and world.snow.spilled >= gathered
+}
+
+test "a retry's trains get the storm's snow and none of the report's, unlike the next evening's" {
+  set_time_limit(5m)
+  var bare = leaving_report(:tuesday, 0), buried = leaving_report(:tuesday, 8)
+  var unbooked = World { ..buried, is_booked: false }
+  run(edit bare, 113)
+  run(edit buried, 113)
+  run(edit unbooked, 113)
+  expect lying_flakes(bare) > 0 and lying_flakes(buried) < lying_flakes(bare) * 2
+  expect lying_flakes(unbooked) > 500
+}
+
+fn lying_flakes(world: World) -> Int { world.snow.cells.count(cell => cell.is_lying()) }
+
+test "a retry leaves the falling snow alone, so the storm can still catch its first six" {
+  set_time_limit(5m)
+  var world = report_of(:wednesday)
+  heap(edit world.snow, 6, 30, board.letter_top(5), 1)
+  run(edit world, 20 * ticks_a_second)
+  world.book_retry()
+  sweep(edit world, 5, 8)
+  while not world.timetable.is_waiting(0) { world.step() }
+  world.step()
+  expect has_header(world, "WED: 18 TO GO, 0 MINS LOST") and outbound_flakes(world).is_empty()
+}
