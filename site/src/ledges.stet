@@ -25,6 +25,18 @@ pub type Ledges {
   claim every warmth in @warmth { warmth.until <= @tick + 300 }
   claim are_ledges_of(@is_ledge, @labels)
   claim are_level_with(@is_ledge, @labels)
+  claim has_soaked_down(@warmth)
+
+// Down to the foot of a row, each tile stays warm for at least as long as the one above it.
+spec fn has_soaked_down(warmth: [Warmth]) -> Bool {
+  warmth.size == tile_count and every i in columns..tile_count {
+    (above, below) = (warmth[i - columns], warmth[i])
+    (i / columns) % 17 == 9
+      or (above.until <= below.until
+        and (below.is_kept_by[0] or not above.is_kept_by[0])
+        and (below.is_kept_by[1] or not above.is_kept_by[1]))
+  }
+}
 
 // No ledge is above or below the lettering, so snow that lies on its top is frozen on.
 spec fn are_level_with(is_ledge: [Bool], labels: [Label]) -> Bool {
@@ -53,6 +65,23 @@ pub fn Ledges.holds(self, tile: Tile) -> Bool { @has(tile) and not @is_warm(tile
 pub fn Ledges.is_warm(self, tile: Tile) -> Bool {
   warmth = @warmth[tile.index()]
   warmth.is_kept_by.has(true) or @tick < warmth.until
+}
+
+// No warm tile is just above a cold letter, so going cold can't turn a letter's top into its face.
+pub spec fn Ledges.is_cold_above_cold_letters(self) -> Bool {
+  every tile: Tile {
+    if tile.shifted(0, 1) is some(below) and @holds(below) { not @is_warm(tile) }
+  }
+}
+
+pub spec fn Ledges.is_set_on_rows(self) -> Bool {
+  every label in @labels {
+    any row in 0..board.row_count { label.top == board.letter_top(row) }
+  }
+}
+
+pub proof fn warmth_reaches_the_foot(ledges: Ledges) {
+  claim if ledges.is_set_on_rows() { ledges.is_cold_above_cold_letters() }
 }
 
 pub spec fn Ledges.is_no_warmer_than(self, before: Ledges) -> Bool {
@@ -90,6 +119,13 @@ pub fn Ledges.warm(edit self, tile: Tile, wearer: Wearer) {
   // Nothing is warmed past the end of the row's lettering, or the next train would come in warm.
   if not @labels.any(label => board.row_at(label.top) == row and tile.x <= label.right()) { return }
   for y in tile.y..board.row_end(row) {
+    invariant every i in 0..tile_count {
+      is_soaked = i % columns == tile.x and tile.y <= i / columns < y
+      @warmth[i].until == (old @warmth)[i].until
+        and @warmth[i].is_kept_by[Int(wearer)]
+          == (is_soaked or (old @warmth)[i].is_kept_by[Int(wearer)])
+    }
+
     @warmth[Tile { ..tile, y }.index()].is_kept_by[Int(wearer)] = true
   }
 }

@@ -130,15 +130,10 @@ spec fn World.is_shaken(self, row: Row, train: Train?) -> Bool {
   }
 }
 
-// No snow is left lying on these cracks, unless it's frozen to a letter. If the report has just
-// gone cold, a flake that was frozen to a letter may now be on its face, though it still rests on
-// it.
-spec fn World.has_loosened(self, cracks: Slides, is_just_chilled: Bool) -> Bool {
+// No snow is left lying on these cracks, unless it's frozen to a letter.
+spec fn World.has_loosened(self, cracks: Slides) -> Bool {
   every tile: Tile {
-    if cracks.has_crack_at(tile) and @snow.is_lying(tile) {
-      slides.is_frozen_on(@ledges, tile)
-        or (is_just_chilled and tile.shifted(0, 1) is some(below) and @ledges.holds(below))
-    }
+    if cracks.has_crack_at(tile) and @snow.is_lying(tile) { slides.is_frozen_on(@ledges, tile) }
   }
 }
 
@@ -169,6 +164,10 @@ spec fn World.holds_snow_on_lines(self, lines: [Text]) -> Bool {
 
 spec fn World.has_cold_rows(self) -> Bool {
   every tile: Tile { board.row_at(tile.y) is none or not @ledges.is_warm(tile) }
+}
+
+spec fn World.has_no_ledges(self) -> Bool {
+  every tile: Tile { not @ledges.has(tile) }
 }
 
 // The tile is just above a waiting train's lettering, which is cold there.
@@ -243,7 +242,10 @@ pub fn World.step(edit self) {
   claim every row in 0..row_count { @is_shaken(row, (old @timetable).trains[row]) }
 
   // What cracked in the last tick has come loose.
-  claim @has_loosened(old @slides, (old @timetable).has_night_train_gone())
+  claim @has_loosened(old @slides)
+
+  // A retry's first tick sends off all the snow that isn't fresh from the storm.
+  claim if (old @timetable).is_starting_over() { slides.is_poured_away(@snow) }
 
   // Any press of the viewer's puts the porter off for over half a minute.
   claim if (old self).is_in_viewers_hands() { @porter is :resting(ticks) and ticks > 900 }
@@ -278,7 +280,6 @@ pub fn World.step(edit self) {
   @move_snow(@weather())
   @run_slides()
   @disturb_rows()
-  if @timetable.is_starting_over() { slides.pour_away(edit @snow, edit @dice) }
   (day, was_night) = (@timetable.evening.day, @timetable.is_night())
   changes = @timetable.step(@snow, is_booked: @is_booked)
 
@@ -305,7 +306,8 @@ pub fn World.step(edit self) {
 fn World.follow_lettering(edit self) {
   claim identical(self, World { ..old self, ledges: @ledges })
   claim every tile: Tile { @ledges.is_warm(tile) == (old @ledges).is_warm(tile) }
-  claim @holds_snow_on_lines((old self).report())
+  claim @holds_snow_on_lines((old self).report()) and @ledges.is_set_on_rows()
+  claim if @timetable.is_starting_over() { @has_no_ledges() }
   claim every row in 0..row_count {
     if @timetable.is_waiting(row) { @holds_snow_on(@timetable.trains[row], row) }
   }
@@ -342,7 +344,7 @@ fn World.move_mittens(edit self) {
 
 fn World.run_slides(edit self) {
   claim identical(@timetable, old @timetable) and @snow.has_flakes_of(old @snow)
-  claim @has_loosened(old @slides, false)
+  claim @has_loosened(old @slides)
   claim slides.keeps_frozen_layer(old @snow, @snow, @ledges)
 
   for tile in @slides.step(edit @snow, @ledges, edit @dice) {
@@ -361,11 +363,15 @@ fn World.words_on(self, row: Row) -> Text? {
   if @timetable.trains[row] is some(train) { train.service.destination } else { @report().get(row) }
 }
 
+// When an evening starts over, no snow is left on any row.
 fn World.disturb_rows(edit self) {
+  proved require if @timetable.is_starting_over() { @has_no_ledges() }
+  claim if @timetable.is_starting_over() { slides.is_poured_away(@snow) }
   claim @is_only_disturbed(old self)
   claim every row in 0..row_count { @is_shaken(row, @timetable.trains[row]) }
 
   for row in 0..row_count { @disturb_snow(row) }
+  if @timetable.is_starting_over() { slides.pour_away(edit @snow, edit @dice) }
 }
 
 // Snow may have cracked or taken off, but nothing else has happened.
@@ -443,7 +449,17 @@ fn World.close_evening(edit self) {
 }
 
 fn World.open_evening_after(edit self, yesterday: Day) {
+  claim identical(self, World { ..old self, ledges: @ledges, announcer: @announcer })
+  claim @has_cold_rows()
+  claim @ledges.has_letters_of(old @ledges) and @ledges.is_no_warmer_than(old @ledges)
+  claim every tile: Tile {
+    if (old @ledges).is_set_on_rows() and slides.is_frozen_on(old @ledges, tile) {
+      slides.is_frozen_on(@ledges, tile)
+    }
+  }
+
   // The report takes its warmth with it, as a train does.
+  proof ledges.warmth_reaches_the_foot(@ledges)
   for row in 0..row_count { @ledges.chill_row(row) }
 
   topic: Topic = if @timetable.evening.day == yesterday { :left_behind } else { :greeting }
@@ -480,6 +496,8 @@ fn World.standing_labels(self) -> List<Label> {
   claim every label in result {
     any row in 0..row_count { label.top == board.letter_top(row) }
   }
+
+  claim if @timetable.is_starting_over() { result.is_empty() }
 
   // The new times stand where the report did, so for a tick they let go of what was frozen to it.
   if @timetable.is_starting_over() { return [] }
