@@ -16,6 +16,12 @@ pub spec fn is_lower_of(best: Size?, one: Size?, other: Size?) -> Bool {
   best == (if a <= b { one } else { other })
 }
 
+pub spec fn Bests.is_no_worse_than(self, before: Bests) -> Bool {
+  every day: Day {
+    if before.on(day) is some(was) { @on(day) is some(best) and best <= was }
+  }
+}
+
 pub fn Bests.record(edit self, day: Day, total: Size) {
   claim is_lower_of(@on(day), (old self).on(day), total)
   claim every other: Day { other == day or @on(other) == (old self).on(other) }

@@ -50,6 +50,7 @@ spec fn index_or_end(tiles: [Tile], at: Int) -> Int {
 fn fly(edit snow: Snow, ledges: Ledges, start: Tile, take flight: Flight, edit dice: Dice) {
   // However fast it's going, it moves eight times at most, and may then roll three tiles.
   claim Snow.swap.calls.size <= 11
+  claim if old flight.lands_from >= board.lines { drifts.try_to_land never called }
   claim old snow.spilled <= snow.spilled <= old snow.spilled + 1
   claim if inland.has(start.index()) { snow.spilled == old snow.spilled }
   claim snow.entered == old snow.entered

@@ -150,7 +150,45 @@ pub spec fn Timetable.is_charged_by(self, before: Timetable, snow: Snow, is_book
   }
 
   @evening.day == before.evening.day
+    and @evening.is_retry == before.evening.is_retry
     and @evening.charges == before.evening.charges + before.due_above(snow, row_count)
+}
+
+// The evening's trains are the 18 that are numbered from this one on.
+spec fn Timetable.first_number(self) -> Int { @next_number - @have_come() }
+
+// How many of the rows above this one are ready for another train.
+spec fn Timetable.vacant_above(self, end: Int) -> Int {
+  require 0 <= end <= row_count
+  claim 0 <= result <= end
+
+  if end == 0 {
+    0
+  } else {
+    @vacant_above(end - 1) + Int(@trains[end - 1]?.stage == :gone)
+  }
+}
+
+spec fn Timetable.has_numbered(self, row: Row, number: Int) -> Bool {
+  @trains[row] is some(train) and train.service == services.numbered(number)
+}
+
+// Each vacant row gets the next of the evening's 18, so none is skipped or comes twice. The evening
+// after has the next 18, or the same 18 if it was booked.
+pub spec fn Timetable.takes_trains_in_turn(self, before: Timetable, is_booked: Bool) -> Bool {
+  end = before.first_number() + 18
+  if before.has_night_train_gone() {
+    return @first_number() == (if is_booked { before.first_number() } else { end })
+      and @have_come() == 6
+      and every row in 0..row_count { @has_numbered(row, @first_number() + row) }
+  }
+
+  @first_number() == before.first_number()
+    and @next_number == min(before.next_number + before.vacant_above(row_count), end)
+    and every row in 0..row_count {
+      number = before.next_number + before.vacant_above(row)
+      if before.trains[row]?.stage == :gone and number < end { @has_numbered(row, number) }
+    }
 }
 
 // Nobody is kept waiting on a clear row. Take any 112 ticks that go as World.step claims, with the
@@ -204,12 +242,15 @@ pub fn Timetable.step(edit self, snow: Snow, is_booked: Bool = false) -> List<Ch
   }
 
   claim @is_charged_by(old self, snow, is_booked)
+  claim @takes_trains_in_turn(old self, is_booked)
   claim any train in @trains { train is not none }
 
   was_night = @is_night()
   var changes = List<Change?>()
   for row in 0..row_count {
     invariant @evening.charges == (old @evening).charges + (old self).due_above(snow, row)
+    invariant @next_number
+      == min(old @next_number + (old self).vacant_above(row), (old self).first_number() + 18)
 
     changes.push(@step_row(row, snow))
   }
@@ -249,9 +290,15 @@ fn Timetable.step_row(edit self, row: Row, snow: Snow) -> Change? {
   claim @is_timed_by(old self, snow, row)
 
   claim @evening.charges == (old @evening).charges + (old self).due_on(snow, row)
-  claim @evening.day == (old @evening).day
+  claim @evening.day == (old @evening).day and @evening.is_retry == (old @evening).is_retry
   claim if (old @trains)[row]?.stage == :gone and (old self).have_come() == 18 {
     @trains[row] is none
+  }
+
+  claim if (old @trains)[row]?.stage == :gone and (old self).have_come() < 18 {
+    @has_numbered(row, old @next_number) and @next_number == old @next_number + 1
+  } else {
+    @next_number == old @next_number
   }
 
   claim every other in 0..row_count { other == row or @trains[other] == (old @trains)[other] }

@@ -53,6 +53,11 @@ pub type World {
   claim every pub method except [step] {
     identical(@snow, old @snow) and identical(@timetable, old @timetable)
   }
+  // Only a finished evening can be booked again, and never Monday.
+  claim if @is_booked { @timetable.is_night() and @timetable.is_finished() }
+  claim if @is_booked { @timetable.evening.day != :monday }
+  // Nothing loses or raises a best.
+  claim every pub method { @bests.is_no_worse_than(old @bests) }
   // A lifted mitten keeps nothing warm, whatever the other is doing.
   claim @mitten.wearer != @porters_mitten.wearer
   claim @mitten.keeps_warm_only_by_pressing(@ledges)
@@ -79,6 +84,15 @@ fn World.report(self) -> List<Text> {
 
 // `ticks` is how long the move took, which sets the mitten's speed.
 pub fn World.move_hand(edit self, hand: Hand, ticks: F32 = 1) {
+  // A hand only books by lifting from a pat on the top nine lines.
+  claim if @is_booked != old @is_booked {
+    @is_booked
+      and hand is :away | :over(_)
+      and (old @mitten).patting_at() is some(place)
+      and Tile.nearest(place) is some(tile)
+      and tile.y < 9
+  }
+
   if hand is :away | :over(_)
       and @mitten.patting_at() is some(place)
       and board.is_in_header(place) {
@@ -96,6 +110,10 @@ pub fn World.send_porter(edit self, row: Row) {
 
 // Monday can be had again by reloading.
 pub fn World.book_retry(edit self) {
+  claim @is_booked == (@timetable.is_night() and @timetable.evening.day != :monday)
+  claim if @is_booked == old @is_booked { identical(self, old self) }
+  claim identical(self, World { ..old self, is_booked: @is_booked, announcer: @announcer })
+
   if @is_booked or not @timetable.is_night() or @timetable.evening.day == :monday { return }
   @is_booked = true
   @announcer.hear(News { topic: :booking }, @timetable)
@@ -244,6 +262,9 @@ pub fn World.step(edit self) {
   // What cracked in the last tick has come loose.
   claim @has_loosened(old @slides)
 
+  // What stays as the report goes cold was frozen on already, and not by the chill.
+  claim before World.open_evening_after(unchilled, _) { unchilled.has_loosened(old @slides) }
+
   // A retry's first tick sends off all the snow that isn't fresh from the storm.
   claim if (old @timetable).is_starting_over() { slides.is_poured_away(@snow) }
 
@@ -263,6 +284,12 @@ pub fn World.step(edit self) {
 
   // Each of the evening's trains is charged its cost as it departs, and nothing else is.
   claim @timetable.is_charged_by(old @timetable, @snow, old @is_booked)
+
+  // An evening's trains come in turn, and a retry has the same 18 as the try before it.
+  claim @timetable.takes_trains_in_turn(old @timetable, old @is_booked)
+
+  // A booking lasts until its night train has gone, and so is good for one try.
+  claim @is_booked == (old @is_booked and not (old @timetable).has_night_train_gone())
 
   // The board is never left with no train to sweep.
   claim any train in @timetable.trains { train is not none }
