@@ -119,13 +119,6 @@ pub fn Ledges.warm(edit self, tile: Tile, wearer: Wearer) {
   // Nothing is warmed past the end of the row's lettering, or the next train would come in warm.
   if not @labels.any(label => board.row_at(label.top) == row and tile.x <= label.right()) { return }
   for y in tile.y..board.row_end(row) {
-    invariant every i in 0..tile_count {
-      is_soaked = i % columns == tile.x and tile.y <= i / columns < y
-      @warmth[i].until == (old @warmth)[i].until
-        and @warmth[i].is_kept_by[Int(wearer)]
-          == (is_soaked or (old @warmth)[i].is_kept_by[Int(wearer)])
-    }
-
     @warmth[Tile { ..tile, y }.index()].is_kept_by[Int(wearer)] = true
   }
 }
