@@ -243,6 +243,7 @@ pub fn Timetable.step(edit self, snow: Snow, is_booked: Bool = false) -> List<Ch
 
   claim @is_charged_by(old self, snow, is_booked)
   claim @takes_trains_in_turn(old self, is_booked)
+  claim @is_starting_over() == (is_booked and (old self).has_night_train_gone())
   claim any train in @trains { train is not none }
 
   was_night = @is_night()
@@ -288,6 +289,7 @@ fn Timetable.step_row(edit self, row: Row, snow: Snow) -> Change? {
   claim if was_waiting { @leaves_if_clear(snow, row) }
   claim @keeps_running(old self, row)
   claim @is_timed_by(old self, snow, row)
+  claim @trains[row]?.stage != :arriving(0)
 
   claim @evening.charges == (old @evening).charges + (old self).due_on(snow, row)
   claim @evening.day == (old @evening).day and @evening.is_retry == (old @evening).is_retry

@@ -266,7 +266,13 @@ pub fn World.step(edit self) {
   claim before World.open_evening_after(unchilled, _) { unchilled.has_loosened(old @slides) }
 
   // A retry's first tick sends off all the snow that isn't fresh from the storm.
-  claim if (old @timetable).is_starting_over() { slides.is_poured_away(@snow) }
+  claim @timetable.is_starting_over()
+    == (old @is_booked and (old @timetable).has_night_train_gone())
+  claim if (old @timetable).is_starting_over() {
+    slides.is_poured_away(@snow)
+  } else {
+    slides.pour_away never called
+  }
 
   // Any press of the viewer's puts the porter off for over half a minute.
   claim if (old self).is_in_viewers_hands() { @porter is :resting(ticks) and ticks > 900 }
@@ -390,10 +396,15 @@ fn World.words_on(self, row: Row) -> Text? {
   if @timetable.trains[row] is some(train) { train.service.destination } else { @report().get(row) }
 }
 
-// When an evening starts over, no snow is left on any row.
+// Besides its trains, a retry's first tick disturbs a row by leaving no snow on it.
 fn World.disturb_rows(edit self) {
   proved require if @timetable.is_starting_over() { @has_no_ledges() }
-  claim if @timetable.is_starting_over() { slides.is_poured_away(@snow) }
+  claim if @timetable.is_starting_over() {
+    slides.is_poured_away(@snow)
+  } else {
+    slides.pour_away never called
+  }
+
   claim @is_only_disturbed(old self)
   claim every row in 0..row_count { @is_shaken(row, @timetable.trains[row]) }
 
