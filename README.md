@@ -38,7 +38,7 @@ It needs a browser that has WebGPU.
 
 ### What the ticket for trying again left open
 
-- Snow still leaves only over the edges, so the report's isn't wiped away. It pours down past every row and off the board, and no mitten can catch it. So does any that had been knocked off and was still in the air. Fresh snow from the storm falls as ever, and can settle on the new trains.
+- Snow still leaves only over the edges, so the report's isn't wiped away. It pours down past every row and off the board, overtaking other flakes, and no mitten can catch it. So does any that had been knocked off and was still in the air. Fresh snow from the storm falls as ever, and can settle on the new trains.
 - The header is the board's top nine lines, from edge to edge. A tap is a press that moves three tiles at most, and it counts as it's lifted. It still pats the snow there. A press that the browser cancels, or that a lost GPU cuts off, books nothing.
 - R works with Shift or Caps Lock too. A booking can't be taken back.
 - As with any announcement, a departure or the porter cuts the night train's short, so a quick sweep skips its second page.
@@ -76,19 +76,22 @@ The claims on `World.step` in world.stet are the place to start. They hold for e
 
 - **Snow enters only at the top, and leaves only over an edge.** The flakes on the board always number those that have come in, less those that have spilled. Only the storm lets one in, on the top line, and one only spills by flying off a tile on an edge. That any snow does come in or go out is only tested. (snow.stet)
 - **It's the same snow from one tick to the next.** No tick lowers either of those counts, or makes a fresh board. Nothing but a tick changes a world's snow or trains, and the task that plays the page makes just one world. (world.stet, app.stet)
-- **A flake can't jump.** It moves to a tile that it touches, or straight down through a drift to an empty one, and makes at most 11 such moves in a flight. A tick has no more flights than there are flakes in the air. The only other way to move is to be pushed from under a mitten, along an unbroken way through that mitten and the snow against it. That a mitten is where the hand is, and has the shape that's drawn, is only tested. (snow.stet, falling.stet)
+- **A flake can't jump.** It moves to a tile that it touches, or straight down through a drift to an empty one, and makes at most 11 such moves in a flight. A tick has no more flights than there are flakes in the air. The report's snow, as it pours away, also changes places with a flake that it touches. The only other way to move is to be pushed from under a mitten, along an unbroken way through that mitten and the snow against it. That a mitten is where the hand is, and has the shape that's drawn, is only tested. (snow.stet, falling.stet)
 - **Snow doesn't vanish from the middle.** If neither mitten is at work, a tick ends with at least as many flakes as it had eight or more tiles in from every edge. A fast stroke really can carry a flake to an edge within a tick. (world.stet, inland.stet)
 - **A train departs exactly when its row is clear.** At the end of each tick, a train that was waiting has begun to leave if no flake lies on its row, and is still waiting if any does. (timetable.stet)
-- **Each of an evening's 18 trains is charged exactly once, as it departs.** A train's cost starts at 0, and is always the highest delay posted for it so far. A tick adds just the trains that depart in it to the evening's account, from the top row down, and never the night train. Every train that has come is either on that account or has yet to depart. The account is wiped, and the day moves on, exactly when the night train has gone, and six trains then start pulling in. Their names and times are only tested. (train.stet, timetable.stet)
+- **Each of an evening's 18 trains is charged exactly once, as it departs.** A train's cost starts at 0, and is always the highest delay posted for it so far. A tick adds just the trains that depart in it to the evening's account, from the top row down, and never the night train. Every train that has come is either on that account or has yet to depart. The account is wiped exactly when the night train has gone. Six trains then start pulling in, and the day moves on unless it was booked again. (train.stet, timetable.stet)
+- **Each try has the same 18 trains.** An evening takes 18 trains from the endless list in turn, with none skipped or repeated. The evening after takes the next 18, or the same 18 if it was booked. The names and times on that list are only tested. (timetable.stet)
+- **Only a finished evening can be tried again.** Asking books it exactly when a report other than Monday's is up, and asking twice changes nothing more. A booking lasts exactly until that night train has gone, and no tick makes one. A hand only books by lifting from a pat on the header. That a pat is a press which has barely moved, that a tap or R does ask, and what the announcer says are only tested. (world.stet)
+- **A second try starts with no snow lying.** After its first tick, every flake is in the air, and all but the storm's fresh ones are marked to pass every row. No other tick does that, and a flight with that mark never lands. Which flakes count as fresh, that the others keep their mark under a mitten, and that they're gone before the trains are in are only tested. (world.stet, slides.stet, falling.stet)
 - **The report never comes before all 18 have gone.** It has five lines exactly while the night train is on the board, and then all 18 have been charged and none is left. The total in its text and in the header's is the sum of the account. The worst train is the first on the account with the highest cost, and the fifth line gives the best unless the total is lower or there's none. The other wording, the number on time, and setting it all in tiles are only tested. (world.stet, evening.stet)
-- **A best only gets better.** A tick changes one only as that day's report goes up, to the lower of the best and the total, and the report goes by the best from before that. Merging in saved bests keeps the lower for each day. Reading and saving them is only tested. (world.stet, bests.stet)
+- **A best only gets better.** A tick changes one only as that day's report goes up, to the lower of the best and the total, and the report goes by the best from before that. Merging in saved bests keeps the lower for each day. So nothing loses or raises one, however often an evening is tried. Reading and saving them is only tested. (world.stet, bests.stet)
 - **Only a mitten shifts the frozen layer.** If neither mitten is at work, snow that's frozen to the top of a letter is still there after a tick, as long as that letter is. (world.stet, drifts.stet, falling.stet)
 - **A waiting train's lettering holds snow, except where it's warm.** That goes for every tile of its time, name and delay, as they stand when a tick begins, and for the report. Which tiles make up a letter is only tested. (world.stet, ledges.stet)
 - **No buried train gets away unbrushed.** If neither mitten is at work, a flake that lies directly on the top line of a waiting train's cold lettering is still there after a tick, and the train is still waiting. Snow that lies anywhere else can be shaken off, and so can a flake whose figure changes under it. That the storm keeps each train held in that way is only tested, for five minutes. (world.stet)
 - **Only a mitten warms a letter.** If neither is at work, no cold tile turns warm. A lifted mitten keeps nothing warm, whatever the other is doing, and a press that's over never has more than 300 ticks of warmth left. Every row is cold as an evening after Monday begins. Which tiles a press warms, that they stay warm while it lasts and go cold just ten seconds later, and that a train comes in cold during an evening are only tested. (world.stet, mitten.stet, ledges.stet)
 - **No train stalls.** One pulls in within 111 ticks and out within 131, and keeps its row until then. A row is only left blank once all 18 have come, and the board always has a train. So if its row stays clear, an arriving train departs within 112 ticks, which is under four seconds. That its name moves across the board is only tested. (train.stet, timetable.stet)
 - **More snow means later.** The true delay is a minute for every ten flakes that lie on the row, or part of ten, however many there are. When a train has waited through a tick and its row is quiet, its posted delay is above 0, and within 11 minutes of the true one. A clatter starts exactly when a train's posted delay changes, and the new delay is the true one. It can be further out during that clatter, which lasts 24 ticks. The text of the time and of the delay both follow the posted delay. Setting that text in tiles is only tested. (train.stet, timetable.stet, lettering.stet)
-- **A clatter shakes snow loose.** It passes every column of its row, and cracks the top flake of each unless the dice spare that column. In the next tick, a cracked flake that's still lying takes to the air, marked to land no higher than the next row, unless it's frozen to a letter. At the tick when the report goes cold, one that stays is only proved to rest on a cold letter. Neither a crack nor a plume shifts a frozen flake. The dice may spare all of a small drift, so no claim says how much falls. Their odds, which flakes are frozen, how a crack spreads and where the powder really lands are only tested. (world.stet, slides.stet, slipstream.stet)
+- **A clatter shakes snow loose.** It passes every column of its row, and cracks the top flake of each unless the dice spare that column. In the next tick, a cracked flake that's still lying takes to the air, marked to land no higher than the next row, unless it's frozen to a letter. That goes for the tick when the report goes cold too, where one that stays was frozen on before the chill. Neither a crack nor a plume shifts a frozen flake. The dice may spare all of a small drift, so no claim says how much falls. Their odds, which flakes are frozen, how a crack spreads and where the powder really lands are only tested. (world.stet, slides.stet, slipstream.stet)
 - **A press keeps the porter away.** If he's resting, even the briefest one sets his wait to over half a minute. That he then waits is only tested. He comes out by himself only for a waiting train, and sending him to a row with no train changes nothing. That he does come out is only tested. (world.stet)
 - **Everything on the canvas is drawn from the flaps.** One function does all the drawing, and it's given only the flaps and the canvas. At each tick that's shown, the display gets the world's picture, with one face to a tile, and only `turn_flaps` changes a flap. The proof stops at the shaders, and doesn't cover the page's markup or styles. (app.stet, display.stet)
 
@@ -101,6 +104,7 @@ One more rule is proved of the source, but isn't promised on a browser's GPU, wh
 - That every flap turns to the picture's face, and that the screen shows it. The page's tests catch a tile halfway over, and compare tiles all over the rows with the picture. They look for lettering, flakes, drifts, clouds, stray letters, both mittens, the engine, the plume and the announcements, and see that the markup puts only the sound button over the canvas.
 - That a sweep of 18 or 30 seconds frees each row's train, that an arrival keeps off its time, and which rows count and blink their flakes.
 - That the porter gets an unattended board through the week, with every report adding up, and that the header, the costs and the report are spelled out in tiles.
+- That the report's snow is off the board within three seconds of a second try, even in Friday's squall, with every tile buried or under a wild mitten. That Ctrl+R, Command+R, a drag and a cancelled touch book nothing.
 - How much snow comes in on each day, that over 82% of Friday's lettering shows on average, and that a four-second sweep on Friday frees a train or gets its flakes counted.
 - That the bests outlast a visit and a second tab, and that the board plays on if they're nonsense or can't be saved. A browser has no lock on its storage, so if two tabs save within a few milliseconds, the one with the better total puts it back.
 - What the announcer says at night, in greeting and about a blank row, and what a screen reader gets.
