@@ -252,6 +252,8 @@ pub fn Timetable.step(edit self, snow: Snow, is_booked: Bool = false) -> List<Ch
     invariant @evening.charges == (old @evening).charges + (old self).due_above(snow, row)
     invariant @next_number
       == min(old @next_number + (old self).vacant_above(row), (old self).first_number() + 18)
+    invariant every done in 0..row { @keeps_running(old self, done) }
+    invariant every later in row..row_count { @trains[later] == (old @trains)[later] }
 
     changes.push(@step_row(row, snow))
   }
