@@ -41,7 +41,7 @@ It needs a browser that has WebGPU.
 - Snow still leaves only over the edges, so the report's isn't wiped away. It pours down past every row and off the board, overtaking other flakes, and no mitten can catch it. So does any that had been knocked off and was still in the air. Fresh snow from the storm falls as ever, and can settle on the new trains.
 - The header is the board's top nine lines, from edge to edge. A tap is a press that moves three tiles at most, and it counts as it's lifted. It still pats the snow there. A press that the browser cancels, or that a lost GPU cuts off, books nothing.
 - R works with Shift or Caps Lock too. A booking can't be taken back.
-- As with any announcement, a departure or the porter cuts the night train's short, so a quick sweep skips its second page.
+- As with any announcement, a departure or the porter cuts the night train's short, so its second page is skipped if the train leaves as soon as it's in.
 - The storm carries on from where it was, so a second try gets other squalls and lulls.
 
 ### What the week's ticket left open

@@ -677,7 +677,10 @@ test "R or a tap on the header books Tuesday again, and nothing else does" {
   touch_header(tab)
   tab.lose_gpu(missing_for: 0s)
   tab.finger_up()
-  expect next_page_of(tab) == "TO TRY AGAIN, PRESS R OR TAP THE TOP LINE."
+  wait(3s)
+
+  // Only a first booking is announced, so none of those made one.
+  expect announcement_of(tab) != "TUESDAY AGAIN, THEN."
   touch_header(tab)
   tab.finger_up()
   wait(200ms)
