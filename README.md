@@ -72,28 +72,45 @@ It needs a browser that has WebGPU.
 
 ### Proved, and where each proof stops
 
-The claims on `World.step` in world.stet are the place to start. They hold for every tick, whatever the storm and the mittens do.
+The claims on `World.step` in world.stet are the place to start. They hold at every tick, whatever the storm and the mittens do. There are 30 ticks a second. Below, the board is *left alone* when neither the viewer nor the porter is brushing it, or about to.
 
-- **Snow enters only at the top, and leaves only over an edge.** The flakes on the board always number those that have come in, less those that have spilled. Only the storm lets one in, on the top line, and one only spills by flying off a tile on an edge. That any snow does come in or go out is only tested. (snow.stet)
-- **It's the same snow from one tick to the next.** No tick lowers either of those counts, or makes a fresh board. Nothing but a tick changes a world's snow or trains, and the task that plays the page makes just one world. (world.stet, app.stet)
-- **A flake can't jump.** It moves to a tile that it touches, or straight down through a drift to an empty one, and makes at most 11 such moves in a flight. A tick has no more flights than there are flakes in the air. The report's snow, as it pours away, also changes places with a flake that it touches. The only other way to move is to be pushed from under a mitten, along an unbroken way through that mitten and the snow against it. That a mitten is where the hand is, and has the shape that's drawn, is only tested. (snow.stet, falling.stet)
-- **Snow doesn't vanish from the middle.** If neither mitten is at work, a tick ends with at least as many flakes as it had eight or more tiles in from every edge. A fast stroke really can carry a flake to an edge within a tick. (world.stet, inland.stet)
-- **A train departs exactly when its row is clear.** At the end of each tick, a train that was waiting has begun to leave if no flake lies on its row, and is still waiting if any does. (timetable.stet)
-- **Each of an evening's 18 trains is charged exactly once, as it departs.** A train's cost starts at 0, and is always the highest delay posted for it so far. A tick adds just the trains that depart in it to the evening's account, from the top row down, and never the night train. Every train that has come is either on that account or has yet to depart. The account is wiped exactly when the night train has gone. Six trains then start pulling in, and the day moves on unless it was booked again. (train.stet, timetable.stet)
-- **Each try has the same 18 trains.** An evening takes 18 trains from the endless list in turn, with none skipped or repeated. The evening after takes the next 18, or the same 18 if it was booked. The names and times on that list are only tested. (timetable.stet)
-- **Only a finished evening can be tried again.** Asking books it exactly when a report other than Monday's is up, and asking twice changes nothing more. A booking lasts exactly until that night train has gone, and no tick makes one. A hand only books by lifting from a pat on the header. That a pat is a press which has barely moved, that a tap or R does ask, and what the announcer says are only tested. (world.stet)
-- **A second try starts with no snow lying.** After its first tick, every flake is in the air, and all but the storm's fresh ones are marked to pass every row. No other tick does that, and a flight with that mark never lands. Which flakes count as fresh, that the others keep their mark under a mitten, and that they're gone before the trains are in are only tested. (world.stet, slides.stet, falling.stet)
-- **The report never comes before all 18 have gone.** It has five lines exactly while the night train is on the board, and then all 18 have been charged and none is left. The total in its text and in the header's is the sum of the account. The worst train is the first on the account with the highest cost, and the fifth line gives the best unless the total is lower or there's none. The other wording, the number on time, and setting it all in tiles are only tested. (world.stet, evening.stet)
-- **A best only gets better.** A tick changes one only as that day's report goes up, to the lower of the best and the total, and the report goes by the best from before that. Merging in saved bests keeps the lower for each day. So nothing loses or raises one, however often an evening is tried. Reading and saving them is only tested. (world.stet, bests.stet)
-- **Only a mitten shifts the frozen layer.** If neither mitten is at work, snow that's frozen to the top of a letter is still there after a tick, as long as that letter is. (world.stet, drifts.stet, falling.stet)
-- **A waiting train's lettering holds snow, except where it's warm.** That goes for every tile of its time, name and delay, as they stand when a tick begins, and for the report. Which tiles make up a letter is only tested. (world.stet, ledges.stet)
-- **No buried train gets away unbrushed.** If neither mitten is at work, a flake that lies directly on the top line of a waiting train's cold lettering is still there after a tick, and the train is still waiting. Snow that lies anywhere else can be shaken off, and so can a flake whose figure changes under it. That the storm keeps each train held in that way is only tested, for five minutes. (world.stet)
-- **Only a mitten warms a letter.** If neither is at work, no cold tile turns warm. A lifted mitten keeps nothing warm, whatever the other is doing, and a press that's over never has more than 300 ticks of warmth left. Every row is cold as an evening after Monday begins. Which tiles a press warms, that they stay warm while it lasts and go cold just ten seconds later, and that a train comes in cold during an evening are only tested. (world.stet, mitten.stet, ledges.stet)
-- **No train stalls.** One pulls in within 111 ticks and out within 131, and keeps its row until then. A row is only left blank once all 18 have come, and the board always has a train. So if its row stays clear, an arriving train departs within 112 ticks, which is under four seconds. That its name moves across the board is only tested. (train.stet, timetable.stet)
-- **More snow means later.** The true delay is a minute for every ten flakes that lie on the row, or part of ten, however many there are. When a train has waited through a tick and its row is quiet, its posted delay is above 0, and within 11 minutes of the true one. A clatter starts exactly when a train's posted delay changes, and the new delay is the true one. It can be further out during that clatter, which lasts 24 ticks. The text of the time and of the delay both follow the posted delay. Setting that text in tiles is only tested. (train.stet, timetable.stet, lettering.stet)
-- **A clatter shakes snow loose.** It passes every column of its row, and cracks the top flake of each unless the dice spare that column. In the next tick, a cracked flake that's still lying takes to the air, marked to land no higher than the next row, unless it's frozen to a letter. That goes for the tick when the report goes cold too, where one that stays was frozen on before the chill. Neither a crack nor a plume shifts a frozen flake. The dice may spare all of a small drift, so no claim says how much falls. Their odds, which flakes are frozen, how a crack spreads and where the powder really lands are only tested. (world.stet, slides.stet, slipstream.stet)
-- **A press keeps the porter away.** If he's resting, even the briefest one sets his wait to over half a minute. That he then waits is only tested. He comes out by himself only for a waiting train, and sending him to a row with no train changes nothing. That he does come out is only tested. (world.stet)
-- **Everything on the canvas is drawn from the flaps.** One function does all the drawing, and it's given only the flaps and the canvas. At each tick that's shown, the display gets the world's picture, with one face to a tile, and only `turn_flaps` changes a flap. The proof stops at the shaders, and doesn't cover the page's markup or styles. (app.stet, display.stet)
+The rules share three gaps, which are only tested:
+
+- **Input:** that the mouse, a finger and the keys reach the board as they should. That includes where the mitten is, its shape, and what counts as a tap.
+- **What's shown and said:** that the tiles, the announcer and the words for a screen reader match the board's own record of its snow and trains. That includes which tiles make up a letter.
+- **That the snow does anything:** the proofs limit what it may do, but don't say that any comes in, settles on a letter, lands on the row below or goes out.
+
+#### Snow
+
+- **Snow enters only at the top, and leaves only over an edge.** The flakes on the board always number those that have come in, less those that have gone out. Only the storm lets one in. (snow.stet)
+- **The snow is never wiped.** Each tick carries on with the last one's snow. Nothing but a tick changes the snow or the trains, and the page never starts a second board. (world.stet, app.stet)
+- **A flake can't jump.** It moves to a tile that it touches, or sinks straight through a drift, at most 11 times in one go. A tick has no more goes than there are flakes in the air. A mitten can push a flake further, but only through itself and the snow that's packed against it. (snow.stet, falling.stet)
+- **Snow doesn't vanish from the middle.** Left alone, the board ends a tick with at least as many flakes as it had eight or more tiles in from every edge. (world.stet, inland.stet)
+- **Lettering holds snow, except where it's warm.** That goes for a waiting train's time, name and delay, and for the report. (world.stet, ledges.stet)
+- **Only a mitten shifts the frozen layer.** Left alone, snow that's frozen to the top of a letter stays for as long as that letter does. (world.stet, drifts.stet, falling.stet)
+- **Only a mitten warms a letter.** A lifted mitten keeps nothing warm, whatever the other is doing, and what it brushed has at most ten seconds of warmth left. Each evening after Monday begins cold. Which tiles a press warms, that they stay warm and then cool on time, and that a train comes in cold during an evening are only tested. (world.stet, mitten.stet, ledges.stet)
+- **A clatter shakes snow loose.** It cracks the top flake in each column of its row, unless chance spares that column. At the next tick, a cracked flake that's still lying takes to the air, unless it's frozen to a letter. That holds as the report goes cold too, when only a flake that was already frozen on can stay. Chance spares most columns of a thin drift, and could spare them all, so how much falls is only tested. (world.stet, slides.stet)
+
+#### Trains
+
+- **A train departs exactly when its row is clear.** At the end of each tick, a waiting train has begun to leave if no flake lies on its row, and is still waiting if any does. (timetable.stet)
+- **No buried train gets away unbrushed.** This is proved for a train that has a flake lying right on top of its cold lettering: left alone, the flake stays and the train waits. Other snow can be shaken off, and so can a flake whose digit changes under it. That the storm keeps a train held is only tested, on Monday's first six for five minutes. (world.stet)
+- **More snow means later.** The true delay is a minute for every ten flakes on the row, or part of ten. A row clatters exactly when its posted delay changes, and the new figure is the true one. Between clatters, a train that snow is holding is posted as late, and within 11 minutes of the truth. Its expected time follows its posted delay. (train.stet, timetable.stet, lettering.stet)
+- **No train stalls.** One pulls in within four seconds and out within five, and keeps its row until it has gone. If its row stays clear, it departs as soon as it's in. No row is left blank until all 18 have come, and the board always has a train. (train.stet, timetable.stet)
+- **A press keeps the porter away.** If he's resting, even the briefest press sets his wait to over half a minute. He comes out by himself only for a waiting train, and sending him to a row with no train changes nothing. That he sits out the wait, and then does come, is only tested. (world.stet)
+
+#### Evenings and bests
+
+- **Each of an evening's 18 trains is charged exactly once, as it departs.** It costs the highest delay that was ever posted for it, and the night train costs nothing. The header's total is the sum of those charges. They're cleared exactly when the night train has gone. Six trains then start pulling in, and the day moves on, as far as Friday, unless it was booked again. (train.stet, timetable.stet, evening.stet)
+- **The report never comes before all 18 have gone.** It's up exactly while the night train is on the board. What its five lines say is only tested. The ways of working out the total, the worst train and the line about the best are proved, but not that the report uses them on the right figures. (world.stet, evening.stet)
+- **A best only gets better.** As a report goes up, that day's best becomes the lower of the old best and the total. Otherwise a best only changes to a lower one that was saved. So no try loses or raises a best during a visit. Keeping the bests between visits and tabs is only tested. (world.stet, bests.stet)
+- **Only a finished evening can be tried again.** Asking books it exactly when a report other than Monday's is up, and asking twice changes nothing more. A booking never makes itself, and lasts until that night train has gone. The mitten only books by a tap on the header. (world.stet)
+- **Each try has the same 18 trains.** An evening takes 18 trains in turn from an endless list, with none skipped or repeated. The evening after takes the next 18, or the same 18 if it was booked. The names and times on that list are only tested. (timetable.stet)
+- **A second try starts with no snow lying.** At its first tick, and at no other, all the snow but the storm's fresh flakes is sent off past every row. That none of the report's counts as fresh, that none lands on the way, and that it's gone before the trains are in are only tested. (world.stet, slides.stet)
+
+#### The screen
+
+- **Everything on the canvas is drawn from the flaps.** The drawing is given nothing else, and the flaps are given only the world's own picture, with one face to a tile. That they get each new picture is only tested. The proof stops at the shaders, and doesn't cover the page's markup or styles. (app.stet, display.stet)
 
 One more rule is proved of the source, but isn't promised on a browser's GPU, which may round differently. **A flap gets a new face only by turning from its last one,** and at 60 frames a second no turn is over within its first frame. On a slower screen one can be. (flap.stet)
 
