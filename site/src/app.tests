@@ -11,12 +11,18 @@ with test_tabs
 const window_width = 888 + framing.button_room
 const window_height = 512
 
-fn open_board(width: Int = window_width, height: Int = window_height) -> BrowserTab {
+// The screen is still blank when this returns.
+fn load_page(width: Int = window_width, height: Int = window_height) -> BrowserTab {
   tab = open_blank_tab()
   tab.add_gpu()
   tab.resize(width, height)
   tab.visit("/")
   tab.set_gpu_drawing(false)
+  tab
+}
+
+fn open_board(width: Int = window_width, height: Int = window_height) -> BrowserTab {
+  tab = load_page(width: width, height: height)
   wait(200ms)
   tab
 }
@@ -529,6 +535,35 @@ test "a browser with no GPU gets an apology" {
 }
 
 fn header_of(tab: BrowserTab) -> Text { tab.texts(css("h2"))[0] }
+
+test "six sweeps while the page loads leave the board untouched" {
+  set_time_limit(5m)
+  tab = load_page()
+  for row in 0..row_count { sweep(tab, row) }
+  wait(230ms)
+  expect header_of(tab) == "MON: 18 TO GO, 0 MINS LOST"
+  expect tab.texts(css("li")).map(words => "{words.cut_last(',').1 else ""}")
+    == [40, 41, 49, 40, 38, 35].map(minutes => " {minutes} minutes late")
+
+  sweep(tab, 1)
+  wait(200ms)
+  expect header_of(tab) == "MON: 17 TO GO, 41 MINS LOST"
+}
+
+test "a press that's held as the board first shows brushes only from then on" {
+  set_time_limit(5m)
+  tab = load_page()
+  point_at(tab, 0, board.letter_top(1))
+  tab.pointer_down()
+  point_at(tab, board.columns - 1, board.letter_top(1))
+  wait(1s)
+  expect departing(tab) == [false; 6]
+
+  point_at(tab, 0, board.letter_top(1))
+  wait(200ms)
+  expect departing(tab) == [false, true, false, false, false, false]
+  expect header_of(tab) == "MON: 17 TO GO, 41 MINS LOST"
+}
 
 // Sweeps the trains as they come, until the report is up. Returns the minutes lost.
 fn finish_evening(tab: BrowserTab) -> Int {
