@@ -94,6 +94,9 @@ fn animate(edit world: World, canvas: HTMLCanvasElement) {
 
   claim Display.new.calls.size <= 1
 
+  // No hand reaches the board until its delays have been posted, and it has been drawn.
+  claim before World.move_hand(_, _, _) { World.step returned _ and Display.draw returned _ }
+
   displays_gpu = @gpu_state
   var display = Display(world.picture())
   var last_frame = await Window.next_frame(), unspent = tick_seconds / 4.0

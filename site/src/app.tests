@@ -565,6 +565,36 @@ test "a press that's held as the board first shows brushes only from then on" {
   expect header_of(tab) == "MON: 17 TO GO, 41 MINS LOST"
 }
 
+fn meddle(tab: BrowserTab) {
+  for row in 0..row_count { sweep(tab, row) }
+  (across, down) = in_window(80, board.letter_top(2) - 2)
+  tab.finger_down(css("canvas"), across, down)
+  tab.finger_up()
+  tab.press("4")
+}
+
+// What the board says four seconds after it first shows.
+fn opening(frames_a_second: Int, while_blank: fn(BrowserTab)) -> Text {
+  tab = load_page()
+  tab.set_frame_rate(frames_a_second)
+  while tab.count(css("h2")) == 0 {
+    while_blank(tab)
+    wait(500ms / frames_a_second)
+  }
+
+  tab.set_frame_rate(10)
+  wait(4s)
+  words = tab.screen()
+  tab.close()
+  words
+}
+
+test "nothing that's done at any moment before the board first shows makes any difference" {
+  set_time_limit(10m)
+  frames_a_second = each(4, 60)
+  expect opening(frames_a_second, tab => meddle(tab)) == opening(frames_a_second, _ => {})
+}
+
 // Sweeps the trains as they come, until the report is up. Returns the minutes lost.
 fn finish_evening(tab: BrowserTab) -> Int {
   tab.set_frame_rate(10)
