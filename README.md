@@ -29,6 +29,11 @@ It needs a browser that has WebGPU.
 - The browser keeps each day's lowest finished total, and no tab replaces a better one. Only a day's first total or a strictly lower one is the best yet. If the bests can't be read or saved, they're kept for the visit.
 - The porter comes out by himself only for a waiting train. A key for a row with no train does nothing, and no announcement is started about it. A screen reader gets the header and the report, and nothing for a blank row.
 
+### Presses
+
+- Whatever a mouse or a finger does before the board first shows is ignored. So are the keys, or the porter would get a head start. The board counts as showing once its delays have been posted, and the GPU has drawn them.
+- A press that's still held as the board shows, or as it comes back after a lost GPU, brushes only from that moment and from where it then is.
+
 ### Trying an evening again
 
 - While a report other than Monday's is up, R or a tap on the header books that evening again, and the announcer says so once. A drag books nothing, and Ctrl+R and Command+R are the browser's. From Tuesday on, the night train's announcement has a second page that says how to book.

@@ -43,6 +43,7 @@ var gpu_state = GpuState.looking
 var keyboard = shortcuts.Listener()
 var row_to_sweep: Row? = none
 var wants_retry = false
+var has_board_shown = false
 
 // These say what the board shows, for a screen reader.
 var header = ""
@@ -53,17 +54,16 @@ var rows_in_words: List<Text> = []
 task find_gpu {
   var number = 0
   loop {
-    is_found = await gpu.start()
-
-    // These were made over a blank screen.
-    pointer.forget_moves()
-    if is_found {
+    if await gpu.start() {
       number += 1
       @gpu_state = :found(number)
       await gpu.lost()
       @gpu_state = :looking
     } else {
       @gpu_state = :missing
+
+      // With no board to take them, they would pile up.
+      pointer.forget_moves()
     }
 
     await sleep(2s)
@@ -81,6 +81,7 @@ task play {
   var world = World(seed)
   loop {
     await animate(edit world, canvas)
+    world.move_hand(:cut_off)
     await until @gpu_state is :found(_)
   }
 }
@@ -100,8 +101,11 @@ fn animate(edit world: World, canvas: HTMLCanvasElement) {
   displays_gpu = @gpu_state
   var display = Display(world.picture())
   var last_frame = await Window.next_frame(), unspent = tick_seconds / 4.0
-  var last_input = last_frame
+  var last_input = last_frame, has_stepped = false, is_showing = false
   loop {
+    invariant if has_stepped { World.step returned _ }
+    invariant if is_showing { has_stepped and Display.draw returned _ }
+
     now = await Window.next_frame()
     if @gpu_state != displays_gpu { return }
     seconds = min((now - last_frame) / 1000.0, longest_frame_seconds)
@@ -109,10 +113,11 @@ fn animate(edit world: World, canvas: HTMLCanvasElement) {
 
     unspent += seconds
     if unspent >= tick_seconds {
-      pass_input_to(edit world, (now - last_input) / 1000.0)
+      if is_showing { pass_input_to(edit world, (now - last_input) / 1000.0) }
       last_input = now
       while unspent >= tick_seconds {
         step(edit world)
+        has_stepped = true
         unspent -= tick_seconds
       }
 
@@ -124,6 +129,14 @@ fn animate(edit world: World, canvas: HTMLCanvasElement) {
     display.turn_flaps(F32(seconds))
     graphics.resize_to_display(canvas)
     display.draw(canvas)
+
+    // The screen stays blank while the GPU compiles its shaders, and a lost one never answers.
+    if has_stepped and not is_showing {
+      await race(() => await display.catch_up(), () => await until @gpu_state != displays_gpu)
+      if @gpu_state != displays_gpu { return }
+      (is_showing, @has_board_shown) = (true, true)
+      pointer.forget_moves()
+    }
   }
 }
 
@@ -147,6 +160,7 @@ fn pass_input_to(edit world: World, seconds: F64) {
 }
 
 fn take_order(order: Order) {
+  if not @has_board_shown { return }
   match order {
     :sweep(row) => @row_to_sweep = row
     :retry => @wants_retry = true

@@ -37,6 +37,9 @@ pub fn Display.draw(self, canvas: HTMLCanvasElement) {
   draw_flaps(@flaps, canvas)
 }
 
+// Waits until the GPU has drawn all that it was asked to. It works in order, so any read will do.
+pub fn Display.catch_up(self) { _ = await @flaps.cells.count(flap => flap.turn < 1).read() }
+
 // This isn't given the picture, so it can't show a face that no flap has turned to.
 fn draw_flaps(flaps: Grid<Flap>, canvas: HTMLCanvasElement) {
   var frame = Frame.new(canvas)
