@@ -6,7 +6,7 @@ import widgets/shortcuts
 import ./board { Row, row_count }
 import ./display { Display }
 import ./lettering
-import ./pointer
+import ./pointer { Pointer }
 import ./scorebook
 import ./speaker { SoundButton }
 import ./world { World, ticks_a_second }
@@ -40,6 +40,7 @@ type GpuState = looking | missing | found(number: Int)
 
 var screen: HTMLCanvasElement? = none
 var gpu_state = GpuState.looking
+var pointer = Pointer()
 var keyboard = shortcuts.Listener()
 var row_to_sweep: Row? = none
 var wants_retry = false
@@ -63,7 +64,7 @@ task find_gpu {
       @gpu_state = :missing
 
       // With no board to take them, they would pile up.
-      pointer.forget_moves()
+      @pointer.forget_moves()
     }
 
     await sleep(2s)
@@ -135,7 +136,7 @@ fn animate(edit world: World, canvas: HTMLCanvasElement) {
       await race(() => await display.catch_up(), () => await until @gpu_state != displays_gpu)
       if @gpu_state != displays_gpu { return }
       (is_showing, @has_board_shown) = (true, true)
-      pointer.forget_moves()
+      @pointer.forget_moves()
     }
   }
 }
@@ -150,7 +151,7 @@ fn step(edit world: World) {
 
 // The moves are taken to be spread evenly over the seconds since the last were passed on.
 fn pass_input_to(edit world: World, seconds: F64) {
-  moves = pointer.take_moves()
+  moves = @pointer.take_moves()
   for hand in moves {
     world.move_hand(hand, ticks: F32(seconds / tick_seconds) / F32(moves.size))
   }
@@ -183,11 +184,11 @@ view Page() {
       role="img"
       aria-label="A departure board with snow falling inside it. Drag along a row to brush it clear, or press 1 to 6 to send the porter there."
       on.mount={@screen = element}
-      on.pointerdown={pointer.press(event)}
-      on.pointermove={pointer.follow(event)}
-      on.pointerup={pointer.release(event)}
-      on.pointercancel={pointer.cancel(event)}
-      on.pointerleave={pointer.leave()}
+      on.pointerdown={@pointer.press(event)}
+      on.pointermove={@pointer.follow(event)}
+      on.pointerup={@pointer.release(event)}
+      on.pointercancel={@pointer.cancel(event)}
+      on.pointerleave={@pointer.leave()}
     ></canvas>
     <SoundButton/>
     if @header != "" { <h2 class="sr-only">{@header}</h2> }

@@ -3,42 +3,42 @@ import shading { Vec2, vec2 }
 import ./framing
 import ./mitten { Hand }
 
-// Every move is kept until the next frame, so that a quick tap or flick isn't lost.
-var moves: List<Hand> = []
-
 data Press { id: Int, place: Vec2 }
 
-// There's one mitten, so while a pointer is pressing, any others are ignored.
-var held: Press? = none
+// Every move is kept until the next frame, so that a quick tap or flick isn't lost. There's one
+// mitten, so while a press is held, any other pointers are ignored.
+pub type Pointer { moves: List<Hand> = [], held: Press? = none }
 
-pub fn take_moves() -> List<Hand> { replace(edit @moves, []) }
+pub fn Pointer.new() -> Pointer { Pointer {} }
+
+pub fn Pointer.take_moves(edit self) -> List<Hand> { replace(edit @moves, []) }
 
 // They were made over a blank screen. A press that's still held goes on from where it is now.
-pub fn forget_moves() {
+pub fn Pointer.forget_moves(edit self) {
   @moves = if @held is some(held) { [:pressing(held.place)] } else { [] }
 }
 
 // On a Mac, Ctrl-click opens a menu, and its release may never be heard.
-pub fn press(event: PointerEvent) {
+pub fn Pointer.press(edit self, event: PointerEvent) {
   if event.button == 0 and not event.ctrl and @held is none {
     @held = Press { id: event.id, place: place_of(event) }
   }
 
-  follow(event)
+  @follow(event)
 }
 
-pub fn release(event: PointerEvent) {
+pub fn Pointer.release(edit self, event: PointerEvent) {
   if @held?.id == event.id { @held = none }
-  follow(event)
+  @follow(event)
 }
 
 // The browser has taken the pointer over, as it does for an incoming call.
-pub fn cancel(event: PointerEvent) {
+pub fn Pointer.cancel(edit self, event: PointerEvent) {
   if @held?.id == event.id { @moves.push(:cut_off) }
-  release(event)
+  @release(event)
 }
 
-pub fn follow(event: PointerEvent) {
+pub fn Pointer.follow(edit self, event: PointerEvent) {
   place = place_of(event)
   match edit @held {
     some(held) => if held.id == event.id {
@@ -49,7 +49,7 @@ pub fn follow(event: PointerEvent) {
   }
 }
 
-pub fn leave() {
+pub fn Pointer.leave(edit self) {
   if @held is none { @moves.push(:away) }
 }
 
