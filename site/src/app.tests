@@ -516,6 +516,34 @@ test "a hand sweeps nothing that it crossed unseen, and sweeps again once the bo
   expect departing(tab) == [false, false, false, true, false, false]
 }
 
+fn hide_and_show(tab: BrowserTab) {
+  tab.hide()
+  wait(1s)
+  tab.show()
+}
+
+// A test can't let go unheard, so it fires the buttonless move that would follow, or holds on.
+test "a press ends when its tab is hidden, or when the mouse moves with no button down" {
+  set_time_limit(5m)
+  is_hidden = each(true, false)
+  tab = open_board()
+  tab.set_frame_rate(10)
+  point_at(tab, 0, board.letter_top(2))
+  tab.pointer_down()
+  wait(200ms)
+  if is_hidden { hide_and_show(tab) } else { tab.fire_event(css("canvas"), "pointermove") }
+  point_at(tab, 0, board.letter_top(2))
+  point_at(tab, board.columns - 1, board.letter_top(2))
+  wait(1s)
+  expect departing(tab) == [false; 6]
+
+  tab.pointer_up()
+  tab.pointer_down()
+  point_at(tab, 0, board.letter_top(2))
+  wait(500ms)
+  expect departing(tab) == [false, false, true, false, false, false]
+}
+
 test "sound is off until it's asked for, and plays through a departure" {
   set_time_limit(5m)
   tab = open_board()
@@ -750,6 +778,49 @@ test "R or a tap on the header books Tuesday again, and nothing else does" {
   tab.finger_up()
   wait(200ms)
   expect announcement_of(tab) == "TUESDAY AGAIN, THEN."
+}
+
+fn open_tuesdays_report() -> BrowserTab {
+  tab = open_board()
+  _ = finish_evening(tab)
+  finish_night(tab)
+  _ = finish_evening(tab)
+  tab
+}
+
+fn click(tab: BrowserTab) {
+  tab.pointer_down()
+  tab.pointer_up()
+  wait(200ms)
+}
+
+// Only a first booking is announced, so this also shows that there hasn't been one.
+fn expect_click_to_book(tab: BrowserTab) {
+  expect announcement_of(tab) != "TUESDAY AGAIN, THEN."
+  point_at(tab, 108, 4)
+  click(tab)
+  expect announcement_of(tab) == "TUESDAY AGAIN, THEN."
+}
+
+test "a press on the header of a tab that's then hidden books nothing, and lets the porter come" {
+  set_time_limit(30m)
+  tab = open_tuesdays_report()
+  point_at(tab, 108, 4)
+  tab.pointer_down()
+  hide_and_show(tab)
+  tab.pointer_up()
+  wait(200ms)
+  expect_click_to_book(tab)
+
+  finish_night(tab)
+  _ = finish_evening(tab)
+  point_at(tab, 108, 4)
+  tab.pointer_down()
+  hide_and_show(tab)
+  wait(30s)
+  expect tab.texts(css("li"))[5].ends_with(" late")
+  wait(15s)
+  expect header_of(tab) == "WED: 18 TO GO, 0 MINS LOST"
 }
 
 test "R is the same with Shift or Caps Lock, and is left to the browser with Ctrl or Command" {
