@@ -33,6 +33,7 @@ It needs a browser that has WebGPU.
 
 - Whatever a mouse or a finger does before the board first shows is ignored. So are the keys, or the porter would get a head start. The board counts as showing once its delays have been posted, and the GPU has drawn them.
 - A press that's still held as the board shows, or as it comes back after a lost GPU, brushes only from that moment and from where it then is.
+- A press ends when its tab is hidden, or when its mouse or pen moves with no button down, and that move sweeps nothing. Pressing again ends it too. The porter's wait and the letters' cooling then run as after any press.
 
 ### Trying an evening again
 

@@ -71,6 +71,14 @@ task find_gpu {
   }
 }
 
+// A button that's let go in another tab is never heard of.
+task end_press_with_tab {
+  loop {
+    await Window.wait_for(["visibilitychange"])
+    @pointer.abandon()
+  }
+}
+
 // Only the display is on the GPU, so the world outlives it.
 task play {
   run while @screen is some(canvas)
@@ -168,6 +176,11 @@ fn take_order(order: Order) {
   }
 }
 
+// Only the browser's own event says whether any button is down.
+fn is_down(event: PointerEvent) -> Bool {
+  event.touch or browser.event_of(event.handle)?.as<MouseEvent>()?.buttons != 0
+}
+
 fn describe(world: World) {
   @header = world.timetable.evening.header()
   @announcement = world.announcer.page
@@ -185,10 +198,10 @@ view Page() {
       aria-label="A departure board with snow falling inside it. Drag along a row to brush it clear, or press 1 to 6 to send the porter there."
       on.mount={@screen = element}
       on.pointerdown={@pointer.press(event)}
-      on.pointermove={@pointer.follow(event)}
+      on.pointermove={@pointer.move(event, is_down(event))}
       on.pointerup={@pointer.release(event)}
       on.pointercancel={@pointer.cancel(event)}
-      on.pointerleave={@pointer.leave()}
+      on.pointerleave={@pointer.leave(event, is_down(event))}
     ></canvas>
     <SoundButton/>
     if @header != "" { <h2 class="sr-only">{@header}</h2> }

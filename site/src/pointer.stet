@@ -18,8 +18,16 @@ pub fn Pointer.forget_moves(edit self) {
   @moves = if @held is some(held) { [:pressing(held.place)] } else { [] }
 }
 
-// On a Mac, Ctrl-click opens a menu, and its release may never be heard.
+// Ends the press, whose release went somewhere else or is going to.
+pub fn Pointer.abandon(edit self) {
+  if @held.take() is not none { @moves.push(:cut_off) }
+}
+
 pub fn Pointer.press(edit self, event: PointerEvent) {
+  // A pointer can only go down again if it was let go.
+  if @held?.id == event.id { @abandon() }
+
+  // On a Mac, Ctrl-click opens a menu, and its release may never be heard.
   if event.button == 0 and not event.ctrl and @held is none {
     @held = Press { id: event.id, place: place_of(event) }
   }
@@ -38,7 +46,17 @@ pub fn Pointer.cancel(edit self, event: PointerEvent) {
   @release(event)
 }
 
-pub fn Pointer.follow(edit self, event: PointerEvent) {
+pub fn Pointer.move(edit self, event: PointerEvent, is_down: Bool) {
+  if @held?.id == event.id and not is_down { @abandon() }
+  @follow(event)
+}
+
+pub fn Pointer.leave(edit self, event: PointerEvent, is_down: Bool) {
+  if @held?.id == event.id and not is_down { @abandon() }
+  if @held is none { @moves.push(:away) }
+}
+
+fn Pointer.follow(edit self, event: PointerEvent) {
   place = place_of(event)
   match edit @held {
     some(held) => if held.id == event.id {
@@ -47,10 +65,6 @@ pub fn Pointer.follow(edit self, event: PointerEvent) {
     }
     none => @moves.push(if event.touch { :away } else { :over(place) })
   }
-}
-
-pub fn Pointer.leave(edit self) {
-  if @held is none { @moves.push(:away) }
 }
 
 fn place_of(event: PointerEvent) -> Vec2 {

@@ -48,13 +48,13 @@ fn Desk.take_step(edit self, step: Step) {
     :press => @pointer.press(@event)
     :slide(nudge) => {
       (@event.x, @event.y) = (@event.x + nudge.right, @event.y + nudge.down)
-      @pointer.follow(@event)
+      @pointer.move(@event, @is_button_down)
     }
     :lift => @pointer.release(@event)
     :lift_unheard => {}
-    :leave => @pointer.leave()
+    :leave => @pointer.leave(@event, @is_button_down)
     :cancel => @pointer.cancel(@event)
-    :hide => {}
+    :hide => @pointer.abandon()
   }
 }
 
