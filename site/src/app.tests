@@ -823,6 +823,38 @@ test "a press on the header of a tab that's then hidden books nothing, and lets 
   expect header_of(tab) == "WED: 18 TO GO, 0 MINS LOST"
 }
 
+test "a press on the header books nothing if the screen was blank for any part of it" {
+  set_time_limit(30m)
+  tab = open_tuesdays_report()
+  point_at(tab, 108, 4)
+  for is_pressed_before in [false, true] {
+    if is_pressed_before { tab.pointer_down() }
+    wait(100ms)
+    tab.lose_gpu(missing_for: 0s)
+    if not is_pressed_before { tab.pointer_down() }
+    wait(2500ms)
+    tab.pointer_up()
+    wait(100ms)
+    expect announcement_of(tab) != "TUESDAY AGAIN, THEN."
+  }
+
+  expect_click_to_book(tab)
+
+  finish_night(tab)
+  _ = finish_evening(tab)
+  point_at(tab, 58, 4)
+  tab.pointer_down()
+  point_at(tab, 80, 4)
+  tab.lose_gpu(missing_for: 0s)
+  point_at(tab, 107, 4)
+  wait(3s)
+  point_at(tab, 108, 4)
+  wait(200ms)
+  tab.pointer_up()
+  finish_night(tab)
+  expect header_of(tab) == "WED: 18 TO GO, 0 MINS LOST"
+}
+
 test "R is the same with Shift or Caps Lock, and is left to the browser with Ctrl or Command" {
   (key, shift, ctrl, meta) =
     (each("r", "R"), each(false, true), each(false, true), each(false, true))
