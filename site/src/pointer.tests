@@ -10,6 +10,7 @@ type Device = mouse | pen | finger
 type Desk {
   event: PointerEvent,
   is_button_down: Bool = false,
+  is_blank: Bool = false,
   pointer: Pointer = Pointer(),
   mitten: Mitten = Mitten(:viewer),
   snow: Snow = Snow(),
@@ -29,7 +30,7 @@ table Nudge | right: F64 | down: F64 {
   drop      | 0.0        | 7.0
 }
 
-type Step = press | slide(Nudge) | lift | lift_unheard | leave | cancel | hide
+type Step = press | slide(Nudge) | lift | lift_unheard | leave | cancel | hide | blank | show
 
 // A finger only moves while it's down, and the page always hears it lift.
 fn Desk.can_take(self, step: Step) -> Bool {
@@ -38,7 +39,8 @@ fn Desk.can_take(self, step: Step) -> Bool {
     :lift | :cancel => @is_button_down
     :lift_unheard => not @event.touch
     :slide(_) | :leave => @is_button_down or not @event.touch
-    :hide => true
+    :hide | :blank => true
+    :show => @is_blank
   }
 }
 
@@ -55,36 +57,64 @@ fn Desk.take_step(edit self, step: Step) {
     :leave => @pointer.leave(@event, @is_button_down)
     :cancel => @pointer.cancel(@event)
     :hide => @pointer.abandon()
+    :blank => {
+      @is_blank = true
+      @mitten.move(:cut_off)
+    }
+    :show => {
+      @is_blank = false
+      @pointer.forget_moves()
+    }
   }
 }
 
 // `has_pressed` says that the mitten was given a place to press at.
-data Outcome { has_pressed: Bool, is_pressing: Bool }
+data Outcome { has_pressed: Bool, is_pressing: Bool, has_patted: Bool }
 
 fn Desk.tick(edit self) -> Outcome {
-  moves = @pointer.take_moves()
+  moves = if @is_blank { List<Hand>() } else { @pointer.take_moves() }
   for hand in moves { @mitten.move(hand) }
   var cracks = Slides(), dice = Dice(1)
   @mitten.step(edit @snow, edit @ledges, edit cracks, edit dice)
-  Outcome { has_pressed: moves.any(hand => hand is :pressing(_)), is_pressing: @mitten.is_in_use() }
+  Outcome {
+    has_pressed: moves.any(hand => hand is :pressing(_)),
+    is_pressing: @mitten.is_in_use(),
+    has_patted: cracks != Slides(),
+  }
 }
 
-test "the mitten presses exactly while the viewer does, as far as the page can tell" (
+// In this window, a tile is this many pixels across and down.
+const tile_width = 1.757
+const tile_height = 3.194
+
+// A press as the rules have it. It's whole if the board has been showing all through it.
+data ModelPress { is_whole: Bool, tiles: F64 = 0.0 }
+
+fn ModelPress.is_tap(self) -> Bool { @is_whole and @tiles <= 3.0 }
+
+// The world only takes a booking from a hand that pats, so this limits the bookings too.
+test "the mitten presses just while the viewer does and the board shows, and only a whole tap pats" (
   device: Device,
   steps: List<Step>,
 ) {
-  var desk = Desk(device), is_pressing = false
+  var desk = Desk(device), model: ModelPress? = none
   for step in steps {
     if not desk.can_take(step) { continue }
+    should_pat = step is :lift | :cancel and model is some(ended) and ended.is_tap()
     match step {
-      :press => is_pressing = true
-      :lift | :cancel | :hide => is_pressing = false
-      :slide(_) | :leave => is_pressing = is_pressing and desk.is_button_down
-      :lift_unheard => {}
+      :press => model = ModelPress { is_whole: not desk.is_blank }
+      :lift | :cancel | :hide => model = none
+      :slide(_) | :leave if not desk.is_button_down => model = none
+      :slide(nudge) => if edit model is some(press) {
+        press.tiles += nudge.right.abs() / tile_width + nudge.down / tile_height
+      }
+      :blank => if edit model is some(press) { press.is_whole = false }
+      :leave | :lift_unheard | :show => {}
     }
 
     desk.take_step(step)
-    outcome = desk.tick()
-    expect outcome.is_pressing == is_pressing and (is_pressing or not outcome.has_pressed)
+    (outcome, should_press) = (desk.tick(), model is not none and not desk.is_blank)
+    expect outcome.is_pressing == should_press and (should_press or not outcome.has_pressed)
+    expect outcome.has_patted == should_pat
   }
 }
