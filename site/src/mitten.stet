@@ -11,9 +11,9 @@ import ./slides { Slides }
 import ./snow { Flight, Snow }
 import ./wool
 
-// Places are in tiles, and may be off the board. A hand is `cut_off` if its press ended without
-// the viewer lifting it.
-pub type Hand = away | over(Vec2) | pressing(Vec2) | cut_off
+// Places are in tiles, and may be off the board. A hand is `cancelled` if the browser ended its
+// press, and `cut_off` if the page missed some of that press, which is then no pat.
+pub type Hand = away | over(Vec2) | pressing(Vec2) | cancelled | cut_off
 
 // The hand took this many ticks to get here from its last place. If it was pressing there,
 // `was_patting` says that the press had barely moved.
@@ -38,7 +38,7 @@ pub type Mitten {
 pub fn Mitten.new(wearer: Wearer) -> Mitten { Mitten { wearer } }
 
 pub fn Mitten.move(edit self, hand: Hand, ticks: F32 = 1) {
-  was_patting = @patting_at() is not none
+  was_patting = hand is not :cut_off and @patting_at() is not none
   @stroke = match (@latest_hand(), hand) {
     (:pressing(from), :pressing(to)) => @stroke + (to - from).length()
     else => 0
@@ -181,7 +181,7 @@ fn launch(edit snow: Snow, tile: Tile, velocity: Vec2, edit dice: Dice) {
 // `yarns` has a face for each kind of stitch. A mitten that only hovers is dim.
 pub fn Mitten.paint(self, edit picture: Picture, yarns: [Face]) {
   (center, strength) = match @hand {
-    :away | :cut_off => return
+    :away | :cancelled | :cut_off => return
     :over(place) => (place, F32(0.4))
     :pressing(place) => (place, F32(1))
   }

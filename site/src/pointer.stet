@@ -3,7 +3,8 @@ import shading { Vec2, vec2 }
 import ./framing
 import ./mitten { Hand }
 
-data Press { id: Int, place: Vec2 }
+// A press is whole if the screen hasn't been blank for any of it.
+data Press { id: Int, place: Vec2, is_whole: Bool = true }
 
 // Every move is kept until the next frame, so that a quick tap or flick isn't lost. There's one
 // mitten, so while a press is held, any other pointers are ignored.
@@ -15,7 +16,11 @@ pub fn Pointer.take_moves(edit self) -> List<Hand> { replace(edit @moves, []) }
 
 // They were made over a blank screen. A press that's still held goes on from where it is now.
 pub fn Pointer.forget_moves(edit self) {
-  @moves = if @held is some(held) { [:pressing(held.place)] } else { [] }
+  @moves.clear()
+  if edit @held is some(held) {
+    held.is_whole = false
+    @moves.push(:pressing(held.place))
+  }
 }
 
 // Ends the press, whose release went somewhere else or is going to.
@@ -36,13 +41,17 @@ pub fn Pointer.press(edit self, event: PointerEvent) {
 }
 
 pub fn Pointer.release(edit self, event: PointerEvent) {
-  if @held?.id == event.id { @held = none }
+  if @held is some(held) and held.id == event.id {
+    if not held.is_whole { @moves.push(:cut_off) }
+    @held = none
+  }
+
   @follow(event)
 }
 
 // The browser has taken the pointer over, as it does for an incoming call.
 pub fn Pointer.cancel(edit self, event: PointerEvent) {
-  if @held?.id == event.id { @moves.push(:cut_off) }
+  if @held is some(held) and held.id == event.id and held.is_whole { @moves.push(:cancelled) }
   @release(event)
 }
 

@@ -805,6 +805,7 @@ test "a tap elsewhere, a drag, a hover and a press that's cut off book nothing" 
     [middle, :pressing(vec2(158, 4)), middle, :away],
     [:over(vec2(108, 4)), :away],
     [middle, :cut_off, :away],
+    [middle, :cancelled, :away],
   ]
   ticks_apart = each(0, 1)
   for gesture in gestures {
