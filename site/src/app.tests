@@ -746,8 +746,8 @@ test "R or a tap on the header books Tuesday again, and nothing else does" {
   first_try = finish_evening(tab)
   for key in ["ctrl+r", "meta+r", "ctrl+shift+r"] { tab.press(key) }
   wait(200ms)
-  expect announcement_of(tab) == "PLEASE SWEEP THE NIGHT TRAIN TO WEDNESDAY."
-  expect next_page_of(tab) == "TO TRY AGAIN, PRESS R OR TAP THE TOP LINE."
+  expect announcement_of(tab) == "TO TRY AGAIN, PRESS R OR TAP THE TOP LINE."
+  expect next_page_of(tab) == "PLEASE SWEEP THE NIGHT TRAIN TO WEDNESDAY."
   tab.press("r")
   wait(200ms)
   expect announcement_of(tab) == "TUESDAY AGAIN, THEN."

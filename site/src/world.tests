@@ -471,7 +471,8 @@ test "the announcer sees each night in and out, and after Friday it's always Fri
     ("THE WEEKEND", "FRI", "THE WEEKEND HAS LEFT WITHOUT US."),
   ] {
     skip_ahead(edit world)
-    expect world.announcer.page == "PLEASE SWEEP THE NIGHT TRAIN TO {destination}."
+    request = "PLEASE SWEEP THE NIGHT TRAIN TO {destination}."
+    expect world.announcer.page == (if destination == "TUESDAY" { request } else { offer })
     skip_ahead(edit world)
     expect world.announcer.page == greeting and has_header(world, "{day}: 18 TO GO, 0 MINS LOST")
   }
@@ -688,15 +689,57 @@ fn report_of(day: Day) -> World {
   world
 }
 
-test "from Tuesday on, the night train's announcement goes on to offer another try" {
-  set_time_limit(2m)
-  day = each(Day.all)
+const offer = "TO TRY AGAIN, PRESS R OR TAP THE TOP LINE."
+
+// Snow on its time will hold the night train.
+fn snowy_report_of(day: Day) -> World {
   var world = report_of(day)
   heap(edit world.snow, 6, 30, board.letter_top(5), 1)
-  run(edit world, 130)
-  expect world.announcer.page.starts_with("PLEASE SWEEP THE NIGHT TRAIN TO ")
-  run(edit world, 5)
-  expect (world.announcer.page == "TO TRY AGAIN, PRESS R OR TAP THE TOP LINE.") == (day != :monday)
+  world
+}
+
+test "from Tuesday on, a report opens with the offer of another try, and then asks for a sweep" {
+  set_time_limit(2m)
+  (day, destination) = each(
+    (Day.monday, "TUESDAY"),
+    (:tuesday, "WEDNESDAY"),
+    (:wednesday, "THURSDAY"),
+    (:thursday, "FRIDAY"),
+    (:friday, "THE WEEKEND"),
+  )
+  request = "PLEASE SWEEP THE NIGHT TRAIN TO {destination}."
+  var world = snowy_report_of(day)
+  for _ in 0..134 {
+    expect world.announcer.page == (if day == :monday { request } else { offer })
+    world.step()
+  }
+
+  expect world.announcer.page != offer and (world.announcer.page == request) == (day != :monday)
+}
+
+test "the porter sets off unannounced during the offer, but is announced at Monday's report" {
+  set_time_limit(2m)
+  (day, page, tomorrow) = each(
+    (Day.monday, "A PORTER WILL NOW DEMONSTRATE THE MITTEN.", "TUE"),
+    (Day.tuesday, offer, "WED"),
+  )
+  var world = snowy_report_of(day)
+  run(edit world, ticks_a_second)
+  world.send_porter(5)
+  run(edit world, 2 * ticks_a_second)
+  expect world.porter is :sweeping(5, _) and world.announcer.page == page
+
+  skip_ahead(edit world)
+  expect has_header(world, "{tomorrow}: 18 TO GO, 0 MINS LOST")
+}
+
+test "a booking replaces the offer at once, and the next report makes it again" {
+  var world = snowy_report_of(:tuesday)
+  run(edit world, ticks_a_second)
+  world.book_retry()
+  expect world.announcer.page == "TUESDAY AGAIN, THEN."
+  for _ in 0..2 { skip_ahead(edit world) }
+  expect world.report()[0] == "TUESDAY IS OVER" and world.announcer.page == offer
 }
 
 test "a booking brings the same evening back once, and then the week goes on" {
