@@ -20,7 +20,7 @@ pub data News { topic: Topic, row: Row? = none }
 pub type Announcer {
   pub readonly page: Text = script.welcome[0],
   later_pages: List<Text> = script.welcome[1..],
-  age: Int = 0,
+  pub readonly age: Int = 0,
   next: News = News { topic: :small_talk },
   last_topic: Topic = :small_talk,
   counts: Map<Topic, Int> = Map(),

@@ -56,6 +56,10 @@ pub type World {
   // Only a finished evening can be booked again, and never Monday.
   claim if @is_booked { @timetable.is_night() and @timetable.is_finished() }
   claim if @is_booked { @timetable.evening.day != :monday }
+  // Whatever else happens, a report offers another try for long enough to be read.
+  claim every pub method {
+    if (old self).keeps_offer_up() { @keeps_offer_up() }
+  }
   // Nothing loses or raises a best.
   claim every pub method { @bests.is_no_worse_than(old @bests) }
   // A lifted mitten keeps nothing warm, whatever the other is doing.
@@ -63,8 +67,18 @@ pub type World {
   claim @mitten.keeps_warm_only_by_pressing(@ledges)
   claim @porters_mitten.keeps_warm_only_by_pressing(@ledges)
 
+// From Tuesday on, the offer is up for all of the 111 ticks in which the night train pulls in,
+// unless it has been taken.
+spec fn World.keeps_offer_up(self) -> Bool {
+  if not @timetable.is_night() or @timetable.evening.day == :monday or @is_booked { return true }
+  some(:arriving(ticks)) = @timetable.trains[night_row]?.stage else return true
+  @announcer.page == "TO TRY AGAIN, PRESS R OR TAP THE TOP LINE." and @announcer.age <= ticks + 1
+}
+
 // There has just been a blizzard, so that every train begins under a drift.
 pub fn World.new(seed: u32) -> World {
+  claim result.keeps_offer_up()
+
   var world = World { dice: Dice(seed) }
   world.follow_lettering()
   for _ in 0..150 { world.move_snow(Weather { squall: 2.5 }) }

@@ -733,6 +733,37 @@ test "the porter sets off unannounced during the offer, but is announced at Mond
   expect has_header(world, "{tomorrow}: 18 TO GO, 0 MINS LOST")
 }
 
+type Deed = nothing | key | impatience | sweep | booking
+
+fn act(edit world: World, deed: Deed) {
+  match deed {
+    :nothing => {}
+    :key => world.send_porter(5)
+    :impatience => world.porter = :resting(0)
+    :sweep => for hand in [Hand.pressing(on_tops(5, 0)), :pressing(on_tops(5, 215)), :away] {
+      world.move_hand(hand)
+    }
+    :booking => world.book_retry()
+  }
+}
+
+test "only a booking or the departure cuts the offer short, and the request follows if still needed" {
+  set_time_limit(10m)
+  (deed, deeds_tick) = (each(Deed.all), each(1, 60, 115, 133))
+  var world = snowy_report_of(:wednesday), has_porter_come = false
+  for tick in 1..=200 {
+    if tick == deeds_tick { act(edit world, deed) }
+    world.step()
+    has_porter_come = has_porter_come or world.porter is :sweeping(_, _)
+    is_settled = world.is_booked or world.departures > 0
+    expect (world.announcer.page == offer) == (tick < 134 and not is_settled)
+    expect (world.announcer.page == "PLEASE SWEEP THE NIGHT TRAIN TO THURSDAY.")
+      == (tick >= 134 and not is_settled and not has_porter_come)
+  }
+
+  expect has_porter_come == (deed is :key | :impatience)
+}
+
 test "a booking replaces the offer at once, and the next report makes it again" {
   var world = snowy_report_of(:tuesday)
   run(edit world, ticks_a_second)
