@@ -38,7 +38,8 @@ It needs a browser that has WebGPU.
 
 ### Trying an evening again
 
-- While a report other than Monday's is up, R or a tap on the header books that evening again, and the announcer says so once. A drag books nothing, and Ctrl+R and Command+R are the browser's. From Tuesday on, the night train's announcement has a second page that says how to book.
+- While a report other than Monday's is up, R or a tap on the header books that evening again, and the announcer says so once. A drag books nothing, and Ctrl+R and Command+R are the browser's.
+- From Tuesday on, each report opens with a page that says how to book. Only a booking or the night train's departure cuts that short. If the porter is sent meanwhile, or comes out by himself, he goes unannounced. The page that asks for a sweep follows only if none of those has happened.
 - The night train keeps its name. Once it's off the board, the booked evening begins again, with the same 18 trains, that day's storm and a total of 0. In place of the greeting, the announcer says that the night train's destination has left without us.
 - The report's snow is gone by the time that a second try's first six trains are in, and none of it lands on them.
 - Only a finished evening can be tried again, and a booking is good for one try. Each try charges each of its trains exactly once, and competes for that day's best, which it never loses or raises.
@@ -48,7 +49,6 @@ It needs a browser that has WebGPU.
 - Snow still leaves only over the edges, so the report's isn't wiped away. It pours down past every row and off the board, overtaking other flakes, and no mitten can catch it. So does any that had been knocked off and was still in the air. Fresh snow from the storm falls as ever, and can settle on the new trains.
 - The header is the board's top nine lines, from edge to edge. A tap is a press that moves three tiles at most, and it counts as it's lifted. It still pats the snow there. One that the browser cancels pats too, but books nothing.
 - R works with Shift or Caps Lock too. A booking can't be taken back.
-- As with any announcement, a departure or the porter cuts the night train's short, so its second page is skipped if the train leaves as soon as it's in.
 - The storm carries on from where it was, so a second try gets other squalls and lulls.
 
 ### What the week's ticket left open

@@ -28,10 +28,20 @@ pub type Announcer {
 
 pub fn Announcer.new() -> Announcer { Announcer {} }
 
+// If the offer of another try was up, it still is, and has as long left.
+pub spec fn Announcer.has_offer_of(self, before: Announcer) -> Bool {
+  before.page != script.offer or (@page == script.offer and @age == before.age)
+}
+
 // Topics are declared from the dullest to the most pressing, and what can be seen happening right
 // now interrupts. Delays and avalanches never stop, so they have to take turns with small talk.
 pub fn Announcer.hear(edit self, news: News, timetable: Timetable) {
-  if news.topic is not :small_talk | :delay | :avalanche {
+  claim if news.topic is :delay | :avalanche | :porter { @has_offer_of(old self) }
+
+  if news.topic is :porter and @page == script.offer {
+    // He goes unannounced, and there's no more need to ask for a sweep.
+    @later_pages.clear()
+  } else if news.topic is not :small_talk | :delay | :avalanche {
     @announce(news, timetable)
   } else if @last_topic is not :delay | :avalanche and Int(news.topic) >= Int(@next.topic) {
     @next = news
@@ -39,6 +49,8 @@ pub fn Announcer.hear(edit self, news: News, timetable: Timetable) {
 }
 
 pub fn Announcer.step(edit self, timetable: Timetable) {
+  claim if old @age + 1 < page_ticks { @page == old @page and @age == old @age + 1 }
+
   @age += 1
   if @age < (if @counts.size == 0 { welcome_ticks } else { page_ticks }) { return }
   if @later_pages.is_empty() { return @announce(copy @next, timetable) }
@@ -56,6 +68,10 @@ fn Announcer.announce(edit self, news: News, timetable: Timetable) {
   count = @counts.get(topic) else 0
   @counts[topic] = count + 1
   @later_pages = pages_of(lines[count % lines.size], train)
+  if topic == :night_train and timetable.evening.day != :monday {
+    @later_pages.insert(0, script.offer)
+  }
+
   (@page, @age) = (@later_pages.remove(0), 0)
   (@last_topic, @next) = (topic, News { topic: :small_talk })
 }

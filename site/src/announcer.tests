@@ -20,7 +20,9 @@ test "every page fits the board, in characters that the font has" {
   var buried = Train.waiting(each(all_services()))
   _ = buried.step(columns * board.row_height)
   (topic, mood) = (each(Topic.all), each(Mood.all))
-  for line in script.welcome + Day.all.flat_map(day => script.lines(topic, mood, day)) {
+  for line in script.welcome
+      + [script.offer]
+      + Day.all.flat_map(day => script.lines(topic, mood, day)) {
     for page in pages_of(line, buried) {
       expect (page, Font.small.width_of(page) <= columns - 2) == (page, true)
       expect page.replace(" ", "").bytes.all(character => Font.small.glyph(character).dots.size > 0)

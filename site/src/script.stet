@@ -22,6 +22,9 @@ pub const welcome: List<Text> = [
   "OR PRESS 1 TO 6 TO SEND THE PORTER",
 ]
 
+// From Tuesday on, this comes before the night train's announcement.
+pub const offer: Text = "TO TRY AGAIN, PRESS R OR TAP THE TOP LINE."
+
 pub fn lines(topic: Topic, mood: Mood, day: Day) -> List<Text> {
   match topic {
     :small_talk => small_talk(mood)
@@ -30,10 +33,7 @@ pub fn lines(topic: Topic, mood: Mood, day: Day) -> List<Text> {
     :porter => porters(mood)
     :departure => departures(mood)
     :miracle => ["@ HAS LEFT ON TIME.|THERE WILL BE AN INQUIRY."]
-    :night_train if day == :monday => ["PLEASE SWEEP THE NIGHT TRAIN TO @."]
-    :night_train => [
-      "PLEASE SWEEP THE NIGHT TRAIN TO @.|TO TRY AGAIN, PRESS R OR TAP THE TOP LINE.",
-    ]
+    :night_train => ["PLEASE SWEEP THE NIGHT TRAIN TO @."]
     :booking => ["{day.title} AGAIN, THEN."]
     :greeting => [greeting(day)]
     :left_behind => ["{services.night_train(day).destination} HAS LEFT WITHOUT US."]

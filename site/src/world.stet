@@ -380,6 +380,8 @@ fn World.move_mittens(edit self) {
     @timetable.is_waiting(row)
   }
 
+  claim @announcer.has_offer_of(old @announcer)
+
   if @mitten.is_in_use() { @porter.reassure() }
   if @porter.is_impatient() and @timetable.latest_row() is some(row) { @send_porter(row) }
   @porters_mitten.move(@porter.step())
@@ -393,6 +395,7 @@ fn World.run_slides(edit self) {
   claim identical(@timetable, old @timetable) and @snow.has_flakes_of(old @snow)
   claim @has_loosened(old @slides)
   claim slides.keeps_frozen_layer(old @snow, @snow, @ledges)
+  claim @announcer.has_offer_of(old @announcer)
 
   for tile in @slides.step(edit @snow, @ledges, edit @dice) {
     if @dice.chance(0.013) and board.row_at(tile.y) is some(row) and @words_on(row) is some(words) {
@@ -468,6 +471,9 @@ fn World.respond_to_all(edit self, changes: [Change?]) {
     }
   }
 
+  claim @announcer.has_offer_of(old @announcer)
+    or any row in 0..row_count { changes[row] == :departed }
+
   // Only a warm ledge can change, by going cold.
   claim @ledges.has_letters_of(old @ledges) and @ledges.is_no_warmer_than(old @ledges)
   claim every tile: Tile {
@@ -494,6 +500,11 @@ fn World.respond_to(edit self, change: Change, row: Row) {
 }
 
 fn World.close_evening(edit self) {
+  claim if @timetable.is_night() { @has_recorded_evening(old @bests) }
+  claim if @timetable.is_night() and @timetable.evening.day != :monday {
+    @announcer.page == script.offer and @announcer.age == 0
+  }
+
   evening = @timetable.evening
   @to_beat = @bests.on(evening.day)
   @bests.record(evening.day, evening.minutes_lost())
