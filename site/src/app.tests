@@ -855,6 +855,44 @@ test "a press on the header books nothing if the screen was blank for any part o
   expect header_of(tab) == "WED: 18 TO GO, 0 MINS LOST"
 }
 
+// Returns whether that booked the evening.
+fn slide_along_header(
+  tab: BrowserTab,
+  width: Int,
+  height: Int,
+  pixels: F64,
+  by_finger: Bool,
+) -> Bool {
+  tab.resize(width, height)
+  (across, down) = in_window(108, 4, width: width, height: height)
+  if by_finger {
+    tab.finger_down(css("canvas"), across, down)
+    tab.finger_move(css("canvas"), across + pixels, down)
+    tab.finger_up()
+  } else {
+    tab.point_at(css("canvas"), across, down)
+    tab.pointer_down()
+    tab.point_at(css("canvas"), across + pixels, down)
+    tab.pointer_up()
+  }
+
+  wait(200ms)
+  announcement_of(tab) == "TUESDAY AGAIN, THEN."
+}
+
+test "a finger's tap on the header may slide ten pixels on a phone, and three tiles on a laptop" {
+  set_time_limit(30m)
+  tab = open_tuesdays_report()
+  expect not slide_along_header(tab, 390, 800, 12.0, by_finger: true)
+  expect not slide_along_header(tab, 390, 800, 9.0, by_finger: false)
+  expect slide_along_header(tab, 390, 800, 9.0, by_finger: true)
+
+  tab.resize(window_width, window_height)
+  finish_night(tab)
+  _ = finish_evening(tab)
+  expect slide_along_header(tab, 1280, 720, 14.0, by_finger: true)
+}
+
 test "R is the same with Shift or Caps Lock, and is left to the browser with Ctrl or Command" {
   (key, shift, ctrl, meta) =
     (each("r", "R"), each(false, true), each(false, true), each(false, true))
