@@ -6,6 +6,12 @@ import ./snow { Snow }
 
 type Device = mouse | pen | finger
 
+// These are in pixels.
+table Screen | width: F64 | height: F64 | tile_width: F64 | tile_height: F64 {
+  phone      | 390.0      | 800.0       | 1.757           | 3.194
+  laptop     | 1280.0     | 720.0       | 5.532           | 5.625
+}
+
 // A viewer's pointer, joined to a mitten as it is on the page.
 type Desk {
   event: PointerEvent,
@@ -17,12 +23,21 @@ type Desk {
   ledges: Ledges = Ledges(),
 }
 
-fn Desk.new(device: Device) -> Desk {
+fn Desk.new(device: Device, screen: Screen) -> Desk {
   (touch, pen) = (device == :finger, device == :pen)
-  Desk { event: PointerEvent { x: 195.0, y: 300.0, width: 390.0, height: 800.0, touch, pen } }
+  Desk {
+    event: PointerEvent {
+      x: 195.0,
+      y: 300.0,
+      width: screen.width,
+      height: screen.height,
+      touch,
+      pen,
+    },
+  }
 }
 
-// These are in pixels.
+// These are in pixels too.
 table Nudge | right: F64 | down: F64 {
   wobble    | 1.0        | 0.0
   back      | -4.0       | 0.0
@@ -83,30 +98,27 @@ fn Desk.tick(edit self) -> Outcome {
   }
 }
 
-// In this window, a tile is this many pixels across and down.
-const tile_width = 1.757
-const tile_height = 3.194
-
 // A press as the rules have it. It's whole if the board has been showing all through it.
-data ModelPress { is_whole: Bool, tiles: F64 = 0.0 }
+data ModelPress { is_whole: Bool, tiles: F64 = 0.0, pixels: F64 = 0.0 }
 
-fn ModelPress.is_tap(self) -> Bool { @is_whole and @tiles <= 3.0 }
+fn ModelPress.pats(self, device: Device, ending: Step) -> Bool {
+  is_near = @tiles <= 3.0 or (device == :finger and ending == :lift and @pixels <= 10.0)
+  @is_whole and is_near and ending is :lift | :cancel
+}
 
 // The world only takes a booking from a hand that pats, so this limits the bookings too.
-test "the mitten presses just while the viewer does and the board shows, and only a whole tap pats" (
-  device: Device,
-  steps: List<Step>,
-) {
-  var desk = Desk(device), model: ModelPress? = none
+fn compare_with_rules(device: Device, screen: Screen, steps: [Step]) {
+  var desk = Desk(device, screen), model: ModelPress? = none
   for step in steps {
     if not desk.can_take(step) { continue }
-    should_pat = step is :lift | :cancel and model is some(ended) and ended.is_tap()
+    should_pat = model is some(ended) and ended.pats(device, step)
     match step {
       :press => model = ModelPress { is_whole: not desk.is_blank }
       :lift | :cancel | :hide => model = none
       :slide(_) | :leave if not desk.is_button_down => model = none
       :slide(nudge) => if edit model is some(press) {
-        press.tiles += nudge.right.abs() / tile_width + nudge.down / tile_height
+        press.tiles += nudge.right.abs() / screen.tile_width + nudge.down / screen.tile_height
+        press.pixels += nudge.right.abs() + nudge.down
       }
       :blank => if edit model is some(press) { press.is_whole = false }
       :leave | :lift_unheard | :show => {}
@@ -117,4 +129,27 @@ test "the mitten presses just while the viewer does and the board shows, and onl
     expect outcome.is_pressing == should_press and (should_press or not outcome.has_pressed)
     expect outcome.has_patted == should_pat
   }
+}
+
+test "the mitten presses just while the viewer does and the board shows, and only a whole tap pats" (
+  device: Device,
+  screen: Screen,
+  steps: List<Step>,
+) {
+  compare_with_rules(device, screen, steps)
+}
+
+test "a tap may move three tiles, or a finger's ten pixels if that's more, by any path" {
+  set_time_limit(2m)
+  (device, screen) = (each(Device.all), each(Screen.all))
+  var steps = List<Step>()
+  for first in Nudge.all {
+    for second in Nudge.all {
+      start: List<Step> = [:press, :slide(first), :slide(second)]
+      steps += start + [:lift]
+      for third in Nudge.all { steps += start + [:slide(third), :lift] }
+    }
+  }
+
+  compare_with_rules(device, screen, steps)
 }
