@@ -34,6 +34,7 @@ It needs a browser that has WebGPU.
 - Whatever a mouse or a finger does before the board first shows is ignored. So are the keys, or the porter would get a head start. The board counts as showing once its delays have been posted, and the GPU has drawn them.
 - A press that's still held as the board shows, or as it comes back after a lost GPU, brushes only from that moment and from where it then is.
 - A press ends when its tab is hidden, or when its mouse or pen moves with no button down, and that move sweeps nothing. Pressing again ends it too. The porter's wait and the letters' cooling then run as after any press.
+- A tap, on the header or a drift, is a press that moves three tiles at most. A finger's may move ten of the page's pixels, if that's more. Both are measured along its path.
 - A press is no tap if it ends in one of those ways, or if the screen was blank for any part of it. It books nothing and pats nothing, but one that outlasts a blank screen still sweeps.
 
 ### Trying an evening again
@@ -47,7 +48,7 @@ It needs a browser that has WebGPU.
 ### What the ticket for trying again left open
 
 - Snow still leaves only over the edges, so the report's isn't wiped away. It pours down past every row and off the board, overtaking other flakes, and no mitten can catch it. So does any that had been knocked off and was still in the air. Fresh snow from the storm falls as ever, and can settle on the new trains.
-- The header is the board's top nine lines, from edge to edge. A tap is a press that moves three tiles at most, and it counts as it's lifted. It still pats the snow there. One that the browser cancels pats too, but books nothing.
+- The header is the board's top nine lines, from edge to edge. A tap there counts as it's lifted, and still pats the snow. A press that the browser cancels books nothing, though it pats if it has moved three tiles at most.
 - R works with Shift or Caps Lock too. A booking can't be taken back.
 - The storm carries on from where it was, so a second try gets other squalls and lulls.
 

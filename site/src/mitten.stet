@@ -11,13 +11,17 @@ import ./slides { Slides }
 import ./snow { Flight, Snow }
 import ./wool
 
-// Places are in tiles, and may be off the board. A hand is `cancelled` if the browser ended its
-// press, and `cut_off` if the page missed some of that press, which is then no pat.
-pub type Hand = away | over(Vec2) | pressing(Vec2) | cancelled | cut_off
+// Places are in tiles, and may be off the board. The last three are other ways for a press to end.
+pub type Hand =
+  | away
+  | over(Vec2)
+  | pressing(Vec2)
+  | tapped     // A finger lifted, that had barely moved across the screen.
+  | cancelled  // The browser took the pointer over.
+  | cut_off    // The page missed some of the press.
 
-// The hand took this many ticks to get here from its last place. If it was pressing there,
-// `was_patting` says that the press had barely moved.
-data Move { hand: Hand, ticks: F32, was_patting: Bool }
+// The hand took this many ticks to get here from its last place, which it may have patted.
+data Move { hand: Hand, ticks: F32, is_pat: Bool }
 
 // These are in tiles a tick.
 const flinging_speed: F32 = 2
@@ -38,20 +42,26 @@ pub type Mitten {
 pub fn Mitten.new(wearer: Wearer) -> Mitten { Mitten { wearer } }
 
 pub fn Mitten.move(edit self, hand: Hand, ticks: F32 = 1) {
-  was_patting = hand is not :cut_off and @patting_at() is not none
+  is_pat = @pat_by(hand) is not none
   @stroke = match (@latest_hand(), hand) {
     (:pressing(from), :pressing(to)) => @stroke + (to - from).length()
     else => 0
   }
 
-  @moves.push(Move { hand, ticks, was_patting })
+  @moves.push(Move { hand, ticks, is_pat })
 }
 
 fn Mitten.latest_hand(self) -> Hand { @moves.last()?.hand else @hand }
 
-// Where the hand is pressing, if that would be a pat were it lifted now.
-pub fn Mitten.patting_at(self) -> Vec2? {
-  if @latest_hand() is :pressing(place) and @stroke <= longest_pat { place } else { none }
+// Where the hand is pressing, if this move would make a pat of that.
+pub fn Mitten.pat_by(self, next: Hand) -> Vec2? {
+  is_pat = match next {
+    :tapped => true
+    :away | :over(_) | :cancelled => @stroke <= longest_pat
+    :pressing(_) | :cut_off => false
+  }
+
+  if is_pat and @latest_hand() is :pressing(place) { place } else { none }
 }
 
 // A tap counts, even if it was over before this tick.
@@ -97,9 +107,7 @@ pub fn Mitten.step(
           press(edit snow, edit ledges, @wearer, center, velocity, edit dice)
         }
       }
-      (:pressing(center), _) if move.was_patting => {
-        pat(edit snow, edit cracks, center, edit dice)
-      }
+      (:pressing(center), _) if move.is_pat => { pat(edit snow, edit cracks, center, edit dice) }
       else => {}
     }
 
@@ -181,7 +189,7 @@ fn launch(edit snow: Snow, tile: Tile, velocity: Vec2, edit dice: Dice) {
 // `yarns` has a face for each kind of stitch. A mitten that only hovers is dim.
 pub fn Mitten.paint(self, edit picture: Picture, yarns: [Face]) {
   (center, strength) = match @hand {
-    :away | :cancelled | :cut_off => return
+    :away | :tapped | :cancelled | :cut_off => return
     :over(place) => (place, F32(0.4))
     :pressing(place) => (place, F32(1))
   }

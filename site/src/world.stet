@@ -101,14 +101,14 @@ pub fn World.move_hand(edit self, hand: Hand, ticks: F32 = 1) {
   // A hand only books by lifting from a pat on the top nine lines.
   claim if @is_booked != old @is_booked {
     @is_booked
-      and hand is :away | :over(_)
-      and (old @mitten).patting_at() is some(place)
+      and hand is :away | :over(_) | :tapped
+      and (old @mitten).pat_by(hand) is some(place)
       and Tile.nearest(place) is some(tile)
       and tile.y < 9
   }
 
-  if hand is :away | :over(_)
-      and @mitten.patting_at() is some(place)
+  if hand is not :cancelled
+      and @mitten.pat_by(hand) is some(place)
       and board.is_in_header(place) {
     @book_retry()
   }
