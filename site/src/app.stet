@@ -44,7 +44,6 @@ var pointer = Pointer()
 var keyboard = shortcuts.Listener()
 var row_to_sweep: Row? = none
 var wants_retry = false
-var has_board_shown = false
 
 // These say what the board shows, for a screen reader.
 var header = ""
@@ -110,10 +109,9 @@ fn animate(edit world: World, canvas: HTMLCanvasElement) {
   displays_gpu = @gpu_state
   var display = Display(world.picture())
   var last_frame = await Window.next_frame(), unspent = tick_seconds / 4.0
-  var last_input = last_frame, has_stepped = false, is_showing = false
+  var last_input = last_frame, is_showing = false
   loop {
-    invariant if has_stepped { World.step returned _ }
-    invariant if is_showing { has_stepped and Display.draw returned _ }
+    invariant if is_showing { World.step returned _ and Display.draw returned _ }
 
     now = await Window.next_frame()
     if @gpu_state != displays_gpu { return }
@@ -121,31 +119,35 @@ fn animate(edit world: World, canvas: HTMLCanvasElement) {
     last_frame = now
 
     unspent += seconds
-    if unspent >= tick_seconds {
+    is_tick_due = unspent >= tick_seconds
+    if is_tick_due {
       if is_showing { pass_input_to(edit world, (now - last_input) / 1000.0) }
       last_input = now
       while unspent >= tick_seconds {
+        invariant unspent >= tick_seconds or World.step returned _
+
         step(edit world)
-        has_stepped = true
         unspent -= tick_seconds
       }
 
       display.show(world.picture())
-      describe(world)
-      speaker.follow(world)
     }
 
     display.turn_flaps(F32(seconds))
     graphics.resize_to_display(canvas)
     display.draw(canvas)
+    if not is_tick_due { continue }
 
     // The screen stays blank while the GPU compiles its shaders, and a lost one never answers.
-    if has_stepped and not is_showing {
+    if not is_showing {
       await race(() => await display.catch_up(), () => await until @gpu_state != displays_gpu)
       if @gpu_state != displays_gpu { return }
-      (is_showing, @has_board_shown) = (true, true)
+      is_showing = true
       @pointer.forget_moves()
     }
+
+    describe(world)
+    speaker.follow(world)
   }
 }
 
@@ -169,7 +171,8 @@ fn pass_input_to(edit world: World, seconds: F64) {
 }
 
 fn take_order(order: Order) {
-  if not @has_board_shown { return }
+  // The board has yet to show.
+  if @header == "" { return }
   match order {
     :sweep(row) => @row_to_sweep = row
     :retry => @wants_retry = true

@@ -107,9 +107,7 @@ pub fn World.move_hand(edit self, hand: Hand, ticks: F32 = 1) {
       and tile.y < 9
   }
 
-  if hand is not :cancelled
-      and @mitten.pat_by(hand) is some(place)
-      and board.is_in_header(place) {
+  if hand is not :cancelled and @mitten.pat_by(hand) is some(place) and board.is_in_header(place) {
     @book_retry()
   }
 
