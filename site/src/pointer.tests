@@ -153,3 +153,17 @@ test "a tap may move three tiles, or a finger's ten pixels if that's more, by an
 
   compare_with_rules(device, screen, steps)
 }
+
+test "a mouse that moves or clicks doesn't end a finger's press, or spoil its tap" {
+  var desk = Desk(:finger, :phone)
+  desk.take_step(:press)
+  mouse = PointerEvent { ..desk.event, id: 7, touch: false, x: 20.0 }
+  desk.pointer.move(mouse, false)
+  desk.pointer.press(mouse)
+  desk.pointer.release(mouse)
+  desk.pointer.leave(mouse, false)
+  expect desk.tick() == Outcome { has_pressed: true, is_pressing: true, has_patted: false }
+
+  desk.take_step(:lift)
+  expect desk.tick().has_patted
+}
