@@ -84,7 +84,7 @@ The claims on `World.step` in world.stet are the place to start. They hold at ev
 
 The rules share three gaps, which are only tested:
 
-- **Input:** that the mouse, a finger and the keys reach the board as they should. That includes where the mitten is, its shape, and what counts as a tap.
+- **Input:** that the mouse, a finger and the keys reach the board as they should. That includes where the mitten is, its shape, when a press ends, and what counts as a tap.
 - **What's shown and said:** that the tiles, the announcer and the words for a screen reader match the board's own record of its snow and trains. That includes which tiles make up a letter.
 - **That the snow does anything:** the proofs limit what it may do, but don't say that any comes in, settles on a letter, lands on the row below or goes out.
 
@@ -113,11 +113,13 @@ The rules share three gaps, which are only tested:
 - **The report never comes before all 18 have gone.** It's up exactly while the night train is on the board. What its five lines say is only tested. The ways of working out the total, the worst train and the line about the best are proved, but not that the report uses them on the right figures. (world.stet, evening.stet)
 - **A best only gets better.** As a report goes up, that day's best becomes the lower of the old best and the total. Otherwise a best only changes to a lower one that was saved. So no try loses or raises a best during a visit. Keeping the bests between visits and tabs is only tested. (world.stet, bests.stet)
 - **Only a finished evening can be tried again.** Asking books it exactly when a report other than Monday's is up, and asking twice changes nothing more. A booking never makes itself, and lasts until that night train has gone. The mitten only books by a tap on the header. (world.stet)
+- **Every report from Tuesday on offers another try.** The offer is the announcer's page for all of the 3.7 seconds in which the night train pulls in, unless the evening has been booked. That it then runs its full time, and which page follows, are only tested. (world.stet)
 - **Each try has the same 18 trains.** An evening takes 18 trains in turn from an endless list, with none skipped or repeated. The evening after takes the next 18, or the same 18 if it was booked. The names and times on that list are only tested. (timetable.stet)
 - **A second try starts with no snow lying.** At its first tick, and at no other, all the snow but the storm's fresh flakes is sent off past every row. That none of the report's counts as fresh, that none lands on the way, and that it's gone before the trains are in are only tested. (world.stet, slides.stet)
 
 #### The screen
 
+- **No press reaches the board before it has been timed and drawn.** The loop that runs the board passes on no move of the mouse or a finger until the world has had a tick and a frame has been sent to the GPU. That holds again on each new GPU. That earlier moves are thrown away, and not just put off, is only tested. (app.stet)
 - **Everything on the canvas is drawn from the flaps.** The drawing is given nothing else, and the flaps are given only the world's own picture, with one face to a tile. That they get each new picture is only tested. The proof stops at the shaders, and doesn't cover the page's markup or styles. (app.stet, display.stet)
 
 One more rule is proved of the source, but isn't promised on a browser's GPU, which may round differently. **A flap gets a new face only by turning from its last one,** and at 60 frames a second no turn is over within its first frame. On a slower screen one can be. (flap.stet)
@@ -136,9 +138,10 @@ One more rule is proved of the source, but isn't promised on a browser's GPU, wh
 - That the sound button is clear of the tiles, in 64 sizes of window, and that the mitten is under the pointer. Ctrl and the welcome are tested too, though not on a Mac.
 - That the same drag ploughs or flings at 10 to 120 frames a second.
 - That the world outlives a lost GPU, even in a hidden tab, and that what's brushed on the blank screen is ignored.
+- That a board plays just the same whatever was done before it showed. That the mitten presses just while the viewer does and the board shows, and that only a whole tap pats, over drawn runs of presses, lost releases, hidden tabs and blank screens, on a phone and a laptop.
 - That nothing panics or loops for ever.
 
-The sounds are tested for their levels, but nobody has listened to them, no test checks that a blank row is silent, and the shaders have only run on a software GPU.
+The sounds are tested for their levels, but nobody has listened to them, no test checks that a blank row is silent, and the shaders have only run on a software GPU. A test's GPU answers at once, so the wait for a slow one, and its loss during that wait, were only tried by hand in Chromium.
 
 ### Checked as it runs
 
