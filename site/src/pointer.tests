@@ -1,3 +1,4 @@
+import ./board
 import ./dice { Dice }
 import ./ledges { Ledges }
 import ./mitten { Mitten }
@@ -127,7 +128,10 @@ fn compare_with_rules(device: Device, screen: Screen, steps: [Step]) {
     desk.take_step(step)
     (outcome, should_press) = (desk.tick(), model is not none and not desk.is_blank)
     expect outcome.is_pressing == should_press and (should_press or not outcome.has_pressed)
-    expect outcome.has_patted == should_pat
+
+    // A pat reaches nine tiles, so one that's further off the board has nothing to crack.
+    is_in_reach = not board.tiles_around(place_of(desk.event), 9, 9).is_empty()
+    expect outcome.has_patted == (should_pat and is_in_reach)
   }
 }
 
@@ -142,16 +146,19 @@ test "the mitten presses just while the viewer does and the board shows, and onl
 test "a tap may move three tiles, or a finger's ten pixels if that's more, by any path" {
   set_time_limit(2m)
   (device, screen) = (each(Device.all), each(Screen.all))
-  var steps = List<Step>()
   for first in Nudge.all {
     for second in Nudge.all {
       start: List<Step> = [:press, :slide(first), :slide(second)]
-      steps += start + [:lift]
-      for third in Nudge.all { steps += start + [:slide(third), :lift] }
+      compare_with_rules(device, screen, start + [:lift])
+      for third in Nudge.all {
+        compare_with_rules(device, screen, start + [:slide(third), :lift])
+      }
     }
   }
+}
 
-  compare_with_rules(device, screen, steps)
+test "a tap that's far off the board pats nothing" {
+  compare_with_rules(:mouse, :phone, List.filled(40, Step.slide(:across)) + [:press, :lift])
 }
 
 test "a mouse that moves or clicks doesn't end a finger's press, or spoil its tap" {
