@@ -78,6 +78,15 @@ It needs a browser that has WebGPU.
 - The sound button covers no tile in any window of at least 320 by 320. The board leaves it room on the right of a wide window, and at the bottom of a tall one.
 - The flaps of a moving name or a mitten turn quickly, or they'd leave it striped. At 30 frames a second, they finish between two frames.
 
+### Known limits
+
+- Leaving the page between the last departure and the report loses that evening's total.
+- A tap may last any time, so resting the mitten on the header and then lifting it books the evening.
+- One damaged best loses them all. Bests that are cleared from the browser come back while the page is open.
+- A booking that's made in the tick of the night train's departure goes unannounced, though it still holds.
+- A finger that's resting off the board stops another from brushing.
+- Keys go by their characters, and not by their places on the keyboard. One that's pressed during a lost GPU waits for the board to come back.
+
 ### Proved, and where each proof stops
 
 The claims on `World.step` in world.stet are the place to start. They hold at every tick, whatever the storm and the mittens do. There are 30 ticks a second. Below, the board is *left alone* when neither the viewer nor the porter is brushing it, or about to.
