@@ -358,6 +358,24 @@ test "a finger sweeps a row too, and leaves no mitten behind" {
   expect hue_at(tab, 210, board.letter_top(3) + 1) != :red
 }
 
+test "a finger that rests off the board stops another from brushing, until it's lifted" {
+  set_time_limit(5m)
+  tab = open_board(width: 390, height: 800)
+  (start, line) = in_window(0, board.letter_top(3), width: 390, height: 800)
+  (end, _) = in_window(board.columns - 1, 0, width: 390, height: 800)
+  for is_resting in [true, false] {
+    if is_resting { tab.finger_down(css("canvas"), 195.0, 700.0, finger: 2) }
+    tab.finger_down(css("canvas"), start, line)
+    tab.finger_move(css("canvas"), end, line)
+    tab.finger_up()
+    if is_resting { tab.finger_up(finger: 2) }
+    wait(500ms)
+    expect departing(tab) == [false, false, false, not is_resting, false, false]
+  }
+
+  expect tab.texts(css("li"))[3].ends_with("to LITTLE HOPE HALT, departing")
+}
+
 test "a swept name pulls away behind a green engine, with a white plume" {
   set_time_limit(5m)
   tab = open_board()
@@ -404,6 +422,18 @@ test "a screen reader gets the trains and the announcements, and a key sends the
   expect tab.texts(css("p.sr-only")) == ["NETHER MITTENS IS NOW DEPARTING. STAND CLEAR."]
 }
 
+test "a key sends the porter to a train that's pulling out, which isn't charged again" {
+  set_time_limit(5m)
+  tab = open_board()
+  sweep(tab, 1)
+  wait(1s)
+  expect announcement_of(tab) == "NETHER MITTENS IS NOW DEPARTING. STAND CLEAR."
+  tab.press("2")
+  wait(200ms)
+  expect announcement_of(tab) == "A PORTER WILL NOW DEMONSTRATE THE MITTEN."
+  expect header_of(tab) == "MON: 17 TO GO, 41 MINS LOST"
+}
+
 test "the welcome goes on to mention the keys, and an 18-second sweep then frees a train" {
   set_time_limit(10m)
   tab = open_board()
@@ -434,6 +464,21 @@ test "the world carries on from where it was when a lost GPU comes back" {
   expect tab.texts(css("p.sr-only")) == ["A PORTER WILL NOW DEMONSTRATE THE MITTEN."]
   tab.set_frame_rate(60)
   expect scan(tab, :amber, 47, 2, 5) == "#...#"
+}
+
+test "a key that's pressed while the GPU is lost waits for the board" {
+  set_time_limit(5m)
+  tab = open_board()
+  tab.set_frame_rate(10)
+  tab.lose_gpu(missing_for: 1s)
+  wait(500ms)
+  tab.press("2")
+  wait(500ms)
+  expect announcement_of(tab) == "DRAG THE MITTEN ALONG A ROW TO FREE ITS TRAIN"
+  wait(2s)
+  expect announcement_of(tab) == "A PORTER WILL NOW DEMONSTRATE THE MITTEN."
+  wait(4s)
+  expect tab.texts(css("li"))[1].ends_with("to NETHER MITTENS, departing")
 }
 
 test "the board carries on if its GPU went and came back while the tab was hidden" {
@@ -711,6 +756,21 @@ test "the board plays on into Tuesday if the bests can't be saved" {
   expect tab.texts(css("li"))[0] == "17:02 to WOOLLY BOTTOM, arriving"
 }
 
+test "one damaged best loses them all, and bests that are cleared come back while the page is open" {
+  set_time_limit(20m)
+  tab = open_board()
+  tab.store(:local, "bests", `{"totals":[["monday",-1],["friday",900]]}`)
+  monday = finish_evening(tab)
+  expect tab.stored(:local, "bests") == mondays_best(monday)
+
+  tab.store(:local, "bests", none)
+  finish_night(tab)
+  expect tab.stored(:local, "bests") is none
+  tuesday = finish_evening(tab)
+  expect tab.stored(:local, "bests")
+    == "\{\"totals\":[[\"monday\",{monday}],[\"tuesday\",{tuesday}]]}"
+}
+
 fn announcement_of(tab: BrowserTab) -> Text { tab.texts(css("p.sr-only"))[0] }
 
 fn next_page_of(tab: BrowserTab) -> Text {
@@ -799,6 +859,18 @@ fn expect_click_to_book(tab: BrowserTab) {
   expect announcement_of(tab) != "TUESDAY AGAIN, THEN."
   point_at(tab, 108, 4)
   click(tab)
+  expect announcement_of(tab) == "TUESDAY AGAIN, THEN."
+}
+
+test "a tap on the header may last seven seconds" {
+  set_time_limit(20m)
+  tab = open_tuesdays_report()
+  point_at(tab, 108, 4)
+  tab.pointer_down()
+  wait(7s)
+  expect announcement_of(tab) != "TUESDAY AGAIN, THEN."
+  tab.pointer_up()
+  wait(200ms)
   expect announcement_of(tab) == "TUESDAY AGAIN, THEN."
 }
 

@@ -653,12 +653,13 @@ test "on Friday, a four-second sweep frees a train, or leaves few enough flakes 
 test "left alone, the porter gets through the week, and every report adds up" {
   set_time_limit(30m)
   var world = World(1)
-  for (day, tomorrow) in [
-    ("MONDAY", "TUESDAY"),
-    ("TUESDAY", "WEDNESDAY"),
-    ("WEDNESDAY", "THURSDAY"),
-    ("THURSDAY", "FRIDAY"),
-    ("FRIDAY", "THE WEEKEND"),
+  var worst = List<Text>()
+  for (day, total, tomorrow) in [
+    ("MONDAY", 1339, "TUESDAY"),
+    ("TUESDAY", 1357, "WEDNESDAY"),
+    ("WEDNESDAY", 1377, "THURSDAY"),
+    ("THURSDAY", 1400, "FRIDAY"),
+    ("FRIDAY", 1428, "THE WEEKEND"),
   ] {
     var highest = [0; row_count], costs = List<Int>()
     while world.report().is_empty() {
@@ -670,13 +671,27 @@ test "left alone, the porter gets through the week, and every report adds up" {
       }
     }
 
-    expect costs.size == 18 and world.report()[..2] == ["{day} IS OVER", "{costs.sum()} MINS LOST"]
+    expect costs.size == 18 and costs.sum() == total
+    expect world.report()[..2] == ["{day} IS OVER", "{total} MINS LOST"]
+    worst.push(world.report()[2])
     expect world.rows_in_words()[5..] == ["23:59 to {tomorrow}, arriving"]
     while not world.report().is_empty() { world.step() }
   }
 
+  expect worst[0] == "WORST: +86 SLUSH-ON-SEA" and worst[4] == "WORST: +92 FROSTWICK SANDS"
   expect has_header(world, "FRI: 18 TO GO, 0 MINS LOST") and world.departures == 5 * 19
   expect world.announcer.page == "THE WEEKEND HAS LEFT WITHOUT US."
+}
+
+test "left to the porter, a second Tuesday beats the first" {
+  set_time_limit(20m)
+  var world = World(1)
+  while world.report().first() != "TUESDAY IS OVER" { world.step() }
+  world.book_retry()
+  while not world.report().is_empty() { world.step() }
+  while world.report().is_empty() { world.step() }
+  expect world.report()[1..3] == ["1331 MINS LOST", "WORST: +87 FLURRY ST EDMUND"]
+  expect world.report()[4] == "YOUR BEST TUESDAY YET"
 }
 
 // The day's report has just gone up, over a bare board.
@@ -771,6 +786,25 @@ test "a booking replaces the offer at once, and the next report makes it again" 
   expect world.announcer.page == "TUESDAY AGAIN, THEN."
   for _ in 0..2 { skip_ahead(edit world) }
   expect world.report()[0] == "TUESDAY IS OVER" and world.announcer.page == offer
+}
+
+test "a booking in the tick of the night train's departure goes unannounced, but holds" {
+  set_time_limit(2m)
+  var world = snowy_report_of(:tuesday)
+  run(edit world, 4 * ticks_a_second)
+  expect world.timetable.is_waiting(5)
+  act(edit world, :sweep)
+  act(edit world, :booking)
+  world.step()
+  expect world.announcer.page == "WEDNESDAY IS NOW DEPARTING. STAND CLEAR."
+    and world.departures == 1
+  while world.timetable.is_night() {
+    expect world.announcer.page != "TUESDAY AGAIN, THEN."
+    world.step()
+  }
+
+  expect has_header(world, "TUE: 18 TO GO, 0 MINS LOST")
+  expect world.announcer.page == "WEDNESDAY HAS LEFT WITHOUT US."
 }
 
 test "a booking brings the same evening back once, and then the week goes on" {
