@@ -89,7 +89,7 @@ task play {
   var world = World(seed)
   loop {
     await animate(edit world, canvas)
-    world.move_hand(:cut_off)
+    world.move_hand(:away)
     await until @gpu_state is :found(_)
   }
 }
@@ -104,7 +104,7 @@ fn animate(edit world: World, canvas: HTMLCanvasElement) {
   claim Display.new.calls.size <= 1
 
   // No hand reaches the board until its delays have been posted, and it has been drawn.
-  claim before World.move_hand(_, _, _) { World.step returned _ and Display.draw returned _ }
+  claim before World.move_hand(_, _, _, _) { World.step returned _ and Display.draw returned _ }
 
   displays_gpu = @gpu_state
   var display = Display(world.picture())
@@ -143,7 +143,7 @@ fn animate(edit world: World, canvas: HTMLCanvasElement) {
       await race(() => await display.catch_up(), () => await until @gpu_state != displays_gpu)
       if @gpu_state != displays_gpu { return }
       is_showing = true
-      @pointer.forget_moves()
+      @pointer.resume_after_blank()
     }
 
     describe(world)
@@ -162,8 +162,9 @@ fn step(edit world: World) {
 // The moves are taken to be spread evenly over the seconds since the last were passed on.
 fn pass_input_to(edit world: World, seconds: F64) {
   moves = @pointer.take_moves()
-  for hand in moves {
-    world.move_hand(hand, ticks: F32(seconds / tick_seconds) / F32(moves.size))
+  for move in moves {
+    ticks = F32(seconds / tick_seconds) / F32(moves.size)
+    world.move_hand(move.hand, ticks: ticks, outcome: move.outcome)
   }
 
   if @row_to_sweep.take() is some(row) { world.send_porter(row) }

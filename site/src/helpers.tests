@@ -3,6 +3,9 @@ import ./board { Tile }
 import ./drifts
 import ./font { Label }
 import ./ledges { Ledges }
+import ./mitten { Hand }
+import ./pointer { Move }
+import ./press { Ending, Outcome, Position, Press }
 import ./services
 import ./snow { Cell, Flight, Snow }
 import ./timetable { Timetable }
@@ -46,6 +49,25 @@ pub fn snow_for(minutes: [Int]) -> Snow {
   }
 
   snow
+}
+
+// What a mouse makes of these hands, if each of its presses ends in this way.
+pub fn mouse_moves(hands: [Hand], ending: Ending = :lifted) -> List<Move> {
+  var held: Press? = none, moves = List<Move>()
+  for hand in hands {
+    var outcome = Outcome.nothing
+    if hand is :pressing(place) {
+      var pressed = held else Press(Position { place })
+      pressed.move_to(Position { place })
+      held = pressed
+    } else if held.take() is some(ended) {
+      outcome = ended.outcome(ending)
+    }
+
+    moves.push(Move { hand, outcome })
+  }
+
+  moves
 }
 
 // There's one for each destination.

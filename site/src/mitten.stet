@@ -11,14 +11,8 @@ import ./slides { Slides }
 import ./snow { Flight, Snow }
 import ./wool
 
-// Places are in tiles, and may be off the board. The last three are other ways for a press to end.
-pub type Hand =
-  | away
-  | over(Vec2)
-  | pressing(Vec2)
-  | tapped     // A finger lifted, that had barely moved across the screen.
-  | cancelled  // The browser took the pointer over.
-  | cut_off    // The page missed some of the press.
+// Places are in tiles, and may be off the board.
+pub type Hand = away | over(Vec2) | pressing(Vec2)
 
 // The hand took this many ticks to get here from its last place, which it may have patted.
 data Move { hand: Hand, ticks: F32, is_pat: Bool }
@@ -27,41 +21,19 @@ data Move { hand: Hand, ticks: F32, is_pat: Bool }
 const flinging_speed: F32 = 2
 const fastest_fling: F32 = 3
 
-// A press that moves no more tiles than this is a pat.
-const longest_pat: F32 = 3
-
-// `moves` are those that the hand has made since the last tick, and `stroke` is how far it has gone
-// since it pressed.
-pub type Mitten {
-  pub readonly wearer: Wearer,
-  hand: Hand = :away,
-  moves: List<Move> = [],
-  stroke: F32 = 0,
-}
+// `moves` are those that the hand has made since the last tick.
+pub type Mitten { pub readonly wearer: Wearer, hand: Hand = :away, moves: List<Move> = [] }
 
 pub fn Mitten.new(wearer: Wearer) -> Mitten { Mitten { wearer } }
 
-pub fn Mitten.move(edit self, hand: Hand, ticks: F32 = 1) {
-  is_pat = @pat_by(hand) is not none
-  @stroke = match (@latest_hand(), hand) {
-    (:pressing(from), :pressing(to)) => @stroke + (to - from).length()
-    else => 0
-  }
-
+pub fn Mitten.move(edit self, hand: Hand, ticks: F32 = 1, is_pat: Bool = false) {
   @moves.push(Move { hand, ticks, is_pat })
 }
 
-fn Mitten.latest_hand(self) -> Hand { @moves.last()?.hand else @hand }
-
-// Where the hand is pressing, if this move would make a pat of that.
-pub fn Mitten.pat_by(self, next: Hand) -> Vec2? {
-  is_pat = match next {
-    :tapped => true
-    :away | :over(_) | :cancelled => @stroke <= longest_pat
-    :pressing(_) | :cut_off => false
-  }
-
-  if is_pat and @latest_hand() is :pressing(place) { place } else { none }
+// Where the hand is pressing, if this move would lift it from there.
+pub fn Mitten.lifted_by(self, next: Hand) -> Vec2? {
+  latest = @moves.last()?.hand else @hand
+  if next is not :pressing(_) and latest is :pressing(place) { place } else { none }
 }
 
 // A tap counts, even if it was over before this tick.
@@ -189,7 +161,7 @@ fn launch(edit snow: Snow, tile: Tile, velocity: Vec2, edit dice: Dice) {
 // `yarns` has a face for each kind of stitch. A mitten that only hovers is dim.
 pub fn Mitten.paint(self, edit picture: Picture, yarns: [Face]) {
   (center, strength) = match @hand {
-    :away | :tapped | :cancelled | :cut_off => return
+    :away => return
     :over(place) => (place, F32(0.4))
     :pressing(place) => (place, F32(1))
   }

@@ -1,6 +1,6 @@
 import ./drifts
 import ./falling
-import ./helpers { heap, ledges_under, tile }
+import ./helpers { heap, ledges_under, mouse_moves, tile }
 import ./weather { Weather }
 
 // A drift that's six deep lies on the third row, from column 50 to column 146.
@@ -20,9 +20,13 @@ fn Bench.new() -> Bench {
   Bench { snow, ledges: ledges_under("HHHHHHHHHHHHHH", 50, top) }
 }
 
-fn Bench.tick(edit self, moves: [Hand]) {
-  for hand in moves { @mitten.move(hand) }
+fn Bench.brush(edit self, hands: [Hand]) {
+  for move in mouse_moves(hands) { @mitten.move(move.hand, is_pat: move.outcome != :nothing) }
   @mitten.step(edit @snow, edit @ledges, edit @cracks, edit @dice)
+}
+
+fn Bench.tick(edit self, hands: [Hand]) {
+  @brush(hands)
   _ = @cracks.step(edit @snow, @ledges, edit @dice)
   falling.step(edit @snow, @ledges, Weather {}, edit @dice)
   drifts.hold_or_drop(edit @snow, @ledges)
@@ -33,6 +37,10 @@ fn Bench.lying_between(self, left: Int, right: Int) -> Int {
 }
 
 fn at(x: Int, below_top: Int = 0) -> Vec2 { vec2(F32(x), F32(top + below_top)) }
+
+fn hand_at(place: Vec2, is_pressed: Bool) -> Hand {
+  if is_pressed { :pressing(place) } else { :over(place) }
+}
 
 test "a hand that only hovers moves nothing" {
   var bench = Bench()
@@ -70,12 +78,8 @@ test "pushing up from below carves an arch, whose roof stays up" {
 
 test "wherever a hand has pressed, no snow is left lying" (path: List<(u8, Bool)>) {
   var bench = Bench()
-  for (x, is_pressed) in path {
-    bench.mitten.move(if is_pressed { :pressing(at(x)) } else { :over(at(x)) })
-  }
-
-  bench.mitten.move(:away)
-  bench.mitten.step(edit bench.snow, edit bench.ledges, edit bench.cracks, edit bench.dice)
+  hands = path.map(((x, is_pressed)) => hand_at(at(x), is_pressed))
+  bench.brush(hands + [:away])
   for (x, is_pressed) in path {
     if is_pressed {
       wool.each_stitch(at(x), (spot, _) => { expect not bench.snow.is_lying(spot) })
@@ -85,12 +89,7 @@ test "wherever a hand has pressed, no snow is left lying" (path: List<(u8, Bool)
 
 test "no stroke loses a flake, even one that runs off the board" (path: List<(u8, u8, Bool)>) {
   var bench = Bench()
-  for (x, y, is_pressed) in path {
-    place = vec2(F32(x) - 20, F32(y) - 60)
-    bench.mitten.move(if is_pressed { :pressing(place) } else { :over(place) })
-  }
-
-  bench.mitten.step(edit bench.snow, edit bench.ledges, edit bench.cracks, edit bench.dice)
+  bench.brush(path.map(((x, y, is_pressed)) => hand_at(vec2(F32(x) - 20, F32(y) - 60), is_pressed)))
   expect bench.snow.tiles_where(cell => cell.has_flake()).size == 97 * 6
 }
 

@@ -1,92 +1,99 @@
 // Turns the mouse's or a finger's events into moves of the hand that wears the mitten.
-import shading { Vec2, vec2 }
+import shading { vec2 }
 import ./framing
 import ./mitten { Hand }
+import ./press { Ending, Outcome, Position, Press }
 
-// A finger may slide this many CSS pixels and still tap, however small the tiles are.
-const longest_finger_tap = 10.0
-
-// A press has moved so many pixels to reach its latest event. It's whole if the screen hasn't been
-// blank for any of it.
-data Press { latest: PointerEvent, pixels: F64 = 0.0, is_whole: Bool = true }
+// Where the hand has gone. If that ended a press, `outcome` is what the press came to.
+pub data Move { hand: Hand, outcome: Outcome = :nothing }
 
 // Every move is kept until the next frame, so that a quick tap or flick isn't lost. There's one
 // mitten, so while a press is held, any other pointers are ignored.
-pub type Pointer { moves: List<Hand> = [], held: Press? = none }
+pub type Pointer { moves: List<Move> = [], held: Press? = none }
 
 pub fn Pointer.new() -> Pointer { Pointer {} }
 
-pub fn Pointer.take_moves(edit self) -> List<Hand> { replace(edit @moves, []) }
+pub fn Pointer.take_moves(edit self) -> List<Move> { replace(edit @moves, []) }
 
-// They were made over a blank screen. A press that's still held goes on from where it is now.
-pub fn Pointer.forget_moves(edit self) {
-  @moves.clear()
+pub fn Pointer.forget_moves(edit self) { @moves.clear() }
+
+// Nothing that was done over a blank screen counts. A press that's still held brushes from where it
+// is now, but can no longer be a tap.
+pub fn Pointer.resume_after_blank(edit self) {
+  @forget_moves()
   if edit @held is some(held) {
-    held.is_whole = false
-    @moves.push(:pressing(place_of(held.latest)))
+    held.spoil()
+    @moves.push(Move { hand: :pressing(held.position.place) })
   }
 }
 
-// Ends the press, whose release went somewhere else or is going to.
+// Ends the press, whose release went somewhere else or is going to. It comes to nothing.
 pub fn Pointer.abandon(edit self) {
-  if @held.take() is not none { @moves.push(:cut_off) }
+  if @held.take() is not none { @moves.push(Move { hand: :away }) }
 }
 
 pub fn Pointer.press(edit self, event: PointerEvent) {
   // A pointer can only go down again if it was let go.
-  if @held?.latest.id == event.id { @abandon() }
+  @abandon_press_of(event)
 
   // On a Mac, Ctrl-click opens a menu, and its release may never be heard.
-  if event.button == 0 and not event.ctrl and @held is none { @held = Press { latest: event } }
-  @follow(event)
-}
-
-pub fn Pointer.release(edit self, event: PointerEvent) {
-  if @held is some(held) and held.latest.id == event.id {
-    if not held.is_whole {
-      @moves.push(:cut_off)
-    } else if event.touch and held.pixels <= longest_finger_tap {
-      @moves.push(:tapped)
-    }
-
-    @held = none
-  }
-
-  @follow(event)
-}
-
-// The browser has taken the pointer over, as it does for an incoming call.
-pub fn Pointer.cancel(edit self, event: PointerEvent) {
-  if @held is some(held) and held.latest.id == event.id {
-    @moves.push(if held.is_whole { :cancelled } else { :cut_off })
-    @held = none
+  if event.button == 0 and not event.ctrl and @held is none {
+    @held = Press(position_of(event), pointer_id: event.id, is_finger: event.touch)
   }
 
   @follow(event)
 }
 
 pub fn Pointer.move(edit self, event: PointerEvent, is_down: Bool) {
-  if @held?.latest.id == event.id and not is_down { @abandon() }
+  if not is_down { @abandon_press_of(event) }
   @follow(event)
 }
 
 pub fn Pointer.leave(edit self, event: PointerEvent, is_down: Bool) {
-  if @held?.latest.id == event.id and not is_down { @abandon() }
-  if @held is none { @moves.push(:away) }
+  if not is_down { @abandon_press_of(event) }
+  if @held is none { @moves.push(Move { hand: :away }) }
+}
+
+pub fn Pointer.release(edit self, event: PointerEvent) { @end_press(event, :lifted) }
+
+pub fn Pointer.cancel(edit self, event: PointerEvent) { @end_press(event, :cancelled) }
+
+fn Pointer.is_for_another(self, event: PointerEvent) -> Bool {
+  @held is some(held) and held.pointer_id != event.id
+}
+
+fn Pointer.abandon_press_of(edit self, event: PointerEvent) {
+  if not @is_for_another(event) { @abandon() }
+}
+
+fn Pointer.end_press(edit self, event: PointerEvent, ending: Ending) {
+  if @is_for_another(event) { return }
+  ended = @held.take() else return @follow(event)
+  @moves.push(Move { hand: lifted_hand(event), outcome: ended.outcome(ending) })
+
+  // A tick's time is shared among its moves, so their number sets the mitten's speed, and with it
+  // where the snow goes. These endings count as two.
+  if ending == :cancelled or not ended.is_whole or ended.is_still_finger() { @follow(event) }
 }
 
 fn Pointer.follow(edit self, event: PointerEvent) {
-  place = place_of(event)
+  if @is_for_another(event) { return }
   match edit @held {
-    some(held) => if held.latest.id == event.id {
-      held.pixels += (event.x - held.latest.x).hypot(event.y - held.latest.y)
-      held.latest = event
-      @moves.push(:pressing(place))
+    some(held) => {
+      held.move_to(position_of(event))
+      @moves.push(Move { hand: :pressing(held.position.place) })
     }
-    none => @moves.push(if event.touch { :away } else { :over(place) })
+    none => @moves.push(Move { hand: lifted_hand(event) })
   }
 }
 
-fn place_of(event: PointerEvent) -> Vec2 {
-  framing.place_of(vec2(F32(event.x), F32(event.y)), vec2(F32(event.width), F32(event.height)))
+// A finger can't hover.
+fn lifted_hand(event: PointerEvent) -> Hand {
+  if event.touch { :away } else { :over(position_of(event).place) }
+}
+
+fn position_of(event: PointerEvent) -> Position {
+  window_size = vec2(F32(event.width), F32(event.height))
+  place = framing.place_of(vec2(F32(event.x), F32(event.y)), window_size)
+  Position { place, x: event.x, y: event.y }
 }

@@ -75,27 +75,33 @@ fn Desk.take_step(edit self, step: Step) {
     :hide => @pointer.abandon()
     :blank => {
       @is_blank = true
-      @mitten.move(:cut_off)
+      @mitten.move(:away)
     }
     :show => {
       @is_blank = false
-      @pointer.forget_moves()
+      @pointer.resume_after_blank()
     }
   }
 }
 
 // `has_pressed` says that the mitten was given a place to press at.
-data Outcome { has_pressed: Bool, is_pressing: Bool, has_patted: Bool }
+data Seen {
+  has_pressed: Bool,
+  is_pressing: Bool,
+  has_patted: Bool = false,
+  has_tapped: Bool = false,
+}
 
-fn Desk.tick(edit self) -> Outcome {
-  moves = if @is_blank { List<Hand>() } else { @pointer.take_moves() }
-  for hand in moves { @mitten.move(hand) }
+fn Desk.tick(edit self) -> Seen {
+  moves = if @is_blank { List<Move>() } else { @pointer.take_moves() }
+  for move in moves { @mitten.move(move.hand, is_pat: move.outcome != :nothing) }
   var cracks = Slides(), dice = Dice(1)
   @mitten.step(edit @snow, edit @ledges, edit cracks, edit dice)
-  Outcome {
-    has_pressed: moves.any(hand => hand is :pressing(_)),
+  Seen {
+    has_pressed: moves.any(move => move.hand is :pressing(_)),
     is_pressing: @mitten.is_in_use(),
     has_patted: cracks != Slides(),
+    has_tapped: moves.any(move => move.outcome == :tap),
   }
 }
 
@@ -107,7 +113,7 @@ fn ModelPress.pats(self, device: Device, ending: Step) -> Bool {
   @is_whole and is_near and ending is :lift | :cancel
 }
 
-// The world only takes a booking from a hand that pats, so this limits the bookings too.
+// The world only takes a booking from a tap, so this limits the bookings too.
 fn compare_with_rules(device: Device, screen: Screen, steps: [Step]) {
   var desk = Desk(device, screen), model: ModelPress? = none
   for step in steps {
@@ -126,12 +132,13 @@ fn compare_with_rules(device: Device, screen: Screen, steps: [Step]) {
     }
 
     desk.take_step(step)
-    (outcome, should_press) = (desk.tick(), model is not none and not desk.is_blank)
-    expect outcome.is_pressing == should_press and (should_press or not outcome.has_pressed)
+    (seen, should_press) = (desk.tick(), model is not none and not desk.is_blank)
+    expect seen.is_pressing == should_press and (should_press or not seen.has_pressed)
 
     // A pat reaches nine tiles, so one that's further off the board has nothing to crack.
-    is_in_reach = not board.tiles_around(place_of(desk.event), 9, 9).is_empty()
-    expect outcome.has_patted == (should_pat and is_in_reach)
+    is_in_reach = not board.tiles_around(position_of(desk.event).place, 9, 9).is_empty()
+    expect seen.has_patted == (should_pat and is_in_reach)
+    expect seen.has_tapped == (should_pat and step == :lift)
   }
 }
 
@@ -161,6 +168,23 @@ test "a tap that's far off the board pats nothing" {
   compare_with_rules(:mouse, :phone, List.filled(40, Step.slide(:across)) + [:press, :lift])
 }
 
+test "a press ends in one move, or in two if it's cancelled, spoiled or a still finger's" {
+  cases: List<(Device, List<Step>, Step, Int)> = [
+    (:mouse, [:press], :lift, 1),
+    (:mouse, [:press], :hide, 1),
+    (:finger, [:press, :slide(:across), :slide(:across)], :lift, 1),
+    (:finger, [:press, :slide(:across)], :lift, 2),
+    (:mouse, [:press], :cancel, 2),
+    (:mouse, [:press, :blank, :show], :lift, 2),
+  ]
+  (device, steps, ending, moves) = each(cases)
+  var desk = Desk(device, :laptop)
+  for step in steps { desk.take_step(step) }
+  _ = desk.tick()
+  desk.take_step(ending)
+  expect desk.pointer.take_moves().size == moves
+}
+
 test "a mouse that moves or clicks doesn't end a finger's press, or spoil its tap" {
   var desk = Desk(:finger, :phone)
   desk.take_step(:press)
@@ -169,7 +193,7 @@ test "a mouse that moves or clicks doesn't end a finger's press, or spoil its ta
   desk.pointer.press(mouse)
   desk.pointer.release(mouse)
   desk.pointer.leave(mouse, false)
-  expect desk.tick() == Outcome { has_pressed: true, is_pressing: true, has_patted: false }
+  expect desk.tick() == Seen { has_pressed: true, is_pressing: true }
 
   desk.take_step(:lift)
   expect desk.tick().has_patted

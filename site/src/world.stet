@@ -16,6 +16,7 @@ import ./palette
 import ./picture { Picture }
 import ./porter { Porter }
 import ./powder { Powder }
+import ./press { Outcome }
 import ./script { Topic }
 import ./slides { Slides }
 import ./slipstream
@@ -96,22 +97,24 @@ fn World.report(self) -> List<Text> {
   if @timetable.is_night() { @timetable.evening.report(@to_beat) } else { [] }
 }
 
-// `ticks` is how long the move took, which sets the mitten's speed.
-pub fn World.move_hand(edit self, hand: Hand, ticks: F32 = 1) {
-  // A hand only books by lifting from a pat on the top nine lines.
+// `ticks` is how long the move took, which sets the mitten's speed. If it ends a press, `outcome`
+// is what that came to.
+pub fn World.move_hand(edit self, hand: Hand, ticks: F32 = 1, outcome: Outcome = :nothing) {
+  // A hand only books by lifting from a tap on the top nine lines.
   claim if @is_booked != old @is_booked {
     @is_booked
-      and hand is :away | :over(_) | :tapped
-      and (old @mitten).pat_by(hand) is some(place)
+      and hand is :away | :over(_)
+      and outcome == :tap
+      and (old @mitten).lifted_by(hand) is some(place)
       and Tile.nearest(place) is some(tile)
       and tile.y < 9
   }
 
-  if hand is not :cancelled and @mitten.pat_by(hand) is some(place) and board.is_in_header(place) {
+  if outcome == :tap and @mitten.lifted_by(hand) is some(place) and board.is_in_header(place) {
     @book_retry()
   }
 
-  @mitten.move(hand, ticks: ticks)
+  @mitten.move(hand, ticks: ticks, is_pat: outcome != :nothing)
 }
 
 pub fn World.send_porter(edit self, row: Row) {

@@ -1,6 +1,7 @@
 import shading { Vec2, vec2 }
 import ./face { Face }
-import ./helpers { heap, snow_for, tile, train_on }
+import ./helpers { heap, mouse_moves, snow_for, tile, train_on }
+import ./pointer { Move }
 
 fn run(edit world: World, ticks: Int) {
   for _ in 0..ticks { world.step() }
@@ -170,11 +171,18 @@ test "the porter stays away while the viewer is at work" {
   }
 }
 
+fn play(edit world: World, moves: [Move], ticks_apart: Int = 0) {
+  for move in moves {
+    world.move_hand(move.hand, outcome: move.outcome)
+    run(edit world, ticks_apart)
+  }
+}
+
 // With no ticks, the press is over before the world next steps, as a trackpad's can be.
 fn tap(edit world: World, spot: Tile, ticks: Int) {
   world.move_hand(:pressing(spot.place()))
   run(edit world, ticks)
-  world.move_hand(:away)
+  world.move_hand(:away, outcome: :tap)
   world.step()
 }
 
@@ -249,13 +257,13 @@ test "brushing an empty row doesn't warm the letters that haven't come in yet" {
 test "after wild brushing, the storm keeps going and snow keeps leaving" {
   set_time_limit(5m)
   var world = World(2), dice = Dice(3)
+  var hands = List<Hand>()
   for _ in 0..150 {
     place = vec2(dice.between(-40, 260), dice.between(-30, 150))
-    world.move_hand(if dice.chance(0.7) { :pressing(place) } else { :over(place) })
-    world.step()
+    hands.push(if dice.chance(0.7) { :pressing(place) } else { :over(place) })
   }
 
-  world.move_hand(:away)
+  play(edit world, mouse_moves(hands + [:away]), ticks_apart: 1)
   spilled = world.snow.spilled
   run(edit world, 900)
   expect world.snow.spilled > spilled + 1000
@@ -891,11 +899,17 @@ test "a tap anywhere on the header books the evening, however brief it is" {
 
 test "a tap may wobble by three tiles, and books nothing until it's lifted" {
   var world = report_of(:tuesday)
-  drag(edit world, vec2(20, 4), vec2(70, 4), 1)
-  world.move_hand(:over(vec2(70, 4)))
-  drag(edit world, vec2(100, 4), vec2(103, 4), 1)
+  moves = mouse_moves([
+    :pressing(vec2(20, 4)),
+    :pressing(vec2(70, 4)),
+    :over(vec2(70, 4)),
+    :pressing(vec2(100, 4)),
+    :pressing(vec2(103, 4)),
+    :over(vec2(103, 4)),
+  ])
+  play(edit world, moves[..5], ticks_apart: 1)
   expect not world.is_booked
-  world.move_hand(:over(vec2(103, 4)))
+  play(edit world, moves[5..])
   expect world.is_booked
 }
 
@@ -903,7 +917,7 @@ test "a tap elsewhere, a drag, a hover and a press that's cut off book nothing" 
   set_time_limit(2m)
   tuesday = report_of(:tuesday)
   middle = Hand.pressing(vec2(108, 4))
-  gestures: List<List<Hand>> = [
+  paths: List<List<Hand>> = [
     [:pressing(on_tops(1, 108)), :away],
     [:pressing(vec2(108, 9)), :away],
     [:pressing(vec2(108, -1)), :away],
@@ -912,17 +926,13 @@ test "a tap elsewhere, a drag, a hover and a press that's cut off book nothing" 
     [:pressing(vec2(104, 4)), middle, :over(vec2(108, 4))],
     [middle, :pressing(vec2(158, 4)), middle, :away],
     [:over(vec2(108, 4)), :away],
-    [middle, :cut_off, :away],
-    [middle, :cancelled, :away],
   ]
+  cut_off: List<Move> = [Move { hand: middle }, Move { hand: :away }]
+  cancelled = mouse_moves([middle, :away], ending: :cancelled)
   ticks_apart = each(0, 1)
-  for gesture in gestures {
+  for gesture in paths.map(path => mouse_moves(path)) + [cut_off, cancelled] {
     var world = copy tuesday
-    for hand in gesture {
-      world.move_hand(hand)
-      run(edit world, ticks_apart)
-    }
-
+    play(edit world, gesture, ticks_apart: ticks_apart)
     world.step()
     expect (gesture, world.is_booked) == (gesture, false)
   }
