@@ -1,4 +1,5 @@
-// Everything that happens inside the board, tick by tick, and the picture that it makes.
+// Everything that happens inside the board, tick by tick. This file has the tick and its claims,
+// and the parts in world/ have its jobs.
 import ./announcer { Announcer, News }
 import ./bests { Bests, is_lower_of }
 import ./board { Row, Tile, row_count }
@@ -27,6 +28,8 @@ import ./timetable { Timetable, night_row }
 import ./train { Change, Train }
 import ./weather { Weather }
 import ./week { Day }
+
+part world/brushing, world/rows, world/evenings, world/second_try, world/painting, world/specs
 
 pub const ticks_a_second = 30
 
@@ -68,14 +71,6 @@ pub type World {
   claim @mitten.keeps_warm_only_by_pressing(@ledges)
   claim @porters_mitten.keeps_warm_only_by_pressing(@ledges)
 
-// From Tuesday on, the offer is up for all of the 111 ticks in which the night train pulls in,
-// unless it has been taken.
-spec fn World.keeps_offer_up(self) -> Bool {
-  if not @timetable.is_night() or @timetable.evening.day == :monday or @is_booked { return true }
-  some(:arriving(ticks)) = @timetable.trains[night_row]?.stage else return true
-  @announcer.page == "TO TRY AGAIN, PRESS R OR TAP THE TOP LINE." and @announcer.age <= ticks + 1
-}
-
 // There has just been a blizzard, so that every train begins under a drift.
 pub fn World.new(seed: u32) -> World {
   claim result.keeps_offer_up()
@@ -88,140 +83,6 @@ pub fn World.new(seed: u32) -> World {
 }
 
 pub fn World.weather(self) -> Weather { Weather.at(@tick, @timetable.evening.day) }
-
-// The lines that stand on the top rows for as long as the night train is on the board.
-fn World.report(self) -> List<Text> {
-  claim result.is_empty() or @timetable.is_finished()
-  claim result.size == (if @timetable.is_night() { 5 } else { 0 })
-
-  if @timetable.is_night() { @timetable.evening.report(@to_beat) } else { [] }
-}
-
-// `ticks` is how long the move took, which sets the mitten's speed. If it ends a press, `outcome`
-// is what that came to.
-pub fn World.move_hand(edit self, hand: Hand, ticks: F32 = 1, outcome: Outcome = :nothing) {
-  // A hand only books by lifting from a tap on the top nine lines.
-  claim if @is_booked != old @is_booked {
-    @is_booked
-      and hand is :away | :over(_)
-      and outcome == :tap
-      and (old @mitten).lifted_by(hand) is some(place)
-      and Tile.nearest(place) is some(tile)
-      and tile.y < 9
-  }
-
-  if outcome == :tap and @mitten.lifted_by(hand) is some(place) and board.is_in_header(place) {
-    @book_retry()
-  }
-
-  @mitten.move(hand, ticks: ticks, is_pat: outcome != :nothing)
-}
-
-pub fn World.send_porter(edit self, row: Row) {
-  claim if (old @timetable).trains[row] is none { identical(self, old self) }
-
-  if @timetable.trains[row] is not none and @porter.send_to(row) { @tell_announcer(:porter, row) }
-}
-
-// Monday can be had again by reloading.
-pub fn World.book_retry(edit self) {
-  claim @is_booked == (@timetable.is_night() and @timetable.evening.day != :monday)
-  claim if @is_booked == old @is_booked { identical(self, old self) }
-  claim identical(self, World { ..old self, is_booked: @is_booked, announcer: @announcer })
-
-  if @is_booked or not @timetable.is_night() or @timetable.evening.day == :monday { return }
-  @is_booked = true
-  @announcer.hear(News { topic: :booking }, @timetable)
-}
-
-// These are from earlier visits, or other tabs.
-pub fn World.learn_bests(edit self, saved: Bests) {
-  claim every day: Day {
-    is_lower_of(@bests.on(day), (old @bests).on(day), saved.on(day))
-  }
-
-  @bests.merge(saved)
-}
-
-// Neither the viewer nor the porter is about to touch the snow.
-spec fn World.is_left_alone(self) -> Bool {
-  @mitten.is_idle()
-    and @porters_mitten.is_idle()
-    and @porter is :resting(ticks)
-    and (ticks > 0 or every row in 0..row_count { not @timetable.is_waiting(row) })
-}
-
-spec fn World.is_in_viewers_hands(self) -> Bool { @porter is :resting(_) and not @mitten.is_idle() }
-
-// A clatter passes nine columns at each tick, and so its whole row in 24.
-spec fn World.is_shaken(self, row: Row, train: Train?) -> Bool {
-  clatter = train?.clatter else 0
-  every tile: Tile {
-    if slides.is_in_row(tile, row) and tile.x / 9 == 24 - clatter and @snow.is_lying(tile) {
-      @slides.has_crack_over(tile, row) or slides.is_spared(row, tile.x) returned true
-    }
-  }
-}
-
-// No snow is left lying on these cracks, unless it's frozen to a letter.
-spec fn World.has_loosened(self, cracks: Slides) -> Bool {
-  every tile: Tile {
-    if cracks.has_crack_at(tile) and @snow.is_lying(tile) { slides.is_frozen_on(@ledges, tile) }
-  }
-}
-
-// A flake is still lying wherever one was frozen to a letter that's still there.
-spec fn World.has_frozen_layer_of(self, before: World) -> Bool {
-  every tile: Tile {
-    if before.snow.is_lying(tile)
-        and slides.is_frozen_on(before.ledges, tile)
-        and slides.is_frozen_on(@ledges, tile) {
-      @snow.is_lying(tile)
-    }
-  }
-}
-
-// The labels are listed here, so that the claims share no mistake with the code that gathers them.
-spec fn World.holds_snow_on(self, waiting: Train?, row: Row) -> Bool {
-  train = waiting else return false
-  @ledges.holds_unless_warm(lettering.time(train, row))
-    and @ledges.holds_unless_warm(lettering.name(train, row))
-    and @ledges.holds_unless_warm(lettering.delay(train, row))
-}
-
-spec fn World.holds_snow_on_lines(self, lines: [Text]) -> Bool {
-  every row in 0..row_count {
-    if lines.get(row) is some(line) { @ledges.holds_unless_warm(lettering.report_line(line, row)) }
-  }
-}
-
-spec fn World.has_cold_rows(self) -> Bool {
-  every tile: Tile { board.row_at(tile.y) is none or not @ledges.is_warm(tile) }
-}
-
-spec fn World.has_no_ledges(self) -> Bool {
-  every tile: Tile { not @ledges.has(tile) }
-}
-
-// The tile is just above a waiting train's lettering, which is cold there.
-spec fn World.is_atop_cold_letter(self, tile: Tile, row: Row) -> Bool {
-  train = @timetable.trains[row] else return false
-  below = Tile { ..tile, y: board.letter_top(row) }
-  train.stage is :waiting
-    and tile.y == below.y - 1
-    and not @ledges.is_warm(below)
-    and (lettering.time(train, row).tiles().has(below)
-      or lettering.name(train, row).tiles().has(below)
-      or lettering.delay(train, row).tiles().has(below))
-}
-
-spec fn World.has_recorded_evening(self, before: Bests) -> Bool {
-  today = @timetable.evening.day
-  @timetable.is_finished()
-    and @to_beat == before.on(today)
-    and is_lower_of(@bests.on(today), before.on(today), @timetable.evening.minutes_lost())
-    and every day: Day { day == today or @bests.on(day) == before.on(day) }
-}
 
 pub fn World.step(edit self) {
   // Whatever the storm and the mittens do, a waiting train leaves exactly if its row ends up clear.
@@ -351,189 +212,6 @@ pub fn World.step(edit self) {
   }
 }
 
-fn World.follow_lettering(edit self) {
-  claim identical(self, World { ..old self, ledges: @ledges })
-  claim every tile: Tile { @ledges.is_warm(tile) == (old @ledges).is_warm(tile) }
-  claim @holds_snow_on_lines((old self).report()) and @ledges.is_set_on_rows()
-  claim if @timetable.is_starting_over() { @has_no_ledges() }
-  claim every row in 0..row_count {
-    if @timetable.is_waiting(row) { @holds_snow_on(@timetable.trains[row], row) }
-  }
-
-  claim every row in 0..row_count {
-    every tile: Tile {
-      if (old self).is_atop_cold_letter(tile, row) {
-        slides.is_frozen_on(@ledges, tile) and not @ledges.has(tile)
-      }
-    }
-  }
-
-  @ledges.follow(@standing_labels())
-}
-
-fn World.move_mittens(edit self) {
-  claim identical(@timetable, old @timetable) and @ledges.has_letters_of(old @ledges)
-  claim @snow.has_flakes_of(old @snow) and @slides.has_cracks_of(old @slides)
-  claim if (old self).is_left_alone() { identical(@snow, old @snow) and Snow.shove never called }
-  claim if (old self).is_left_alone() { @ledges.is_no_warmer_than(old @ledges) }
-  claim if (old self).is_in_viewers_hands() { @porter is :resting(ticks) and ticks > 900 }
-  claim if old @porter is :resting(_) and @porter is :sweeping(row, _) {
-    @timetable.is_waiting(row)
-  }
-
-  claim @announcer.has_offer_of(old @announcer)
-
-  if @mitten.is_in_use() { @porter.reassure() }
-  if @porter.is_impatient() and @timetable.latest_row() is some(row) { @send_porter(row) }
-  @porters_mitten.move(@porter.step())
-
-  @ledges.cool()
-  @mitten.step(edit @snow, edit @ledges, edit @slides, edit @dice)
-  @porters_mitten.step(edit @snow, edit @ledges, edit @slides, edit @dice)
-}
-
-fn World.run_slides(edit self) {
-  claim identical(@timetable, old @timetable) and @snow.has_flakes_of(old @snow)
-  claim @has_loosened(old @slides)
-  claim slides.keeps_frozen_layer(old @snow, @snow, @ledges)
-  claim @announcer.has_offer_of(old @announcer)
-
-  for tile in @slides.step(edit @snow, @ledges, edit @dice) {
-    if @dice.chance(0.013) and board.row_at(tile.y) is some(row) and @words_on(row) is some(words) {
-      @strays.push(Stray.shaken_from(words, tile, edit @dice))
-    }
-  }
-
-  if @strays.size >= 10 { @announcer.hear(News { topic: :avalanche }, @timetable) }
-  strays.tumble(edit @strays)
-  @powder.step(@snow)
-}
-
-// A blank row has no letters to lose.
-fn World.words_on(self, row: Row) -> Text? {
-  if @timetable.trains[row] is some(train) { train.service.destination } else { @report().get(row) }
-}
-
-// Besides its trains, a retry's first tick disturbs a row by leaving no snow on it.
-fn World.disturb_rows(edit self) {
-  proved require if @timetable.is_starting_over() { @has_no_ledges() }
-  claim if @timetable.is_starting_over() {
-    slides.is_poured_away(@snow)
-  } else {
-    slides.pour_away never called
-  }
-
-  claim @is_only_disturbed(old self)
-  claim every row in 0..row_count { @is_shaken(row, @timetable.trains[row]) }
-
-  for row in 0..row_count { @disturb_snow(row) }
-  if @timetable.is_starting_over() { slides.pour_away(edit @snow, edit @dice) }
-}
-
-// Snow may have cracked or taken off, but nothing else has happened.
-spec fn World.is_only_disturbed(self, before: World) -> Bool {
-  identical(@timetable, before.timetable)
-    and identical(@ledges, before.ledges)
-    and @snow.has_flakes_of(before.snow)
-    and @slides.has_cracks_of(before.slides)
-    and slides.keeps_frozen_layer(before.snow, @snow, @ledges)
-    and every tile: Tile {
-      if @snow.is_lying(tile) { before.snow.is_lying(tile) }
-    }
-}
-
-// A train moves snow by clattering, and by leaving once it has got up some speed.
-fn World.disturb_snow(edit self, row: Row) {
-  claim @is_shaken(row, @timetable.trains[row])
-  claim @is_only_disturbed(old self)
-
-  train = @timetable.trains[row] else return
-  if train.stage is :leaving(ticks) and ticks > 15 {
-    slipstream.blow(edit @snow, @ledges, lettering.name(train, row), edit @dice)
-  }
-
-  if lettering.clatter_front(train) is some(front) {
-    for x in front..front + lettering.clatter_speed { @slides.shake(@snow, row, x, edit @dice) }
-  }
-}
-
-fn World.respond_to_all(edit self, changes: [Change?]) {
-  proved require changes.size == row_count
-  claim identical(self, World {
-    ..old self,
-    ledges: @ledges,
-    departures: @departures,
-    announcer: @announcer,
-  })
-
-  claim every tile: Tile {
-    if slides.is_frozen_on(old @ledges, tile) and not slides.is_frozen_on(@ledges, tile) {
-      any row in 0..row_count { changes[row] == :departed and slides.is_in_row(tile, row) }
-    }
-  }
-
-  claim @announcer.has_offer_of(old @announcer)
-    or any row in 0..row_count { changes[row] == :departed }
-
-  // Only a warm ledge can change, by going cold.
-  claim @ledges.has_letters_of(old @ledges) and @ledges.is_no_warmer_than(old @ledges)
-  claim every tile: Tile {
-    (old @ledges).is_warm(tile) or @ledges.holds(tile) == (old @ledges).holds(tile)
-  }
-
-  for row, change in changes {
-    if change is some(news) { @respond_to(news, row) }
-  }
-}
-
-fn World.respond_to(edit self, change: Change, row: Row) {
-  delay = @timetable.trains[row]?.delay else panic("only a train has changes")
-  match change {
-    :earlier => {}
-    :later => if delay > 1 { @tell_announcer(:delay, row) }
-    :departed => {
-      // A train takes its row's warmth with it, so the next one comes in cold.
-      @ledges.chill_row(row)
-      @departures += 1
-      @tell_announcer(if delay == 0 { :miracle } else { :departure }, row)
-    }
-  }
-}
-
-fn World.close_evening(edit self) {
-  claim if @timetable.is_night() { @has_recorded_evening(old @bests) }
-  claim if @timetable.is_night() and @timetable.evening.day != :monday {
-    @announcer.page == script.offer and @announcer.age == 0
-  }
-
-  evening = @timetable.evening
-  @to_beat = @bests.on(evening.day)
-  @bests.record(evening.day, evening.minutes_lost())
-  @tell_announcer(:night_train, night_row)
-}
-
-fn World.open_evening_after(edit self, yesterday: Day) {
-  claim identical(self, World { ..old self, ledges: @ledges, announcer: @announcer })
-  claim @has_cold_rows()
-  claim @ledges.has_letters_of(old @ledges) and @ledges.is_no_warmer_than(old @ledges)
-  claim every tile: Tile {
-    if (old @ledges).is_set_on_rows() and slides.is_frozen_on(old @ledges, tile) {
-      slides.is_frozen_on(@ledges, tile)
-    }
-  }
-
-  // The report takes its warmth with it, as a train does.
-  proof ledges.warmth_reaches_the_foot(@ledges)
-  for row in 0..row_count { @ledges.chill_row(row) }
-
-  topic: Topic = if @timetable.evening.day == yesterday { :left_behind } else { :greeting }
-  @announcer.hear(News { topic }, @timetable)
-}
-
-fn World.tell_announcer(edit self, topic: Topic, row: Row) {
-  @announcer.hear(News { topic, row }, @timetable)
-}
-
 fn World.move_snow(edit self, weather: Weather) {
   claim @snow.carries_on_from(old @snow) and flakes_in(@snow.cells) >= flakes_inland(old @snow)
   claim slides.keeps_frozen_layer(old @snow, @snow, @ledges)
@@ -544,60 +222,6 @@ fn World.move_snow(edit self, weather: Weather) {
   drifts.hold_or_drop(edit @snow, @ledges)
 }
 
-fn World.standing_labels(self) -> List<Label> {
-  claim every row in 0..row_count {
-    if @timetable.trains[row] is some(train) and train.stage is :waiting {
-      result.has(lettering.time(train, row))
-        and result.has(lettering.name(train, row))
-        and result.has(lettering.delay(train, row))
-    }
-  }
-
-  claim every row in 0..row_count {
-    if @report().get(row) is some(line) { result.has(lettering.report_line(line, row)) }
-  }
-
-  claim every label in result {
-    any row in 0..row_count { label.top == board.letter_top(row) }
-  }
-
-  claim if @timetable.is_starting_over() { result.is_empty() }
-
-  // The new times stand where the report did, so for a tick they let go of what was frozen to it.
-  if @timetable.is_starting_over() { return [] }
-
-  report = @report()
-  var labels = List<Label>()
-  for row in 0..row_count {
-    if @timetable.trains[row] is some(train) { labels.append(lettering.standing(train, row)) }
-    if report.get(row) is some(line) { labels.push(lettering.report_line(line, row)) }
-  }
-
-  labels
-}
-
-// A blank row is left out.
-pub fn World.rows_in_words(self) -> List<Text> {
-  @report() + @timetable.trains.filter_map(train => train.map(lettering.in_words))
-}
-
-pub fn World.picture(self) -> Picture {
-  var picture = paint_rows.empty_board(@timetable.evening.header())
-  for row in 0..row_count {
-    train = @timetable.trains[row] else continue
-    paint_rows.paint_train(edit picture, train, row, @ledges)
-  }
-
-  paint_rows.paint_report(edit picture, @report(), @ledges)
-  paint_snow.paint(edit picture, @snow)
-  @powder.paint(edit picture, @tick)
-  for row in 0..row_count {
-    if @timetable.is_waiting(row) { stragglers.point_out(edit picture, @snow, row, @tick) }
-  }
-
-  for stray in @strays { stray.paint(edit picture) }
-  @announcer.paint(edit picture)
-  @porters_mitten.paint(edit picture, palette.green_wool)
-  @mitten.paint(edit picture, palette.red_wool)
-  picture
+fn World.tell_announcer(edit self, topic: Topic, row: Row) {
+  @announcer.hear(News { topic, row }, @timetable)
 }
