@@ -4,7 +4,7 @@ import shading { Vec2, vec2 }
 import ./board { Row, Tile }
 import ./dice { Dice }
 import ./ledges { Ledges }
-import ./snow { Cell, Flight, Snow }
+import ./snow { Flight, Snow }
 
 // A drift that's no deeper than this is too light to crack.
 const safe_depth = 5
@@ -144,35 +144,4 @@ pub fn throw(edit snow: Snow, tile: Tile, velocity: Vec2, edit dice: Dice) {
   while lands_from < board.lines and dice.chance(0.4) { lands_from += board.row_height }
   weight = dice.between(0.45, 1)
   snow.change(tile, :flying(Flight { velocity, weight, lands_from, is_powder: true }))
-}
-
-// No snow lies anywhere, and all that isn't fresh is on its way past every row.
-pub spec fn is_poured_away(snow: Snow) -> Bool {
-  every cell in snow.cells { is_poured(cell) }
-}
-
-spec fn is_poured(cell: Cell) -> Bool {
-  :flying(flight) = cell else return cell is :air
-  flight.is_fresh or (flight.is_outbound and flight.lands_from >= board.lines)
-}
-
-// Sends all but the fresh snow past every row and off the board. It's heavy enough to get there
-// while a train pulls in.
-pub fn pour_away(edit snow: Snow, edit dice: Dice) {
-  claim is_poured_away(snow) and snow.has_flakes_of(old snow)
-
-  for index in 0..board.tile_count {
-    invariant every i in 0..index { is_poured(snow.cells[i]) }
-
-    tile = Tile.from_index(index)
-    is_fresh = snow.at(tile) is :flying(flight) and flight.is_fresh
-    if is_fresh or not snow.has_flake(tile) { continue }
-    snow.change(tile, :flying(Flight {
-      velocity: vec2(dice.between(-0.6, 0.6), 0),
-      weight: 3,
-      lands_from: 2 * board.lines,
-      is_powder: true,
-      is_outbound: true,
-    }))
-  }
 }

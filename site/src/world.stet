@@ -1,5 +1,6 @@
 // Everything that happens inside the board, tick by tick. This file has the tick and its claims,
 // and the parts in world/ have its jobs.
+import shading { vec2 }
 import ./announcer { Announcer, News }
 import ./bests { Bests, is_lower_of }
 import ./board { Row, Tile, row_count }
@@ -21,7 +22,7 @@ import ./press { Outcome }
 import ./script { Topic }
 import ./slides { Slides }
 import ./slipstream
-import ./snow { Snow }
+import ./snow { Cell, Flight, Snow }
 import ./stragglers
 import ./strays { Stray }
 import ./timetable { Timetable, night_row }
@@ -145,9 +146,9 @@ pub fn World.step(edit self) {
   claim @timetable.is_starting_over()
     == (old @is_booked and (old @timetable).has_night_train_gone())
   claim if (old @timetable).is_starting_over() {
-    slides.is_poured_away(@snow)
+    is_poured_away(@snow)
   } else {
-    slides.pour_away never called
+    pour_away never called
   }
 
   // Any press of the viewer's puts the porter off for over half a minute.
@@ -183,20 +184,15 @@ pub fn World.step(edit self) {
     identical(@bests, old @bests) and @to_beat == old @to_beat
   }
 
+  is_starting_over = @timetable.is_starting_over()
   @tick += 1
-  @follow_lettering()
+  if is_starting_over { @let_go_of_snow() } else { @follow_lettering() }
   @move_mittens()
   @move_snow(@weather())
   @run_slides()
   @disturb_rows()
-  (day, was_night) = (@timetable.evening.day, @timetable.is_night())
-  changes = @timetable.step(@snow, is_booked: @is_booked)
-
-  // A booking goes with its report.
-  if not @timetable.is_night() { @is_booked = false }
-  @respond_to_all(changes)
-  if @timetable.is_night() and not was_night { @close_evening() }
-  if was_night and not @timetable.is_night() { @open_evening_after(day) }
+  if is_starting_over { @pour_snow_away() }
+  @run_trains()
   @announcer.step(@timetable)
 
   prove every row in 0..row_count {

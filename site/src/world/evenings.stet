@@ -18,6 +18,15 @@ pub fn World.learn_bests(edit self, saved: Bests) {
   @bests.merge(saved)
 }
 
+// The night train's coming closes an evening, and its going opens the next.
+fn World.run_trains(edit self) {
+  (day, was_night) = (@timetable.evening.day, @timetable.is_night())
+  changes = @step_timetable()
+  @respond_to_all(changes)
+  if @timetable.is_night() and not was_night { @close_evening() }
+  if was_night and not @timetable.is_night() { @open_evening_after(day) }
+}
+
 fn World.close_evening(edit self) {
   claim if @timetable.is_night() { @has_recorded_evening(old @bests) }
   claim if @timetable.is_night() and @timetable.evening.day != :monday {

@@ -6,7 +6,6 @@ fn World.follow_lettering(edit self) {
   claim identical(self, World { ..old self, ledges: @ledges })
   claim every tile: Tile { @ledges.is_warm(tile) == (old @ledges).is_warm(tile) }
   claim @holds_snow_on_lines((old self).report()) and @ledges.is_set_on_rows()
-  claim if @timetable.is_starting_over() { @has_no_ledges() }
   claim every row in 0..row_count {
     if @timetable.is_waiting(row) { @holds_snow_on(@timetable.trains[row], row) }
   }
@@ -38,11 +37,6 @@ fn World.standing_labels(self) -> List<Label> {
   claim every label in result {
     any row in 0..row_count { label.top == board.letter_top(row) }
   }
-
-  claim if @timetable.is_starting_over() { result.is_empty() }
-
-  // The new times stand where the report did, so for a tick they let go of what was frozen to it.
-  if @timetable.is_starting_over() { return [] }
 
   report = @report()
   var labels = List<Label>()
@@ -76,20 +70,11 @@ fn World.words_on(self, row: Row) -> Text? {
   if @timetable.trains[row] is some(train) { train.service.destination } else { @report().get(row) }
 }
 
-// Besides its trains, a retry's first tick disturbs a row by leaving no snow on it.
 fn World.disturb_rows(edit self) {
-  proved require if @timetable.is_starting_over() { @has_no_ledges() }
-  claim if @timetable.is_starting_over() {
-    slides.is_poured_away(@snow)
-  } else {
-    slides.pour_away never called
-  }
-
   claim @is_only_disturbed(old self)
   claim every row in 0..row_count { @is_shaken(row, @timetable.trains[row]) }
 
   for row in 0..row_count { @disturb_snow(row) }
-  if @timetable.is_starting_over() { slides.pour_away(edit @snow, edit @dice) }
 }
 
 // A train moves snow by clattering, and by leaving once it has got up some speed.

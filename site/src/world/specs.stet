@@ -101,3 +101,13 @@ spec fn World.is_only_disturbed(self, before: World) -> Bool {
       if @snow.is_lying(tile) { before.snow.is_lying(tile) }
     }
 }
+
+// No snow lies anywhere, and all that isn't fresh is on its way past every row.
+spec fn is_poured_away(snow: Snow) -> Bool {
+  every cell in snow.cells { is_poured(cell) }
+}
+
+spec fn is_poured(cell: Cell) -> Bool {
+  :flying(flight) = cell else return cell is :air
+  flight.is_fresh or (flight.is_outbound and flight.lands_from >= board.lines)
+}
