@@ -187,7 +187,7 @@ fn is_down(event: PointerEvent) -> Bool {
 
 fn describe(world: World) {
   @header = world.timetable.evening.header()
-  @announcement = world.announcer.page
+  @announcement = world.announcer.page.text
   @rows_in_words = world.rows_in_words()
 }
 

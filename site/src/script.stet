@@ -5,24 +5,23 @@ import ./week { Day }
 
 pub type Mood = brisk | strained | weary | resigned
 
-pub type Topic =
-  | small_talk
-  | delay
-  | avalanche
-  | porter
-  | departure
-  | miracle
-  | night_train
-  | booking
-  | greeting
-  | left_behind
+// News with this urgency can be seen happening right now, so it's said at once.
+pub const interrupts = 3
 
-pub const welcome: List<Text> = [
-  "DRAG THE MITTEN ALONG A ROW TO FREE ITS TRAIN",
-  "OR PRESS 1 TO 6 TO SEND THE PORTER",
-]
+// Any other news waits for the announcer to finish, and only the most urgent of it is then said.
+pub table Topic | urgency: Int {
+  small_talk    | 0
+  delay         | 1
+  avalanche     | 2
+  porter        | interrupts
+  departure     | interrupts
+  miracle       | interrupts
+  night_train   | interrupts
+  booking       | interrupts
+  greeting      | interrupts
+  left_behind   | interrupts
+}
 
-// From Tuesday on, this comes before the night train's announcement.
 pub const offer: Text = "TO TRY AGAIN, PRESS R OR TAP THE TOP LINE."
 
 pub fn lines(topic: Topic, mood: Mood, day: Day) -> List<Text> {
@@ -40,8 +39,9 @@ pub fn lines(topic: Topic, mood: Mood, day: Day) -> List<Text> {
   }
 }
 
-table greeting(day: Day) -> Text {
-  :monday    => welcome.join("|")
+// Monday's is the welcome that opens every visit.
+pub table greeting(day: Day) -> Text {
+  :monday    => "DRAG THE MITTEN ALONG A ROW TO FREE ITS TRAIN|OR PRESS 1 TO 6 TO SEND THE PORTER"
   :tuesday   => "WELCOME TO TUESDAY. A FRESH START FOR US ALL!"
   :wednesday => "GOOD EVENING. IT IS, SOMEHOW, ONLY WEDNESDAY."
   :thursday  => "THURSDAY. I SLEPT IN LOST PROPERTY AGAIN."

@@ -480,9 +480,10 @@ test "the announcer sees each night in and out, and after Friday it's always Fri
   ] {
     skip_ahead(edit world)
     request = "PLEASE SWEEP THE NIGHT TRAIN TO {destination}."
-    expect world.announcer.page == (if destination == "TUESDAY" { request } else { offer })
+    expect world.announcer.page.text == (if destination == "TUESDAY" { request } else { offer })
     skip_ahead(edit world)
-    expect world.announcer.page == greeting and has_header(world, "{day}: 18 TO GO, 0 MINS LOST")
+    expect world.announcer.page.text == greeting
+      and has_header(world, "{day}: 18 TO GO, 0 MINS LOST")
   }
 }
 
@@ -688,7 +689,7 @@ test "left alone, the porter gets through the week, and every report adds up" {
 
   expect worst[0] == "WORST: +86 SLUSH-ON-SEA" and worst[4] == "WORST: +92 FROSTWICK SANDS"
   expect has_header(world, "FRI: 18 TO GO, 0 MINS LOST") and world.departures == 5 * 19
-  expect world.announcer.page == "THE WEEKEND HAS LEFT WITHOUT US."
+  expect world.announcer.page.text == "THE WEEKEND HAS LEFT WITHOUT US."
 }
 
 test "left to the porter, a second Tuesday beats the first" {
@@ -733,11 +734,12 @@ test "from Tuesday on, a report opens with the offer of another try, and then as
   request = "PLEASE SWEEP THE NIGHT TRAIN TO {destination}."
   var world = snowy_report_of(day)
   for _ in 0..134 {
-    expect world.announcer.page == (if day == :monday { request } else { offer })
+    expect world.announcer.page.text == (if day == :monday { request } else { offer })
     world.step()
   }
 
-  expect world.announcer.page != offer and (world.announcer.page == request) == (day != :monday)
+  expect world.announcer.page.text != offer
+    and (world.announcer.page.text == request) == (day != :monday)
 }
 
 test "the porter sets off unannounced during the offer, but is announced at Monday's report" {
@@ -750,7 +752,7 @@ test "the porter sets off unannounced during the offer, but is announced at Mond
   run(edit world, ticks_a_second)
   world.send_porter(5)
   run(edit world, 2 * ticks_a_second)
-  expect world.porter is :sweeping(5, _) and world.announcer.page == page
+  expect world.porter is :sweeping(5, _) and world.announcer.page.text == page
 
   skip_ahead(edit world)
   expect has_header(world, "{tomorrow}: 18 TO GO, 0 MINS LOST")
@@ -779,8 +781,8 @@ test "only a booking or the departure cuts the offer short, and the request foll
     world.step()
     has_porter_come = has_porter_come or world.porter is :sweeping(_, _)
     is_settled = world.is_booked or world.departures > 0
-    expect (world.announcer.page == offer) == (tick < 134 and not is_settled)
-    expect (world.announcer.page == "PLEASE SWEEP THE NIGHT TRAIN TO THURSDAY.")
+    expect (world.announcer.page.text == offer) == (tick < 134 and not is_settled)
+    expect (world.announcer.page.text == "PLEASE SWEEP THE NIGHT TRAIN TO THURSDAY.")
       == (tick >= 134 and not is_settled and not has_porter_come)
   }
 
@@ -791,9 +793,9 @@ test "a booking replaces the offer at once, and the next report makes it again" 
   var world = snowy_report_of(:tuesday)
   run(edit world, ticks_a_second)
   world.book_retry()
-  expect world.announcer.page == "TUESDAY AGAIN, THEN."
+  expect world.announcer.page.text == "TUESDAY AGAIN, THEN."
   for _ in 0..2 { skip_ahead(edit world) }
-  expect world.report()[0] == "TUESDAY IS OVER" and world.announcer.page == offer
+  expect world.report()[0] == "TUESDAY IS OVER" and world.announcer.page.text == offer
 }
 
 test "a booking in the tick of the night train's departure goes unannounced, but holds" {
@@ -804,15 +806,15 @@ test "a booking in the tick of the night train's departure goes unannounced, but
   act(edit world, :sweep)
   act(edit world, :booking)
   world.step()
-  expect world.announcer.page == "WEDNESDAY IS NOW DEPARTING. STAND CLEAR."
+  expect world.announcer.page.text == "WEDNESDAY IS NOW DEPARTING. STAND CLEAR."
     and world.departures == 1
   while world.timetable.is_night() {
-    expect world.announcer.page != "TUESDAY AGAIN, THEN."
+    expect world.announcer.page.text != "TUESDAY AGAIN, THEN."
     world.step()
   }
 
   expect has_header(world, "TUE: 18 TO GO, 0 MINS LOST")
-  expect world.announcer.page == "WEDNESDAY HAS LEFT WITHOUT US."
+  expect world.announcer.page.text == "WEDNESDAY HAS LEFT WITHOUT US."
 }
 
 test "a booking brings the same evening back once, and then the week goes on" {
@@ -825,18 +827,19 @@ test "a booking brings the same evening back once, and then the week goes on" {
   )
   var world = report_of(day), unbooked = report_of(day)
   world.book_retry()
-  expect world.announcer.page == "{day.title} AGAIN, THEN."
+  expect world.announcer.page.text == "{day.title} AGAIN, THEN."
   expect world.rows_in_words()[5] == "23:59 to {night_train}, arriving"
 
   skip_ahead(edit world)
   expect has_header(world, "{day.title.first_bytes(3)}: 18 TO GO, 0 MINS LOST")
-  expect world.announcer.page == "{night_train} HAS LEFT WITHOUT US."
+  expect world.announcer.page.text == "{night_train} HAS LEFT WITHOUT US."
   expect world.rows_in_words()[0] == "17:02 to {again}, arriving"
   expect world.weather().strength == unbooked.weather().strength
 
   for _ in 0..2 { skip_ahead(edit world) }
   skip_ahead(edit unbooked)
-  expect world.timetable == unbooked.timetable and world.announcer.page == unbooked.announcer.page
+  expect world.timetable == unbooked.timetable
+    and world.announcer.page.text == unbooked.announcer.page.text
   expect world.rows_in_words()[0] == "17:02 to {following}, arriving"
 }
 
@@ -894,7 +897,7 @@ test "a tap anywhere on the header books the evening, however brief it is" {
   set_time_limit(2m)
   var world = report_of(:tuesday)
   tap(edit world, each(tile(0, 0), tile(108, 4), tile(215, 8)), each(0, 5))
-  expect world.announcer.page == "TUESDAY AGAIN, THEN." and world.is_booked
+  expect world.announcer.page.text == "TUESDAY AGAIN, THEN." and world.is_booked
 }
 
 test "a tap may wobble by three tiles, and books nothing until it's lifted" {
@@ -954,7 +957,7 @@ test "a tap as the night train pulls out and two presses of R are one booking" {
   var world = report_of(:wednesday)
   while train_on(world.timetable, 5).stage != :leaving(60) { _ = world.timetable.step(Snow()) }
   tap(edit world, tile(108, 4), 3)
-  expect world.announcer.page == "WEDNESDAY AGAIN, THEN."
+  expect world.announcer.page.text == "WEDNESDAY AGAIN, THEN."
   announcer = copy world.announcer
   for _ in 0..2 { world.book_retry() }
   expect world.announcer == announcer

@@ -30,13 +30,14 @@ fn World.run_trains(edit self) {
 fn World.close_evening(edit self) {
   claim if @timetable.is_night() { @has_recorded_evening(old @bests) }
   claim if @timetable.is_night() and @timetable.evening.day != :monday {
-    @announcer.page == script.offer and @announcer.age == 0
+    @announcer.page.kind == :offer and @announcer.page.text == script.offer and @announcer.age == 0
   }
 
   evening = @timetable.evening
   @to_beat = @bests.on(evening.day)
   @bests.record(evening.day, evening.minutes_lost())
   @tell_announcer(:night_train, night_row)
+  @offer_second_try()
 }
 
 fn World.open_evening_after(edit self, yesterday: Day) {

@@ -1,9 +1,14 @@
-// Trying an evening again, in the order that it happens. The viewer books it at its report, the
-// night train goes, and the second try's first tick sends the report's snow off the board.
+// Trying an evening again, in the order that it happens. Its report offers it, the viewer books it,
+// the night train goes, and the second try's first tick sends the report's snow off the board.
 part of world
 
 // Monday can be had again by reloading.
 fn World.can_try_again(self) -> Bool { @timetable.is_night() and @timetable.evening.day != :monday }
+
+// This is called as each report goes up.
+fn World.offer_second_try(edit self) {
+  if @can_try_again() { @announcer.offer_first() }
+}
 
 // R comes here, and so does a tap on the header.
 pub fn World.book_retry(edit self) {

@@ -7,7 +7,9 @@ part of world
 spec fn World.keeps_offer_up(self) -> Bool {
   if not @timetable.is_night() or @timetable.evening.day == :monday or @is_booked { return true }
   some(:arriving(ticks)) = @timetable.trains[night_row]?.stage else return true
-  @announcer.page == "TO TRY AGAIN, PRESS R OR TAP THE TOP LINE." and @announcer.age <= ticks + 1
+  @announcer.page.kind == :offer
+    and @announcer.page.text == "TO TRY AGAIN, PRESS R OR TAP THE TOP LINE."
+    and @announcer.age <= ticks + 1
 }
 
 // Neither the viewer nor the porter is about to touch the snow.
