@@ -5,21 +5,18 @@ import graphics
 import widgets/shortcuts
 import ./board { Row, row_count }
 import ./display { Display }
+import ./frame_clock { Frame, FrameClock }
 import ./lettering
 import ./pointer { Pointer }
 import ./scorebook
 import ./speaker { SoundButton }
-import ./world { World, ticks_a_second }
+import ./world { World }
 
 // Whatever handlers and tasks there are, nothing is drawn on a canvas but the display's flaps.
 claim never uses graphics.GpuSurface except [display.draw_flaps, graphics.resize_to_display]
 claim never uses display.draw_flaps except [Display.draw]
 
 const seed = 1
-const tick_seconds = 1.0 / F64(ticks_a_second)
-
-// A hidden tab gets no frames, and the world doesn't try to make up for them.
-const longest_frame_seconds = 0.11
 
 type Order = sweep(Row) | retry
 
@@ -44,6 +41,9 @@ var pointer = Pointer()
 var keyboard = shortcuts.Listener()
 var row_to_sweep: Row? = none
 var wants_retry = false
+
+// This stays true if the GPU is then lost.
+var has_board_shown = false
 
 // These say what the board shows, for a screen reader.
 var header = ""
@@ -108,47 +108,52 @@ fn animate(edit world: World, canvas: HTMLCanvasElement) {
 
   displays_gpu = @gpu_state
   var display = Display(world.picture())
-  var last_frame = await Window.next_frame(), unspent = tick_seconds / 4.0
-  var last_input = last_frame, is_showing = false
+  var clock = FrameClock(await Window.next_frame())
+  if not await show_board(edit world, edit display, edit clock, canvas, displays_gpu) { return }
+  @has_board_shown = true
+  @pointer.resume_after_blank()
+  update_words_and_sound(world)
+
   loop {
-    invariant if is_showing { World.step returned _ and Display.draw returned _ }
-
-    now = await Window.next_frame()
+    frame = clock.advance(await Window.next_frame())
     if @gpu_state != displays_gpu { return }
-    seconds = min((now - last_frame) / 1000.0, longest_frame_seconds)
-    last_frame = now
-
-    unspent += seconds
-    is_tick_due = unspent >= tick_seconds
-    if is_tick_due {
-      if is_showing { pass_input_to(edit world, (now - last_input) / 1000.0) }
-      last_input = now
-      while unspent >= tick_seconds {
-        invariant unspent >= tick_seconds or World.step returned _
-
-        step(edit world)
-        unspent -= tick_seconds
-      }
-
-      display.show(world.picture())
-    }
-
-    display.turn_flaps(F32(seconds))
-    graphics.resize_to_display(canvas)
-    display.draw(canvas)
-    if not is_tick_due { continue }
-
-    // The screen stays blank while the GPU compiles its shaders, and a lost one never answers.
-    if not is_showing {
-      await race(() => await display.catch_up(), () => await until @gpu_state != displays_gpu)
-      if @gpu_state != displays_gpu { return }
-      is_showing = true
-      @pointer.resume_after_blank()
-    }
-
-    describe(world)
-    speaker.follow(world)
+    if frame.ticks_due > 0 { pass_input_to(edit world, frame.input_ticks) }
+    play_frame(edit world, edit display, canvas, frame)
+    if frame.ticks_due > 0 { update_words_and_sound(world) }
   }
+}
+
+// Plays with no input until a tick has been drawn. Returns false if the GPU is lost first.
+fn show_board(
+  edit world: World,
+  edit display: Display,
+  edit clock: FrameClock,
+  canvas: HTMLCanvasElement,
+  displays_gpu: GpuState,
+) -> Bool {
+  loop {
+    frame = clock.advance(await Window.next_frame())
+    if @gpu_state != displays_gpu { return false }
+    play_frame(edit world, edit display, canvas, frame)
+    if frame.ticks_due > 0 { break }
+  }
+
+  // The screen stays blank while the GPU compiles its shaders, and a lost one never answers.
+  await race(() => await display.catch_up(), () => await until @gpu_state != displays_gpu)
+  @gpu_state == displays_gpu
+}
+
+fn play_frame(edit world: World, edit display: Display, canvas: HTMLCanvasElement, frame: Frame) {
+  for done in 0..frame.ticks_due {
+    invariant done == 0 or World.step returned _
+
+    step(edit world)
+  }
+
+  if frame.ticks_due > 0 { display.show(world.picture()) }
+  display.turn_flaps(frame.seconds)
+  graphics.resize_to_display(canvas)
+  display.draw(canvas)
 }
 
 // The bests are read right up to the report, since another tab may just have lowered one.
@@ -159,12 +164,11 @@ fn step(edit world: World) {
   if is_report_due and world.timetable.is_night() { scorebook.save(world.bests) }
 }
 
-// The moves are taken to be spread evenly over the seconds since the last were passed on.
-fn pass_input_to(edit world: World, seconds: F64) {
+// The moves are taken to be spread evenly over the ticks since the last were passed on.
+fn pass_input_to(edit world: World, ticks: F32) {
   moves = @pointer.take_moves()
   for move in moves {
-    ticks = F32(seconds / tick_seconds) / F32(moves.size)
-    world.move_hand(move.hand, ticks: ticks, outcome: move.outcome)
+    world.move_hand(move.hand, ticks: ticks / F32(moves.size), outcome: move.outcome)
   }
 
   if @row_to_sweep.take() is some(row) { world.send_porter(row) }
@@ -172,8 +176,7 @@ fn pass_input_to(edit world: World, seconds: F64) {
 }
 
 fn take_order(order: Order) {
-  // The board has yet to show.
-  if @header == "" { return }
+  if not @has_board_shown { return }
   match order {
     :sweep(row) => @row_to_sweep = row
     :retry => @wants_retry = true
@@ -185,10 +188,11 @@ fn is_down(event: PointerEvent) -> Bool {
   event.touch or browser.event_of(event.handle)?.as<MouseEvent>()?.buttons != 0
 }
 
-fn describe(world: World) {
+fn update_words_and_sound(world: World) {
   @header = world.timetable.evening.header()
   @announcement = world.announcer.page.text
   @rows_in_words = world.rows_in_words()
+  speaker.follow(world)
 }
 
 view Page() {
@@ -208,7 +212,7 @@ view Page() {
       on.pointerleave={@pointer.leave(event, is_down(event))}
     ></canvas>
     <SoundButton/>
-    if @header != "" { <h2 class="sr-only">{@header}</h2> }
+    if @has_board_shown { <h2 class="sr-only">{@header}</h2> }
     <ol class="sr-only">
       for row, words in @rows_in_words key row { <li>{words}</li> }
     </ol>
