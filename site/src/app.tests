@@ -219,7 +219,7 @@ test "flakes fall through the open part of the board" {
   set_time_limit(5m)
   tab = open_board()
   draw(tab)
-  flakes = steady_tiles([palette.fresh_snow[0]], 5, 7).filter(tile => 150 < tile.x < 190)
+  flakes = steady_tiles([palette.falling_snow[0]], 5, 7).filter(tile => 150 < tile.x < 190)
   expect flakes.size >= 8
   for tile in flakes { expect hue_at(tab, tile.x, tile.y) == :white }
 }

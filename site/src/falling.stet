@@ -86,7 +86,7 @@ fn fly(edit snow: Snow, ledges: Ledges, start: Tile, take flight: Flight, edit d
 
 // Outbound snow has a train to beat, so it changes places with any other that's falling in its way.
 fn overtakes(flight: Flight, ahead: Cell) -> Bool {
-  flight.is_outbound and ahead is :flying(other) and not other.is_outbound
+  flight.kind is :outbound and ahead is :flying(other) and other.kind is not :outbound
 }
 
 // A flake that's passing a drift is lost against it, and comes out underneath. There are no drifts

@@ -119,7 +119,7 @@ fn press(
 
     // Most powder slips past, or a fast stroke would carry a whole drift off the side of the board.
     slips_past = snow.at(tile) is :flying(flight)
-      and (flight.is_outbound or (flight.is_powder and dice.chance(0.9)))
+      and (flight.kind is :outbound or (flight.kind is :powder and dice.chance(0.9)))
     if snow.has_flake(tile) and not slips_past {
       way = way_out(snow, center, tile, velocity, edit dice) else [tile]
       snow.shove(way, mitten)

@@ -15,14 +15,14 @@ pub fn paint(edit picture: Picture, snow: Snow) {
   }
 }
 
-// Powder flies in front of the letters. Fresh snow falls behind them, and is dimmer the more rows
+// Powder flies in front of the letters. Other snow falls behind them, and is dimmer the more rows
 // it has yet to pass.
 fn paint_flying(edit picture: Picture, tile: Tile, flight: Flight) {
-  if flight.is_powder {
+  if flight.is_powder() {
     picture.set(tile, palette.powder)
   } else if palette.is_background(picture.at(tile)) {
     rows_to_go = (flight.lands_from - tile.y) / board.row_height
-    picture.set(tile, palette.fresh_snow[rows_to_go.clamp(0, palette.fresh_snow.size - 1)])
+    picture.set(tile, palette.falling_snow[rows_to_go.clamp(0, palette.falling_snow.size - 1)])
   }
 }
 

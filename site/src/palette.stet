@@ -18,7 +18,7 @@ pub const ice = plain(0x3cc4ff)
 pub const green = plain(0x38d868)
 pub const powder = plain(0xf2f7ff)
 
-pub const fresh_snow = shades([0xdfe8f8, 0x8798b8, 0x56668a, 0x394662])
+pub const falling_snow = shades([0xdfe8f8, 0x8798b8, 0x56668a, 0x394662])
 pub const haze = shades([0x1f2940, 0x2f3c58, 0x435373, 0x5a6c90, 0x7486ab, 0x91a3c5, 0xb0bfdc])
 
 pub const drift = shades([0xffffff, 0xdfe8f8, 0xc8d5ee, 0xb5c5e6, 0xa6b7de, 0x98a9d4, 0x8c9bc8])

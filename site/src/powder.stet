@@ -19,7 +19,7 @@ pub fn Powder.new() -> Powder {
 
 pub fn Powder.step(edit self, snow: Snow) {
   for index, cell in snow.cells {
-    if cell is :flying(flight) and flight.is_powder { @stir[index] += 0.26 }
+    if cell is :flying(flight) and flight.is_powder() { @stir[index] += 0.26 }
   }
 
   // The cloud spreads, and fades because the five shares come to a little less than 1.

@@ -1,15 +1,15 @@
 import shading { Vec2 }
 import ./face { Face }
 import ./helpers { put, tile }
-import ./snow { Flight }
+import ./snow { Flight, FlightKind }
 
-fn cloud_over(is_powder: Bool, corner: Int = 50) -> Powder {
+fn cloud_over(kind: FlightKind, corner: Int = 50) -> Powder {
   var snow = Snow(), powder = Powder()
   for k in 0..400 {
     put(
       edit snow,
       tile(corner + k % 20, corner + k / 20),
-      :flying(Flight { velocity: Vec2.zero(), is_powder }),
+      :flying(Flight { velocity: Vec2.zero(), kind }),
     )
   }
 
@@ -24,7 +24,7 @@ fn faces_of(powder: Powder) -> List<Face> {
 }
 
 test "powder raises a cloud with letters in it, which dies away" {
-  var powder = cloud_over(is_powder: true)
+  var powder = cloud_over(:powder)
   expect 400 < faces_of(powder).size < 900
   expect faces_of(powder).count(shown => face.letter(shown) != 0) > 10
 
@@ -32,10 +32,12 @@ test "powder raises a cloud with letters in it, which dies away" {
   expect faces_of(powder).is_empty()
 }
 
-test "fresh snow raises no cloud" { expect faces_of(cloud_over(is_powder: false)).is_empty() }
+test "fresh or dropped snow raises no cloud" {
+  expect faces_of(cloud_over(each(FlightKind.fresh, :dropped))).is_empty()
+}
 
 test "a cloud dies away at the edges of the board too" {
-  var powder = cloud_over(is_powder: true, corner: 0)
+  var powder = cloud_over(:powder, corner: 0)
   for _ in 0..60 { powder.step(Snow()) }
   expect faces_of(powder).is_empty()
 }

@@ -85,7 +85,7 @@ fn is_spared(_row: Row, _x: Int, edit dice: Dice) -> Bool {
 // It's in the air, and can't land again until it has dropped below its row.
 pub spec fn is_bound_below(snow: Snow, tile: Tile) -> Bool {
   snow.at(tile) is :flying(flight)
-    and flight.is_powder
+    and flight.kind is :powder
     and if board.row_at(tile.y) is some(row) { flight.lands_from >= board.row_end(row) }
 }
 
@@ -143,5 +143,5 @@ pub fn throw(edit snow: Snow, tile: Tile, velocity: Vec2, edit dice: Dice) {
   var lands_from = if board.row_at(tile.y) is some(row) { Int(board.row_end(row)) } else { 0 }
   while lands_from < board.lines and dice.chance(0.4) { lands_from += board.row_height }
   weight = dice.between(0.45, 1)
-  snow.change(tile, :flying(Flight { velocity, weight, lands_from, is_powder: true }))
+  snow.change(tile, :flying(Flight { velocity, weight, lands_from, kind: :powder }))
 }

@@ -28,7 +28,7 @@ pub fn blow(edit snow: Snow, ledges: Ledges, name: Label, edit dice: Dice) {
 
     if not is_caught { continue }
     (velocity, weight) = (draught(tail, tile, edit dice), dice.between(0.1, 0.45))
-    snow.change(tile, :flying(Flight { velocity, weight, lands_from: rails, is_powder: true }))
+    snow.change(tile, :flying(Flight { velocity, weight, lands_from: rails, kind: :powder }))
   }
 }
 

@@ -4,19 +4,30 @@ import shading { Vec2 }
 import ./board { Column, Row, Tile, columns, tile_count }
 import ./wool
 
+// How a flake came to be in the air.
+pub type FlightKind =
+  | fresh     // It has only fallen since the storm let it in.
+  | dropped   // It lost its grip, or a slow mitten pushed it off.
+  | powder    // It was shaken, flung or blown loose.
+  | outbound  // It's powder that a second try is pouring off the board, and no mitten can catch it.
+
 // A flake in the air. `velocity` is in tiles a tick, and `progress` is how far it has got toward
 // the next tile. `weight` is the speed at which it would sink through still air. It passes by
-// whatever is above the line `lands_from`. Powder is snow that has been knocked off a drift. A
-// fresh flake has only fallen since the storm let it in, and nothing can catch an outbound one.
+// whatever is above the line `lands_from`.
 pub data Flight {
   velocity: Vec2,
   weight: F32 = 0.7,
   lands_from: Int = 0,
-  is_powder: Bool = false,
-  is_fresh: Bool = false,
-  is_outbound: Bool = false,
+  kind: FlightKind = :dropped,
   progress: Vec2 = Vec2.zero(),
 }
+
+// A flake with this `lands_from` passes every row. Any line below the board would do for that, but
+// falling snow is painted dimmer the further it has to go, and this keeps it dim all the way down.
+pub const never_lands = 2 * board.lines
+
+// Powder flies in front of the letters, and raises a cloud.
+pub fn Flight.is_powder(self) -> Bool { @kind is :powder | :outbound }
 
 // `grip` is how many tiles further a cornice could reach out from this flake.
 pub type Cell = air | flying(Flight) | lying(grip: Int)

@@ -4,7 +4,7 @@ import shading { mix, sin, smoothstep, vec2 }
 import ./board { Row, Tile, columns, row_count }
 import ./dice { Dice }
 import ./inland { flakes_inland }
-import ./snow { Flight, Snow }
+import ./snow { Flight, Snow, never_lands }
 import ./week { Day }
 
 // `wind` is in tiles a tick, toward the right. `squall` runs from 0 in a lull to 1 in a whiteout.
@@ -55,6 +55,6 @@ pub fn Weather.let_snow_in(self, edit snow: Snow, edit dice: Dice) {
 fn Weather.new_flight(self, edit dice: Dice) -> Flight {
   weight = dice.between(0.22, 0.42) * (1 + 0.7 * @squall) * @strength.sqrt()
   row = Row.of(dice.below(row_count + (2 * @strength).to_int_clamped()))
-  lands_from = if row is some(catcher) { Int(board.row_top(catcher)) } else { 2 * board.lines }
-  Flight { velocity: vec2(@wind, weight), weight, lands_from, is_fresh: true }
+  lands_from = if row is some(catcher) { Int(board.row_top(catcher)) } else { never_lands }
+  Flight { velocity: vec2(@wind, weight), weight, lands_from, kind: :fresh }
 }

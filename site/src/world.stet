@@ -22,7 +22,7 @@ import ./press { Outcome }
 import ./script { Topic }
 import ./slides { Slides }
 import ./slipstream
-import ./snow { Cell, Flight, Snow }
+import ./snow { Cell, Flight, Snow, never_lands }
 import ./stragglers
 import ./strays { Stray }
 import ./timetable { Timetable, night_row }

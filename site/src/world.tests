@@ -136,7 +136,7 @@ test "a departing name trails a plume of real snow" {
   while train_on(world.timetable, 2).stage is :leaving(ticks) and ticks < 90 { world.step() }
 
   tail = lettering.name(train_on(world.timetable, 2), 2).left
-  powder = world.snow.tiles_where(cell => cell is :flying(flight) and flight.is_powder)
+  powder = world.snow.tiles_where(cell => cell is :flying(flight) and flight.is_powder())
   expect tail == 150
   expect powder.count(flake => tail - 45 < flake.x < tail and board.row_at(flake.y) == 2) > 60
 }
@@ -290,7 +290,7 @@ test "on every row, and however late in the day, a clatter brings down both ends
   var most_below = 0
   for _ in 0..95 {
     world.step()
-    powder = world.snow.tiles_where(cell => cell is :flying(flight) and flight.is_powder)
+    powder = world.snow.tiles_where(cell => cell is :flying(flight) and flight.is_powder())
     most_below = max(most_below, powder.count(flake => flake.y >= board.row_end(row)))
   }
 
@@ -984,12 +984,12 @@ fn leaving_report(day: Day, depth: Int) -> World {
 // Snow that has lain on something, or been moved by something.
 fn stale_flakes(world: World) -> List<Tile> {
   world.snow.tiles_where(
-    cell => cell is :lying(_) or (cell is :flying(flight) and not flight.is_fresh)
+    cell => cell is :lying(_) or (cell is :flying(flight) and flight.kind is not :fresh)
   )
 }
 
 fn outbound_flakes(world: World) -> List<Tile> {
-  world.snow.tiles_where(cell => cell is :flying(flight) and flight.is_outbound)
+  world.snow.tiles_where(cell => cell is :flying(flight) and flight.kind is :outbound)
 }
 
 type Burial = frozen_layer | fridays_squall | every_tile

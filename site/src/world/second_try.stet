@@ -56,14 +56,13 @@ fn pour_away(edit snow: Snow, edit dice: Dice) {
     invariant every i in 0..index { is_poured(snow.cells[i]) }
 
     tile = Tile.from_index(index)
-    is_fresh = snow.at(tile) is :flying(flight) and flight.is_fresh
+    is_fresh = snow.at(tile) is :flying(flight) and flight.kind is :fresh
     if is_fresh or not snow.has_flake(tile) { continue }
     snow.change(tile, :flying(Flight {
       velocity: vec2(dice.between(-0.6, 0.6), 0),
       weight: 3,
-      lands_from: 2 * board.lines,
-      is_powder: true,
-      is_outbound: true,
+      lands_from: never_lands,
+      kind: :outbound,
     }))
   }
 }

@@ -111,5 +111,5 @@ spec fn is_poured_away(snow: Snow) -> Bool {
 
 spec fn is_poured(cell: Cell) -> Bool {
   :flying(flight) = cell else return cell is :air
-  flight.is_fresh or (flight.is_outbound and flight.lands_from >= board.lines)
+  flight.kind is :fresh or (flight.kind is :outbound and flight.lands_from >= board.lines)
 }
