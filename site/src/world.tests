@@ -4,6 +4,7 @@ import shading { Vec2, vec2 }
 import ./face { Face }
 import ./helpers { heap, snow_for, tile, train_on }
 import ./pointer { Move }
+import ./train { Stage }
 
 // ## Passing time
 
@@ -23,6 +24,11 @@ fn skip_ahead(edit world: World) {
   }
 }
 
+// Moves only the night train on, as if there were no snow.
+fn skip_night_train_to(edit world: World, stage: Stage) {
+  while train_on(world.timetable, 5).stage != stage { _ = world.timetable.step(Snow()) }
+}
+
 // Four of the evening's first trains lose these minutes between them, and the rest leave on time.
 fn finish_evening(edit world: World, minutes: Int) {
   snow = snow_for([minutes / 4, minutes / 4, minutes / 4, minutes - minutes / 4 * 3])
@@ -32,37 +38,39 @@ fn finish_evening(edit world: World, minutes: Int) {
 
 // ## Worlds to start from
 
+// No snow has come in yet.
+fn bare_monday() -> World { World { dice: Dice(1) } }
+
 // Each train is held by a little snow, and there's none in the air.
 fn dusted_world() -> World {
-  var world = World { dice: Dice(1) }
+  var world = bare_monday()
   for row in 0..row_count { heap(edit world.snow, 49, 10, board.letter_top(row), 1) }
   world
 }
 
 // The evening's other 17 trains have gone.
 fn down_to_last_train() -> World {
-  var world = World { dice: Dice(1) }
+  var world = bare_monday()
   heap(edit world.snow, 49, 10, board.letter_top(3), 1)
   for _ in 0..1000 { _ = world.timetable.step(world.snow) }
   world
 }
 
-// The day's first trains are about to pull in, and the porter is kept away.
-fn evening_of(day: Day) -> World {
-  var world = World { ..World(1), porter: :resting(1_000_000) }
-  while world.timetable.evening.day != day { skip_ahead(edit world) }
-  world
-}
-
-// The day's report has just gone up, over a bare board.
-fn report_of(day: Day) -> World {
-  var world = World { dice: Dice(1), porter: :resting(1_000_000) }
-  while world.timetable.evening.day != day or not world.timetable.is_night() {
+// The porter is kept away from these.
+fn skipped_to(take world: World, day: Day, is_night: Bool) -> World {
+  world.porter = :resting(1_000_000)
+  while world.timetable.evening.day != day or world.timetable.is_night() != is_night {
     skip_ahead(edit world)
   }
 
   world
 }
+
+// The day's first trains are about to pull in, under the opening blizzard's snow.
+fn evening_of(day: Day) -> World { skipped_to(World(1), day, is_night: false) }
+
+// The day's report has just gone up, over a bare board.
+fn report_of(day: Day) -> World { skipped_to(bare_monday(), day, is_night: true) }
 
 // Snow on its time will hold the night train.
 fn snowy_report_of(day: Day) -> World {
@@ -75,7 +83,7 @@ fn snowy_report_of(day: Day) -> World {
 fn leaving_report(day: Day, depth: Int) -> World {
   var world = report_of(day)
   world.book_retry()
-  while train_on(world.timetable, 5).stage != :gone { _ = world.timetable.step(Snow()) }
+  skip_night_train_to(edit world, :gone)
   for row in 0..5 {
     heap(edit world.snow, 6, 120, board.letter_top(Row(row)), depth)
   }
@@ -85,8 +93,7 @@ fn leaving_report(day: Day, depth: Int) -> World {
 
 // Monday's trains all left on time, and it has been snowing on the report for ten seconds.
 fn monday_night() -> World {
-  var world = World(1)
-  skip_ahead(edit world)
+  var world = skipped_to(World(1), :monday, is_night: true)
   run(edit world, 10 * ticks_a_second)
   world
 }
@@ -98,18 +105,15 @@ fn on_tops(row: Row, x: Int) -> Vec2 { vec2(F32(x), F32(board.letter_top(row))) 
 // Drags at an even pace, and leaves the mitten pressed.
 fn drag(edit world: World, from: Vec2, to: Vec2, ticks: Int) {
   for tick in 0..=ticks {
-    world.move_hand(:pressing(from.mix(to, F32(tick) / F32(ticks))))
+    world.move_hand(:pressing(from + (to - from) * F32(tick) / F32(ticks)))
     world.step()
   }
 }
 
-// Drags the mitten along a row, `lower` tiles below the tops of its letters.
-fn sweep(edit world: World, row: Row, tiles_a_tick: Int, lower: Int = 0) {
-  for step in 0..=board.columns / tiles_a_tick {
-    world.move_hand(:pressing(vec2(F32(step * tiles_a_tick), F32(board.letter_top(row) + lower))))
-    world.step()
-  }
-
+// Drags the mitten along a whole row, `lower` tiles below the tops of its letters, and lifts it.
+fn sweep(edit world: World, row: Row, ticks: Int, lower: Int = 0, end: Int = board.columns) {
+  down = vec2(0, F32(lower))
+  drag(edit world, on_tops(row, 0) + down, on_tops(row, end) + down, ticks)
   world.move_hand(:away)
   run(edit world, 10)
 }
@@ -132,6 +136,8 @@ fn play(edit world: World, moves: [Move], ticks_apart: Int = 0) {
 // ## Reading the board
 
 const offer = "TO TRY AGAIN, PRESS R OR TAP THE TOP LINE."
+
+fn said(world: World) -> Text { world.announcer.page.text }
 
 fn delay(world: World, row: Int) -> Int { train_on(world.timetable, row).delay }
 
@@ -199,10 +205,10 @@ fn snowfall_on(day: Day) -> Int {
   world.snow.entered - before
 }
 
-// This many flakes came in over the first five minutes before there were any other days.
+// This many flakes come in over Monday's first five minutes.
 const mondays_snowfall = 44_983
 
-test "Monday's storm is as it always was" {
+test "Monday gets the snowfall that the other days are measured against" {
   set_time_limit(5m)
   expect snowfall_on(:monday) == mondays_snowfall
 }

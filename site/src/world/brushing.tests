@@ -9,7 +9,7 @@ test "one sweep frees a train in the thick of the storm, and no other" {
     (0, 1, 0), (1, 3, 4), (2, 8, 2), (3, 27, 0), (4, 3, -5), (5, 4, 3),
   ] {
     var world = copy stormy
-    sweep(edit world, row, tiles_a_tick, lower: lower)
+    sweep(edit world, row, ticks: board.columns / tiles_a_tick, lower: lower)
     for other in 0..row_count { expect world.timetable.is_waiting(other) == (other != row) }
   }
 }
@@ -19,9 +19,7 @@ test "a slow sweep frees its train, and no other" {
   (row, seconds) = (Row(each(0..row_count)), each(18, 30))
   var world = World(1)
   run(edit world, 8 * ticks_a_second)
-  drag(edit world, on_tops(row, 0), on_tops(row, board.columns - 1), seconds * ticks_a_second)
-  world.move_hand(:away)
-  run(edit world, 10)
+  sweep(edit world, row, ticks: seconds * ticks_a_second, end: board.columns - 1)
   expect train_on(world.timetable, row).stage is :leaving(_) and world.departures == 1
 }
 
@@ -33,9 +31,7 @@ test "on Friday, a four-second sweep frees a train, or leaves few enough flakes 
     for row in 0..row_count {
       expect stormy.timetable.is_waiting(row)
       var world = copy stormy
-      drag(edit world, on_tops(row, 0), on_tops(row, board.columns - 1), 4 * ticks_a_second)
-      world.move_hand(:away)
-      run(edit world, 10)
+      sweep(edit world, row, ticks: 4 * ticks_a_second, end: board.columns - 1)
 
       picture = World { ..world, strays: [] }.picture()
       word = Label { text: "FLAKE", font: :small, left: 165, top: board.letter_top(row) + 4 }
@@ -49,13 +45,13 @@ test "what's swept off one row makes the next one later" {
   var swept = dusted_world()
   heap(edit swept.snow, 47, 95, board.letter_top(2), 4)
   var left_alone = copy swept
-  sweep(edit swept, 2, 2)
+  sweep(edit swept, 2, ticks: 108)
   run(edit left_alone, swept.tick)
   expect swept.snow.load_on(3) > left_alone.snow.load_on(3) + 40
 }
 
 test "a tap on a row's last flake frees its train, however brief it is" {
-  var world = World { dice: Dice(1) }
+  var world = bare_monday()
   heap(edit world.snow, 49, 1, board.letter_top(5), 1)
   world.step()
   expect train_on(world.timetable, 5).stage == :waiting
@@ -109,7 +105,7 @@ test "a time stays warm through a long press and ten seconds more, whatever happ
 
 test "the next train comes in cold, and is caught by the snow in its turn" {
   var world = World(1)
-  sweep(edit world, 0, 27)
+  sweep(edit world, 0, ticks: 8)
   run(edit world, 260)
   expect train_on(world.timetable, 0).service.destination == "CHILBLAIN CROSS"
   expect train_on(world.timetable, 0).stage == :waiting and delay(world, 0) > 0
@@ -180,7 +176,7 @@ test "the porter and the viewer can sweep at the same time" {
   var world = World(1)
   world.send_porter(4)
   world.send_porter(0)
-  sweep(edit world, 3, 2)
+  sweep(edit world, 3, ticks: 108)
   run(edit world, 15)
   expect world.timetable.trains.map(train => train?.stage is some(:leaving(_)))
     == [false, false, false, true, true, false]
@@ -198,7 +194,7 @@ test "a key for a blank row does nothing, and left alone the porter goes to the 
 }
 
 test "the porter waits for the night train to pull in, and then comes out for it" {
-  var world = World { dice: Dice(1) }
+  var world = bare_monday()
   skip_ahead(edit world)
   world.porter = :resting(0)
   while not world.timetable.is_waiting(5) {

@@ -13,7 +13,7 @@ test "the report holds snow, and its words stay when that's swept off" {
   for row in 0..lines.size { expect world.snow.load_on(Row(row)) > 50 }
 
   // Past the end of its words, the drift on the longer line below reaches up into the row.
-  sweep(edit world, 1, 4)
+  sweep(edit world, 1, ticks: 54)
   lying = world.snow.tiles_where(cell => cell.is_lying())
   expect not lying.any(flake => board.row_at(flake.y) == 1 and flake.x < 100)
   for _ in 0..15 {
@@ -47,7 +47,7 @@ test "the next evening's trains come in cold in the middle of a press, under las
 }
 
 test "the announcer sees each night in and out, and after Friday it's always Friday" {
-  var world = World { dice: Dice(1) }
+  var world = bare_monday()
   for (destination, day, greeting) in [
     ("TUESDAY", "TUE", "WELCOME TO TUESDAY. A FRESH START FOR US ALL!"),
     ("WEDNESDAY", "WED", "GOOD EVENING. IT IS, SOMEHOW, ONLY WEDNESDAY."),
@@ -58,10 +58,9 @@ test "the announcer sees each night in and out, and after Friday it's always Fri
   ] {
     skip_ahead(edit world)
     request = "PLEASE SWEEP THE NIGHT TRAIN TO {destination}."
-    expect world.announcer.page.text == (if destination == "TUESDAY" { request } else { offer })
+    expect said(world) == (if destination == "TUESDAY" { request } else { offer })
     skip_ahead(edit world)
-    expect world.announcer.page.text == greeting
-      and has_header(world, "{day}: 18 TO GO, 0 MINS LOST")
+    expect said(world) == greeting and has_header(world, "{day}: 18 TO GO, 0 MINS LOST")
   }
 }
 
@@ -96,13 +95,13 @@ test "left alone, the porter gets through the week, and every report adds up" {
 
   expect worst[0] == "WORST: +86 SLUSH-ON-SEA" and worst[4] == "WORST: +92 FROSTWICK SANDS"
   expect has_header(world, "FRI: 18 TO GO, 0 MINS LOST") and world.departures == 5 * 19
-  expect world.announcer.page.text == "THE WEEKEND HAS LEFT WITHOUT US."
+  expect said(world) == "THE WEEKEND HAS LEFT WITHOUT US."
 }
 
 // ## Bests
 
 test "each day keeps its own lowest total" {
-  var world = World { dice: Dice(1) }
+  var world = bare_monday()
   for (minutes, verdict) in [
     (412, "YOUR BEST MONDAY YET"),
     (398, "YOUR BEST MONDAY YET"),

@@ -26,7 +26,7 @@ test "the picture spells out the time and the delay that a row's flakes come to"
     (4, 130, 17, "21:12", "+221"),
     (5, 100, 3, "18:09", "+30"),
   )
-  var world = World { dice: Dice(1) }
+  var world = bare_monday()
   heap(edit world.snow, 45, width, board.row_end(row), depth)
   for _ in 0..30 { _ = world.timetable.step(world.snow) }
 
@@ -37,7 +37,7 @@ test "the picture spells out the time and the delay that a row's flakes come to"
 
 test "the time can be read all the while that the next train pulls in" {
   var world = World(1)
-  sweep(edit world, 1, 27)
+  sweep(edit world, 1, ticks: 8)
   while train_on(world.timetable, 1).stage is not :arriving(_) { world.step() }
   loop {
     bare = World { ..world, snow: Snow(), powder: Powder(), strays: [] }
@@ -60,9 +60,7 @@ test "a train pulls out with its cost in green, however quickly it was swept" {
   run(edit world, 8 * ticks_a_second)
   expect delay(world, 1) == 41
 
-  drag(edit world, on_tops(1, 0), on_tops(1, board.columns - 1), each(1, 4) * ticks_a_second)
-  world.move_hand(:away)
-  run(edit world, 10)
+  sweep(edit world, 1, ticks: each(1, 4) * ticks_a_second, end: board.columns - 1)
   expect shows(world, at_margin("+41", 1), palette.green, end: 47)
   expect has_header(world, "MON: 17 TO GO, 41 MINS LOST")
 }
@@ -82,7 +80,7 @@ test "a row stays blank once all 18 trains have come" {
 test "a row that looks swept counts the flakes on its delay too, and they hold its train" {
   (on_name, on_delay, count) = each((0, 48, "48"), (25, 30, "55"), (26, 0, ""))
   top = board.letter_top(2)
-  var world = World { dice: Dice(1) }
+  var world = bare_monday()
   heap(edit world.snow, 50, on_name, top, 1)
   heap(edit world.snow, 204, 6, top, on_delay / 6)
   for _ in 0..30 { _ = world.timetable.step(world.snow) }

@@ -47,7 +47,7 @@ test "on every row, and however late in the day, a clatter brings down both ends
 
 test "a departing name trails a plume of real snow" {
   var world = World(1)
-  sweep(edit world, 2, 4)
+  sweep(edit world, 2, ticks: 54)
   while train_on(world.timetable, 2).stage is :leaving(ticks) and ticks < 90 { world.step() }
 
   tail = lettering.name(train_on(world.timetable, 2), 2).left

@@ -1,4 +1,4 @@
-import ../helpers { heap, mouse_moves, snow_for, tile, train_on }
+import ../helpers { heap, mouse_moves, snow_for, tile }
 import ../pointer { Move }
 
 // ## The offer
@@ -29,12 +29,11 @@ test "from Tuesday on, a report opens with the offer of another try, and then as
   request = "PLEASE SWEEP THE NIGHT TRAIN TO {destination}."
   var world = snowy_report_of(day)
   for _ in 0..134 {
-    expect world.announcer.page.text == (if day == :monday { request } else { offer })
+    expect said(world) == (if day == :monday { request } else { offer })
     world.step()
   }
 
-  expect world.announcer.page.text != offer
-    and (world.announcer.page.text == request) == (day != :monday)
+  expect said(world) != offer and (said(world) == request) == (day != :monday)
 }
 
 test "the porter sets off unannounced during the offer, but is announced at Monday's report" {
@@ -47,7 +46,7 @@ test "the porter sets off unannounced during the offer, but is announced at Mond
   run(edit world, ticks_a_second)
   world.send_porter(5)
   run(edit world, 2 * ticks_a_second)
-  expect world.porter is :sweeping(5, _) and world.announcer.page.text == page
+  expect world.porter is :sweeping(5, _) and said(world) == page
 
   skip_ahead(edit world)
   expect has_header(world, "{tomorrow}: 18 TO GO, 0 MINS LOST")
@@ -62,8 +61,8 @@ test "only a booking or the departure cuts the offer short, and the request foll
     world.step()
     has_porter_come = has_porter_come or world.porter is :sweeping(_, _)
     is_settled = world.is_booked or world.departures > 0
-    expect (world.announcer.page.text == offer) == (tick < 134 and not is_settled)
-    expect (world.announcer.page.text == "PLEASE SWEEP THE NIGHT TRAIN TO THURSDAY.")
+    expect (said(world) == offer) == (tick < 134 and not is_settled)
+    expect (said(world) == "PLEASE SWEEP THE NIGHT TRAIN TO THURSDAY.")
       == (tick >= 134 and not is_settled and not has_porter_come)
   }
 
@@ -74,9 +73,9 @@ test "a booking replaces the offer at once, and the next report makes it again" 
   var world = snowy_report_of(:tuesday)
   run(edit world, ticks_a_second)
   world.book_retry()
-  expect world.announcer.page.text == "TUESDAY AGAIN, THEN."
+  expect said(world) == "TUESDAY AGAIN, THEN."
   for _ in 0..2 { skip_ahead(edit world) }
-  expect world.report()[0] == "TUESDAY IS OVER" and world.announcer.page.text == offer
+  expect world.report()[0] == "TUESDAY IS OVER" and said(world) == offer
 }
 
 // ## Booking
@@ -91,19 +90,18 @@ test "a booking brings the same evening back once, and then the week goes on" {
   )
   var world = report_of(day), unbooked = report_of(day)
   world.book_retry()
-  expect world.announcer.page.text == "{day.title} AGAIN, THEN."
+  expect said(world) == "{day.title} AGAIN, THEN."
   expect world.rows_in_words()[5] == "23:59 to {night_train}, arriving"
 
   skip_ahead(edit world)
   expect has_header(world, "{day.title.first_bytes(3)}: 18 TO GO, 0 MINS LOST")
-  expect world.announcer.page.text == "{night_train} HAS LEFT WITHOUT US."
+  expect said(world) == "{night_train} HAS LEFT WITHOUT US."
   expect world.rows_in_words()[0] == "17:02 to {again}, arriving"
   expect world.weather().strength == unbooked.weather().strength
 
   for _ in 0..2 { skip_ahead(edit world) }
   skip_ahead(edit unbooked)
-  expect world.timetable == unbooked.timetable
-    and world.announcer.page.text == unbooked.announcer.page.text
+  expect world.timetable == unbooked.timetable and said(world) == said(unbooked)
   expect world.rows_in_words()[0] == "17:02 to {following}, arriving"
 }
 
@@ -118,7 +116,7 @@ test "booking twice changes nothing more" {
 
 test "nothing can be booked on Monday, or at any tick of Tuesday before its report" {
   set_time_limit(2m)
-  var world = World { dice: Dice(1) }
+  var world = bare_monday()
   (dusting, bare) = (snow_for([0, 0, 1]), Snow())
   var ticks = 0
   while world.timetable.evening.day == :monday or not world.timetable.is_night() {
@@ -134,7 +132,7 @@ test "nothing can be booked on Monday, or at any tick of Tuesday before its repo
 
 test "an evening can still be booked at its report's last tick" {
   var world = report_of(:tuesday)
-  while train_on(world.timetable, 5).stage != :gone { _ = world.timetable.step(Snow()) }
+  skip_night_train_to(edit world, :gone)
   world.book_retry()
   world.step()
   expect has_header(world, "TUE: 18 TO GO, 0 MINS LOST")
@@ -148,15 +146,14 @@ test "a booking in the tick of the night train's departure goes unannounced, but
   act(edit world, :sweep)
   act(edit world, :booking)
   world.step()
-  expect world.announcer.page.text == "WEDNESDAY IS NOW DEPARTING. STAND CLEAR."
-    and world.departures == 1
+  expect said(world) == "WEDNESDAY IS NOW DEPARTING. STAND CLEAR." and world.departures == 1
   while world.timetable.is_night() {
-    expect world.announcer.page.text != "TUESDAY AGAIN, THEN."
+    expect said(world) != "TUESDAY AGAIN, THEN."
     world.step()
   }
 
   expect has_header(world, "TUE: 18 TO GO, 0 MINS LOST")
-  expect world.announcer.page.text == "WEDNESDAY HAS LEFT WITHOUT US."
+  expect said(world) == "WEDNESDAY HAS LEFT WITHOUT US."
 }
 
 // ## Booking by a tap
@@ -165,7 +162,7 @@ test "a tap anywhere on the header books the evening, however brief it is" {
   set_time_limit(2m)
   var world = report_of(:tuesday)
   tap(edit world, each(tile(0, 0), tile(108, 4), tile(215, 8)), each(0, 5))
-  expect world.announcer.page.text == "TUESDAY AGAIN, THEN." and world.is_booked
+  expect said(world) == "TUESDAY AGAIN, THEN." and world.is_booked
 }
 
 test "a tap may wobble by three tiles, and books nothing until it's lifted" {
@@ -223,9 +220,9 @@ test "a tap on the header books nothing at Monday's report, or while the 18th tr
 
 test "a tap as the night train pulls out and two presses of R are one booking" {
   var world = report_of(:wednesday)
-  while train_on(world.timetable, 5).stage != :leaving(60) { _ = world.timetable.step(Snow()) }
+  skip_night_train_to(edit world, :leaving(60))
   tap(edit world, tile(108, 4), 3)
-  expect world.announcer.page.text == "WEDNESDAY AGAIN, THEN."
+  expect said(world) == "WEDNESDAY AGAIN, THEN."
   announcer = copy world.announcer
   for _ in 0..2 { world.book_retry() }
   expect world.announcer == announcer
@@ -303,11 +300,10 @@ test "a retry's trains get the storm's snow and none of the report's, unlike the
 
 test "a retry leaves the falling snow alone, so the storm can still catch its first six" {
   set_time_limit(5m)
-  var world = report_of(:wednesday)
-  heap(edit world.snow, 6, 30, board.letter_top(5), 1)
+  var world = snowy_report_of(:wednesday)
   run(edit world, 20 * ticks_a_second)
   world.book_retry()
-  sweep(edit world, 5, 8)
+  sweep(edit world, 5, ticks: 27)
   while not world.timetable.is_waiting(0) { world.step() }
   world.step()
   expect has_header(world, "WED: 18 TO GO, 0 MINS LOST") and outbound_flakes(world).is_empty()
