@@ -1,6 +1,6 @@
 // Most of the page's tests are in page/, by subject.
-import test_tabs { css, open_tab, wait }
-import ./page/driver { open_board, sweep }
+import test_tabs { open_tab, wait }
+import ./page/driver { open_board, rows_of, sweep }
 
 with test_tabs
 
@@ -20,7 +20,7 @@ test "sound is off until it's asked for, and plays through a departure" {
   expect tab.attribute("Sound", "aria-pressed") == "true"
   sweep(tab, 2)
   wait(300ms)
-  expect tab.texts(css("li"))[2].ends_with("departing")
+  expect rows_of(tab)[2].ends_with("departing")
   tab.click("Sound")
   expect tab.attribute("Sound", "aria-pressed") == "false"
 }

@@ -2,7 +2,8 @@
 import test_tabs { BrowserTab, css, wait }
 import ../board
 import ./driver {
-  announcement_of, departing, header_of, in_window, load_page, open_board, point_at, scan, sweep,
+  announcement_of, departing, header_of, load_page, open_board, point_at, rows_of, scan, sweep,
+  touch_at,
 }
 
 with test_tabs
@@ -11,8 +12,7 @@ with test_tabs
 
 fn meddle(tab: BrowserTab) {
   for row in 0..board.row_count { sweep(tab, row) }
-  (across, down) = in_window(80, board.letter_top(2) - 2)
-  tab.finger_down(css("canvas"), across, down)
+  touch_at(tab, 80, board.letter_top(2) - 2)
   tab.finger_up()
   tab.press("4")
 }
@@ -39,7 +39,7 @@ test "six sweeps while the page loads leave the board untouched" {
   for row in 0..board.row_count { sweep(tab, row) }
   wait(230ms)
   expect header_of(tab) == "MON: 18 TO GO, 0 MINS LOST"
-  expect tab.texts(css("li")).map(words => "{words.cut_last(',').1 else ""}")
+  expect rows_of(tab).map(words => "{words.cut_last(',').1 else ""}")
     == [40, 41, 49, 40, 38, 35].map(minutes => " {minutes} minutes late")
 
   sweep(tab, 1)
@@ -78,7 +78,7 @@ test "the world carries on from where it was when a lost GPU comes back" {
   wait(200ms)
   tab.lose_gpu(missing_for: 1s)
   wait(3s)
-  expect tab.texts(css("p.sr-only")) == ["A PORTER WILL NOW DEMONSTRATE THE MITTEN."]
+  expect announcement_of(tab) == "A PORTER WILL NOW DEMONSTRATE THE MITTEN."
   tab.set_frame_rate(60)
   expect scan(tab, :amber, 47, 2, 5) == "#...#"
 }
@@ -92,7 +92,7 @@ test "the board carries on if its GPU went and came back while the tab was hidde
   tab.show()
   tab.press("2")
   wait(500ms)
-  expect tab.texts(css("p.sr-only")) == ["A PORTER WILL NOW DEMONSTRATE THE MITTEN."]
+  expect announcement_of(tab) == "A PORTER WILL NOW DEMONSTRATE THE MITTEN."
   expect scan(tab, :amber, 47, 2, 5) == "#...#"
 }
 
@@ -123,15 +123,14 @@ test "a finger that's lifted while the GPU is lost doesn't leave the mitten pres
   set_time_limit(5m)
   tab = open_board()
   tab.set_frame_rate(10)
-  (start, line) = in_window(0, board.letter_top(3))
-  tab.finger_down(css("canvas"), start, line)
+  touch_at(tab, 0, board.letter_top(3))
   wait(300ms)
   tab.lose_gpu(missing_for: 1s)
   wait(300ms)
   tab.finger_up()
   wait(3s)
 
-  tab.finger_down(css("canvas"), in_window(214, 0).0, line)
+  touch_at(tab, 214, board.letter_top(3))
   tab.finger_up()
   wait(500ms)
   expect departing(tab) == [false; 6]
@@ -175,5 +174,5 @@ test "a key that's pressed while the GPU is lost waits for the board" {
   wait(2s)
   expect announcement_of(tab) == "A PORTER WILL NOW DEMONSTRATE THE MITTEN."
   wait(4s)
-  expect tab.texts(css("li"))[1].ends_with("to NETHER MITTENS, departing")
+  expect rows_of(tab)[1].ends_with("to NETHER MITTENS, departing")
 }

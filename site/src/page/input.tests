@@ -4,7 +4,7 @@ import ../app { twin_world }
 import ../board
 import ./driver {
   announcement_of, departing, draw, header_of, hide_and_show, hue_at, in_window, open_board,
-  point_at, sweep,
+  point_at, rows_of, slide_finger_to, sweep, touch_at,
 }
 
 with test_tabs
@@ -13,7 +13,7 @@ with test_tabs
 
 // Drags at an even pace from column 40 to column 85 of the first row, moving once in each frame.
 fn drag_into_first_name(tab: BrowserTab, frames: Int, frames_a_second: Int) {
-  ((start, line), (end, _)) = (in_window(40, board.letter_top(0)), in_window(85, 0))
+  ((start, line), (end, _)) = (in_window(tab, 40, board.letter_top(0)), in_window(tab, 85, 0))
   tab.set_frame_rate(frames_a_second)
   tab.point_at(css("canvas"), start, line)
   tab.pointer_down()
@@ -29,7 +29,7 @@ fn has_left_cloud(tab: BrowserTab) -> Bool {
   tab.set_frame_rate(60)
   wait(200ms)
   draw(tab)
-  spots = List.filled_by(20, k => in_window(58 + k, 13))
+  spots = List.filled_by(20, k => in_window(tab, 58 + k, 13))
   spots.count(((across, down)) => tab.color_at(css("canvas"), across, down).b > 70) > 12
 }
 
@@ -72,7 +72,7 @@ test "a drag that begins with Ctrl held brushes nothing, and the next one does" 
 
   var untouched = twin_world()
   for _ in 0..36 { untouched.step() }
-  expect tab.texts(css("li")) == untouched.rows_in_words()
+  expect rows_of(tab) == untouched.rows_in_words()
 
   sweep(tab, 2)
   wait(500ms)
@@ -106,7 +106,7 @@ test "the welcome goes on to mention the keys, and an 18-second sweep then frees
   tab = open_board()
   tab.set_frame_rate(10)
   wait(8s)
-  expect tab.texts(css("p.sr-only")) == ["OR PRESS 1 TO 6 TO SEND THE PORTER"]
+  expect announcement_of(tab) == "OR PRESS 1 TO 6 TO SEND THE PORTER"
 
   point_at(tab, 0, board.letter_top(3))
   tab.pointer_down()
@@ -125,32 +125,29 @@ test "the welcome goes on to mention the keys, and an 18-second sweep then frees
 test "a finger sweeps a row too, and leaves no mitten behind" {
   set_time_limit(5m)
   tab = open_board()
-  (start, line) = in_window(0, board.letter_top(3))
-  tab.finger_down(css("canvas"), start, line)
-  tab.finger_move(css("canvas"), in_window(210, 0).0, line)
+  touch_at(tab, 0, board.letter_top(3))
+  slide_finger_to(tab, 210, board.letter_top(3))
   tab.finger_up()
   wait(300ms)
   draw(tab)
-  expect tab.texts(css("li"))[3].ends_with("departing")
+  expect rows_of(tab)[3].ends_with("departing")
   expect hue_at(tab, 210, board.letter_top(3) + 1) != :red
 }
 
 test "a finger that rests off the board stops another from brushing, until it's lifted" {
   set_time_limit(5m)
   tab = open_board(width: 390, height: 800)
-  (start, line) = in_window(0, board.letter_top(3), width: 390, height: 800)
-  (end, _) = in_window(board.columns - 1, 0, width: 390, height: 800)
   for is_resting in [true, false] {
     if is_resting { tab.finger_down(css("canvas"), 195.0, 700.0, finger: 2) }
-    tab.finger_down(css("canvas"), start, line)
-    tab.finger_move(css("canvas"), end, line)
+    touch_at(tab, 0, board.letter_top(3))
+    slide_finger_to(tab, board.columns - 1, board.letter_top(3))
     tab.finger_up()
     if is_resting { tab.finger_up(finger: 2) }
     wait(500ms)
     expect departing(tab) == [false, false, false, not is_resting, false, false]
   }
 
-  expect tab.texts(css("li"))[3].ends_with("to LITTLE HOPE HALT, departing")
+  expect rows_of(tab)[3].ends_with("to LITTLE HOPE HALT, departing")
 }
 
 // ## Keys
@@ -158,10 +155,10 @@ test "a finger that rests off the board stops another from brushing, until it's 
 test "a screen reader gets the trains and the announcements, and a key sends the porter" {
   set_time_limit(5m)
   tab = open_board()
-  expect tab.texts(css("p.sr-only")) == ["DRAG THE MITTEN ALONG A ROW TO FREE ITS TRAIN"]
-  expect tab.texts(css("h2")) == ["MON: 18 TO GO, 0 MINS LOST"]
+  expect announcement_of(tab) == "DRAG THE MITTEN ALONG A ROW TO FREE ITS TRAIN"
+  expect header_of(tab) == "MON: 18 TO GO, 0 MINS LOST"
   expect tab.count(css("li")) == 6
-  expect tab.texts(css("li"))[1] == "17:51 to NETHER MITTENS, 41 minutes late"
+  expect rows_of(tab)[1] == "17:51 to NETHER MITTENS, 41 minutes late"
 
   tab.press("2")
   wait(1s)
@@ -170,9 +167,9 @@ test "a screen reader gets the trains and the announcements, and a key sends the
 
   tab.set_frame_rate(10)
   wait(4s)
-  expect tab.texts(css("li"))[1].ends_with("to NETHER MITTENS, departing")
-  expect tab.texts(css("h2")) == ["MON: 17 TO GO, 41 MINS LOST"]
-  expect tab.texts(css("p.sr-only")) == ["NETHER MITTENS IS NOW DEPARTING. STAND CLEAR."]
+  expect rows_of(tab)[1].ends_with("to NETHER MITTENS, departing")
+  expect header_of(tab) == "MON: 17 TO GO, 41 MINS LOST"
+  expect announcement_of(tab) == "NETHER MITTENS IS NOW DEPARTING. STAND CLEAR."
 }
 
 test "a key sends the porter to a train that's pulling out, which isn't charged again" {

@@ -3,16 +3,22 @@ import shading { vec2 }
 import test_tabs { BrowserTab, css, open_blank_tab, open_tab, wait }
 import ../board
 import ../framing
-import ./driver { departing, draw, hue_of_pixel, in_window, open_board, sweep }
+import ./driver {
+  departing, draw, hue_at, in_window, open_board, point_at, rows_of, sweep, window_size,
+}
 
 with test_tabs
 
+fn expect_canvas_to_fill(tab: BrowserTab, width: Int, height: Int) {
+  expect window_size(tab) == vec2(F32(width), F32(height))
+}
+
 // The button is in the bottom right corner, so it's clear if it starts past the last column or
 // line.
-fn is_button_clear(tab: BrowserTab, width: Int, height: Int) -> Bool {
-  button = tab.bounding_box("Sound")
-  corner = framing.place_of(vec2(F32(button.x), F32(button.y)), vec2(F32(width), F32(height)))
-  is_whole = button.x + button.width <= F64(width) and button.y + button.height <= F64(height)
+fn is_button_clear(tab: BrowserTab) -> Bool {
+  (button, size) = (tab.bounding_box("Sound"), window_size(tab))
+  corner = framing.place_of(vec2(F32(button.x), F32(button.y)), size)
+  is_whole = button.x + button.width <= F64(size.x) and button.y + button.height <= F64(size.y)
   is_whole and (corner.x >= F32(board.columns) or corner.y >= F32(board.lines))
 }
 
@@ -21,7 +27,7 @@ test "nothing is laid over the canvas but the sound button" {
   tab = open_board()
   sweep(tab, 2)
   wait(1s)
-  expect tab.texts(css("li"))[2].ends_with("departing")
+  expect rows_of(tab)[2].ends_with("departing")
   expect tab.count(css("canvas")) == 1 and tab.count(css("button")) == 1
   expect tab.count(css("main > *")) == 2 + tab.count(css("main > .sr-only"))
 }
@@ -30,7 +36,8 @@ test "the sound button is clear of the announcement on a phone that's on its sid
   set_time_limit(5m)
   tab = open_tab("/")
   tab.resize(667, 375)
-  expect is_button_clear(tab, 667, 375)
+  expect_canvas_to_fill(tab, 667, 375)
+  expect is_button_clear(tab)
 }
 
 test "the sound button covers no tile in a window of any shape, though it's larger for a finger" {
@@ -42,7 +49,8 @@ test "the sound button covers no tile in a window of any shape, though it's larg
   for width in sizes {
     for height in sizes {
       tab.resize(width, height)
-      expect (width, height, is_button_clear(tab, width, height)) == (width, height, true)
+      expect_canvas_to_fill(tab, width, height)
+      expect (width, height, is_button_clear(tab)) == (width, height, true)
     }
   }
 }
@@ -51,12 +59,13 @@ test "in any window, the whole board shows beside the button, with the mitten un
   set_time_limit(10m)
   (width, height) = each((667, 375), (320, 320), (390, 800), (1280, 720))
   tab = open_board(width: width, height: height)
-  (left, top) = in_window(-1, -1, width: width, height: height)
-  (right, bottom) = in_window(board.columns, board.lines, width: width, height: height)
+  expect_canvas_to_fill(tab, width, height)
+  (left, top) = in_window(tab, -1, -1)
+  (right, bottom) = in_window(tab, board.columns, board.lines)
   expect left > 0.0 and top > 0.0 and right < F64(width) and bottom < F64(height)
-  expect is_button_clear(tab, width, height)
+  expect is_button_clear(tab)
 
-  (_, line) = in_window(0, board.letter_top(2), width: width, height: height)
+  (_, line) = in_window(tab, 0, board.letter_top(2))
   tab.point_at(css("canvas"), left, line)
   tab.pointer_down()
   tab.point_at(css("canvas"), right, line)
@@ -64,12 +73,11 @@ test "in any window, the whole board shows beside the button, with the mitten un
 
   // The picture and the pointer would differ most near the button. The mitten's fingers are red,
   // and its cuff is white.
-  (across, down) = in_window(205, 112, width: width, height: height)
-  tab.point_at(css("canvas"), across, down)
+  point_at(tab, 205, 112)
   tab.pointer_down()
   wait(300ms)
   draw(tab)
   expect departing(tab) == [false, false, true, false, false, false]
-  expect hue_of_pixel(tab, in_window(205, 107, width: width, height: height)) == :red
-  expect hue_of_pixel(tab, in_window(206, 117, width: width, height: height)) == :white
+  expect hue_at(tab, 205, 107) == :red
+  expect hue_at(tab, 206, 117) == :white
 }

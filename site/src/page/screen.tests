@@ -1,12 +1,10 @@
 // What the canvas shows, read back from its pixels.
-import test_tabs { css, open_blank_tab, wait }
+import test_tabs { css, wait }
 import ../app { twin_world }
 import ../board { Tile }
 import ../face { Face }
 import ../palette
-import ./driver {
-  Hue, draw, hue_at, in_window, open_board, point_at, scan, sweep, window_height, window_width,
-}
+import ./driver { Hue, draw, hue_at, in_window, load_page, open_board, point_at, scan, sweep }
 
 with test_tabs
 
@@ -46,7 +44,7 @@ test "there's a dark gap between one tile and the next" {
   draw(tab)
 
   // The top of the O in MON is two tiles wide, and each is four pixels.
-  (middle, down) = in_window(54, 2)
+  (middle, down) = in_window(tab, 54, 2)
   (on_tile, on_gap) =
     (tab.color_at(css("canvas"), middle, down), tab.color_at(css("canvas"), middle + 1.5, down))
   expect Int(on_gap.r) + 10 < Int(on_tile.r)
@@ -54,14 +52,12 @@ test "there's a dark gap between one tile and the next" {
 
 test "a tile gets its face by flipping, so the upper half is lit before the lower" {
   set_time_limit(5m)
-  tab = open_blank_tab()
-  tab.add_gpu()
-  tab.resize(window_width, window_height)
-  tab.visit("/")
+  tab = load_page()
+  tab.set_gpu_drawing(true)
 
   // This tile is in the top of the O in MON, and starts blank as they all do. Its hinge is one of
   // the stiffer ones, so it's less than half over after its first frame.
-  (across, upper) = in_window(54, 2)
+  (across, upper) = in_window(tab, 54, 2)
   var seen = List<(Bool, Bool)>()
   for _ in 0..8 {
     wait(17ms)

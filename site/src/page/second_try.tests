@@ -2,7 +2,7 @@
 import test_tabs { BrowserTab, css, wait }
 import ./driver {
   announcement_of, finish_evening, finish_night, header_of, hide_and_show, in_window, open_board,
-  point_at, window_height, window_width,
+  point_at, rows_of, saved_bests,
 }
 
 with test_tabs
@@ -21,49 +21,37 @@ fn next_page_of(tab: BrowserTab) -> Text {
   announcement_of(tab)
 }
 
-fn touch_header(tab: BrowserTab) {
-  (across, down) = in_window(108, 4)
-  tab.finger_down(css("canvas"), across, down)
-  wait(200ms)
-}
+// Only a first booking is announced, so one that's announced later shows that none came before.
+fn is_booking_announced(tab: BrowserTab) -> Bool { announcement_of(tab) == "TUESDAY AGAIN, THEN." }
 
-fn click(tab: BrowserTab) {
-  tab.pointer_down()
-  tab.pointer_up()
-  wait(200ms)
-}
+type Device = mouse | finger
 
-// Only a first booking is announced, so this also shows that there hasn't been one.
-fn expect_click_to_book(tab: BrowserTab) {
-  expect announcement_of(tab) != "TUESDAY AGAIN, THEN."
-  point_at(tab, 108, 4)
-  click(tab)
-  expect announcement_of(tab) == "TUESDAY AGAIN, THEN."
-}
-
-// Returns whether that booked the evening.
-fn slide_along_header(
-  tab: BrowserTab,
-  width: Int,
-  height: Int,
-  pixels: F64,
-  by_finger: Bool,
-) -> Bool {
-  tab.resize(width, height)
-  (across, down) = in_window(108, 4, width: width, height: height)
-  if by_finger {
+// Presses the middle of the header, holds still, and then slides so many pixels to the right.
+fn press_header(tab: BrowserTab, device: Device, hold: Duration = 0s, slide: F64 = 0.0) {
+  (across, down) = in_window(tab, 108, 4)
+  if device == :finger {
     tab.finger_down(css("canvas"), across, down)
-    tab.finger_move(css("canvas"), across + pixels, down)
-    tab.finger_up()
   } else {
     tab.point_at(css("canvas"), across, down)
     tab.pointer_down()
-    tab.point_at(css("canvas"), across + pixels, down)
-    tab.pointer_up()
   }
 
+  wait(hold)
+  if slide == 0.0 { return }
+  if device == :finger {
+    tab.finger_move(css("canvas"), across + slide, down)
+  } else {
+    tab.point_at(css("canvas"), across + slide, down)
+  }
+}
+
+// Whether such a press makes the first booking as it's lifted.
+fn books(tab: BrowserTab, device: Device, hold: Duration = 0s, slide: F64 = 0.0) -> Bool {
+  press_header(tab, device, hold: hold, slide: slide)
+  expect not is_booking_announced(tab)
+  if device == :finger { tab.finger_up() } else { tab.pointer_up() }
   wait(200ms)
-  announcement_of(tab) == "TUESDAY AGAIN, THEN."
+  is_booking_announced(tab)
 }
 
 // Each report takes a whole evening to reach, so one visit tries all the ways to book.
@@ -83,78 +71,63 @@ test "R or a tap on the header books Tuesday again, and nothing else does" {
   expect next_page_of(tab) == "PLEASE SWEEP THE NIGHT TRAIN TO WEDNESDAY."
   tab.press("r")
   wait(200ms)
-  expect announcement_of(tab) == "TUESDAY AGAIN, THEN."
-  expect tab.texts(css("li"))[5].contains(" to WEDNESDAY, ")
+  expect is_booking_announced(tab)
+  expect rows_of(tab)[5].contains(" to WEDNESDAY, ")
 
   finish_night(tab)
   expect header_of(tab) == "TUE: 18 TO GO, 0 MINS LOST"
   expect announcement_of(tab) == "WEDNESDAY HAS LEFT WITHOUT US."
-  expect tab.texts(css("li"))[0] == "17:02 to WOOLLY BOTTOM, arriving"
-  expect tab.texts(css("li"))[5] == "17:39 to KIRKBY TOBOGGAN, arriving"
+  expect rows_of(tab)[0] == "17:02 to WOOLLY BOTTOM, arriving"
+  expect rows_of(tab)[5] == "17:39 to KIRKBY TOBOGGAN, arriving"
 
   best = min(first_try, finish_evening(tab))
-  expect tab.stored(:local, "bests") == "\{\"totals\":[[\"monday\",{monday}],[\"tuesday\",{best}]]}"
+  expect tab.stored(:local, "bests") == saved_bests(monday, tuesday: best)
 
-  touch_header(tab)
-  tab.finger_move(css("canvas"), in_window(158, 4).0, in_window(158, 4).1)
-  tab.finger_up()
-  touch_header(tab)
+  expect not books(tab, :finger, hold: 200ms, slide: 200.0)
+  press_header(tab, :finger, hold: 200ms)
   tab.cancel_touch()
-  touch_header(tab)
+  press_header(tab, :finger, hold: 200ms)
   tab.lose_gpu(missing_for: 0s)
   tab.finger_up()
   wait(3s)
-
-  // Only a first booking is announced, so none of those made one.
-  expect announcement_of(tab) != "TUESDAY AGAIN, THEN."
-  touch_header(tab)
-  tab.finger_up()
-  wait(200ms)
-  expect announcement_of(tab) == "TUESDAY AGAIN, THEN."
+  expect not is_booking_announced(tab)
+  expect books(tab, :finger, hold: 200ms)
 }
 
 test "a tap on the header may last seven seconds" {
   set_time_limit(20m)
-  tab = open_tuesdays_report()
-  point_at(tab, 108, 4)
-  tab.pointer_down()
-  wait(7s)
-  expect announcement_of(tab) != "TUESDAY AGAIN, THEN."
-  tab.pointer_up()
-  wait(200ms)
-  expect announcement_of(tab) == "TUESDAY AGAIN, THEN."
+  expect books(open_tuesdays_report(), :mouse, hold: 7s)
 }
 
 test "a finger's tap on the header may slide ten pixels on a phone, and three tiles on a laptop" {
   set_time_limit(30m)
   tab = open_tuesdays_report()
-  expect not slide_along_header(tab, 390, 800, 12.0, by_finger: true)
-  expect not slide_along_header(tab, 390, 800, 9.0, by_finger: false)
-  expect slide_along_header(tab, 390, 800, 9.0, by_finger: true)
+  tab.resize(390, 800)
+  expect not books(tab, :finger, slide: 12.0)
+  expect not books(tab, :mouse, slide: 9.0)
+  expect books(tab, :finger, slide: 9.0)
 
-  tab.resize(window_width, window_height)
+  tab.resize(1280, 720)
   finish_night(tab)
   _ = finish_evening(tab)
-  expect slide_along_header(tab, 1280, 720, 14.0, by_finger: true)
+  expect books(tab, :finger, slide: 14.0)
 }
 
 test "a press on the header of a tab that's then hidden books nothing, and lets the porter come" {
   set_time_limit(30m)
   tab = open_tuesdays_report()
-  point_at(tab, 108, 4)
-  tab.pointer_down()
+  press_header(tab, :mouse)
   hide_and_show(tab)
   tab.pointer_up()
   wait(200ms)
-  expect_click_to_book(tab)
+  expect books(tab, :mouse)
 
   finish_night(tab)
   _ = finish_evening(tab)
-  point_at(tab, 108, 4)
-  tab.pointer_down()
+  press_header(tab, :mouse)
   hide_and_show(tab)
   wait(30s)
-  expect tab.texts(css("li"))[5].ends_with(" late")
+  expect rows_of(tab)[5].ends_with(" late")
   wait(15s)
   expect header_of(tab) == "WED: 18 TO GO, 0 MINS LOST"
 }
@@ -171,10 +144,10 @@ test "a press on the header books nothing if the screen was blank for any part o
     wait(2500ms)
     tab.pointer_up()
     wait(100ms)
-    expect announcement_of(tab) != "TUESDAY AGAIN, THEN."
+    expect not is_booking_announced(tab)
   }
 
-  expect_click_to_book(tab)
+  expect books(tab, :mouse)
 
   finish_night(tab)
   _ = finish_evening(tab)
