@@ -7,7 +7,7 @@ This is a game for a web browser. A storm has got inside a departure board of 26
 You need Stet, and a browser that has WebGPU. The page's tests also need Chromium.
 
     stet run      # This serves the page at http://127.0.0.1:8080.
-    stet test     # This takes about a quarter of an hour.
+    stet test     # This takes about twenty minutes.
     stet prove
 
 ## Playing an evening

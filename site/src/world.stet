@@ -184,6 +184,7 @@ pub fn World.step(edit self) {
     identical(@bests, old @bests) and @to_beat == old @to_beat
   }
 
+  // The first tick of a second try clears the board, as world/second_try.stet tells.
   is_starting_over = @timetable.is_starting_over()
   @tick += 1
   if is_starting_over { @let_go_of_snow() } else { @follow_lettering() }
